@@ -1,0 +1,170 @@
+// Contaminated collection. Linked objects form a group, each group is tied to one call, and that
+// call's return frees it. Nothing here follows a reference or knows what's reachable.
+import ./disjoint_sets { DisjointSets }
+
+// Objects and calls are numbered from 0 as they're made, so an older call has a smaller number.
+pub type Object = Size
+pub type Call = Size
+
+// A trace's statements are its steps, and the first is step 1.
+pub type Step = Size
+
+// The code outside every call. It never returns.
+pub const top_level: Call = 0
+
+type Frame { caller: Call, returned_at: Step? = none }
+
+pub type Collector {
+  groups: DisjointSets,
+  ties: List<Call>,     // by object, but only a group's leader is kept up to date
+  frames: List<Frame>,  // by call, including those that have returned
+  pub readonly current: Call,
+}
+  claim @ties.size == @groups.size()
+  claim every tie in @ties { tie < @frames.size }
+  claim @current < @frames.size and @frames[@current].returned_at is none
+  claim @frames[top_level].returned_at is none
+  // The calls that haven't returned are the current one and its chain of callers.
+  claim every call, frame in @frames {
+    if frame.returned_at is none { call <= @current and is_stacked(@frames, call) }
+  }
+
+// A running call's caller is the next older call that's still running.
+spec fn is_stacked(frames: [Frame], call: Int) -> Bool {
+  if not 0 < call < frames.size { return true }
+  caller = frames[call].caller
+  caller < call
+    and frames[caller].returned_at is none
+    and every between in caller + 1..call { frames[between].returned_at is not none }
+}
+
+pub fn Collector.new() -> Collector {
+  claim result.object_count() == 0 and result.call_count() == 1 and result.current == top_level
+
+  frames: List<Frame> = [Frame { caller: top_level }]
+  Collector { groups: DisjointSets(), ties: [], frames, current: top_level }
+}
+
+pub fn Collector.object_count(self) -> Size { @ties.size }
+
+// The top level counts as a call.
+pub fn Collector.call_count(self) -> Size { @frames.size }
+
+pub fn Collector.caller(self) -> Call { @frames[@current].caller }
+
+pub fn Collector.returned_at(self, call: Call) -> Step? { @frames[call].returned_at }
+
+pub spec fn Collector.is_running(self, call: Int) -> Bool {
+  0 <= call < @frames.size and @frames[call].returned_at is none
+}
+
+pub spec fn Collector.group(self, object: Int) -> Int { @groups.leader(object) }
+
+// The call that the object's group is tied to.
+pub spec fn Collector.tie(self, object: Int) -> Int { @ties.get(@group(object)) else top_level }
+
+// Says whether the object has been allocated and not yet freed.
+pub spec fn Collector.holds(self, object: Int) -> Bool {
+  0 <= object < @object_count() and @is_running(@tie(object))
+}
+
+spec fn has_same_groups(now: Collector, before: Collector) -> Bool {
+  every object in 0..before.object_count() { now.group(object) == before.group(object) }
+}
+
+spec fn has_same_ties(now: Collector, before: Collector) -> Bool {
+  every object in 0..before.object_count() { now.tie(object) == before.tie(object) }
+}
+
+spec fn has_same_calls(now: Collector, before: Collector) -> Bool {
+  now.frames == before.frames and now.current == before.current
+}
+
+// Makes an object in a group of its own, tied to the current call.
+pub fn Collector.allocate(edit self) -> Object {
+  claim result == old @object_count() and @object_count() == result + 1
+  claim @group(result) == result and @tie(result) == @current
+  claim has_same_groups(self, old self) and has_same_ties(self, old self)
+  claim has_same_calls(self, old self)
+
+  @ties.push(@current)
+  @groups.add()
+}
+
+// Merges two objects' groups. Returns false if they were in one group already.
+pub fn Collector.merge(edit self, first: Object, second: Object) -> Bool {
+  proved require @holds(first) and @holds(second)
+  claim result == ((old self).group(first) != (old self).group(second))
+  claim @object_count() == old @object_count() and has_same_calls(self, old self)
+
+  // The merged group takes the older of the two frames, and no other group changes.
+  claim every object in 0..@object_count() {
+    before = old self
+    group = before.group(object)
+    if group == before.group(first) or group == before.group(second) {
+      @group(object) == min(before.group(first), before.group(second))
+        and @tie(object) == min(before.tie(first), before.tie(second))
+    } else {
+      @group(object) == group and @tie(object) == before.tie(object)
+    }
+  }
+
+  first_leader = @groups.find(first)
+  second_leader = @groups.find(second)
+  if first_leader == second_leader { return false }
+
+  leader = @groups.merge(first_leader, second_leader)
+  @ties[leader] = min(@ties[first_leader], @ties[second_leader])
+  true
+}
+
+pub fn Collector.enter_call(edit self) {
+  claim @current == old @call_count() and @call_count() == @current + 1
+  claim @caller() == old @current
+  claim every call in 0..@current { @returned_at(call) == (old self).returned_at(call) }
+  claim @object_count() == old @object_count()
+  claim has_same_groups(self, old self) and has_same_ties(self, old self)
+
+  @frames.push(Frame { caller: @current })
+  @current = @frames.size - 1
+}
+
+// Returns from the current call, which frees every group that's still tied to it.
+pub fn Collector.leave_call(edit self, returned: Object?, now: Step) {
+  require @current != top_level
+  proved require if returned is some(object) { @holds(object) }
+  claim @current == old @caller() and @call_count() == old @call_count()
+  claim every call in 0..@call_count() {
+    @returned_at(call)
+      == if call == old @current { some(now) } else { (old self).returned_at(call) }
+  }
+
+  claim @object_count() == old @object_count() and has_same_groups(self, old self)
+
+  // Returning an object ties its group to the caller, unless it has an older call already.
+  claim every object in 0..@object_count() {
+    before = (old self).tie(object)
+    is_returned = returned is some(value) and @group(object) == @group(value)
+    @tie(object) == if is_returned { min(before, @current) } else { before }
+  }
+
+  caller = @caller()
+  if returned is some(object) {
+    leader = @groups.find(object)
+    @ties[leader] = min(@ties[leader], caller)
+  }
+
+  @frames[@current].returned_at = now
+  @current = caller
+}
+
+// Returns the step that freed the object, or none if it hasn't been freed.
+pub fn Collector.freed_at(edit self, object: Object) -> Step? {
+  require object < @object_count()
+  claim result == @returned_at(@tie(object)) and (result is none) == @holds(object)
+  claim @object_count() == old @object_count() and has_same_calls(self, old self)
+  claim has_same_groups(self, old self) and has_same_ties(self, old self)
+
+  leader = @groups.find(object)
+  @returned_at(@ties[leader])
+}

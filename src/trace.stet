@@ -6,6 +6,9 @@ pub type Name = Size
 // A variable, or none for `null`.
 pub type Operand = Name?
 
+// The one variable that every call sees. Its object's fields are the program's global variables.
+pub const global: Name = 0
+
 pub type Amount = Int where it >= 0  // in bytes
 
 pub data Write { holder: Name, field: Name, value: Operand }
@@ -25,12 +28,17 @@ pub table SyntaxError | message: Str {
   no_function         | "expected a function after `call`"
   no_equals           | "expected `=`"
   bad_size            | "expected a size in bytes, from 0 to 9223372036854775807"
+  sets_global         | "`global` can't be set or be a parameter, but its fields can be written"
   extra_text          | "expected the end of the line"
 }
 
-pub type Names { numbers: Map<List<u8>, ()> = Map() }
+pub type Names { numbers: Map<List<u8>, ()> }
 
-pub fn Names.new() -> Names { Names {} }
+pub fn Names.new() -> Names {
+  var names = Names { numbers: Map() }
+  _ = names.number("global")
+  names
+}
 
 fn Names.number(edit self, word: [u8]) -> Name { @numbers.position_or_insert(word, ()) }
 
@@ -93,6 +101,7 @@ fn parse_statement(edit scanner: Scanner, edit names: Names) -> Statement {
     return :store(Write { holder: target, field, value: operand(source, edit names) })
   }
 
+  if target == global { fail SyntaxError.sets_global }
   if source == "call" { return parse_call(edit scanner, edit names, target) }
   if source == "new" {
     bytes = scanner.word().parse_digits(10) else fail SyntaxError.bad_size
@@ -121,6 +130,7 @@ fn parse_call(edit scanner: Scanner, edit names: Names, destination: Name?) -> S
   var arguments = List<Argument>()
   while not scanner.is_done() {
     parameter = variable(scanner.word(), edit names)
+    if parameter == global { fail SyntaxError.sets_global }
     value = if scanner.eat('=') { operand(scanner.word(), edit names) } else { some(parameter) }
     arguments.push(Argument { parameter, value })
   }

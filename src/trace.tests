@@ -42,6 +42,12 @@ test "a size is any Int that isn't negative" {
   expect parsed("a = new " + each("", "-1", "8k", "9223372036854775808")) fails :bad_size
 }
 
+test "`global` is read and written through, but never set" {
+  expect parsed("global.f = a") == :store(Write { holder: global, field: f, value: a })
+  expect parsed("a = global.f") == :load(a, global, f)
+  expect parsed(each("global = a", "global = new 8", "call f global")) fails :sets_global
+}
+
 test "mistakes" {
   expect parsed(
     each("= a", "a =", "null = a", "a.f = new 8", "call f a=", "call f a, b", "é = a")

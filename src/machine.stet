@@ -1,0 +1,104 @@
+// Runs a trace's statements. It keeps the variables and fields, and tells the collector about each
+// allocation, write, call and return.
+import ./collector { Collector, Object, Step, top_level }
+import ./scopes { Scopes }
+import ./trace { Amount, Argument, Name, Operand, Statement, Write, global }
+
+pub type RunError =
+  | unknown_variable(Name)
+  | null_holder(Name)
+  | repeated_parameter(Name)
+  | return_outside_call
+  | too_many_bytes
+
+// The object behind `global`. It has no bytes, and belongs to the top level.
+const global_object: Object = 0
+
+data Allocation { bytes: Amount, born: Step }
+
+// A call that's running. What it returns goes into its caller's variable `destination`.
+data Frame { function: Name, destination: Name? }
+
+pub type Machine {
+  collector: Collector,
+  scopes: Scopes,
+  fields: Map<(Object, Name), Object> = Map(),  // A null field has no entry.
+  stack: List<Frame> = [],
+  allocations: List<Allocation> = [],  // by object
+  allocated: Amount = 0,
+  now: Step = 0,
+}
+
+pub fn Machine.new() -> Machine {
+  var machine = Machine { collector: Collector(), scopes: Scopes() }
+  machine.allocate(global, 0)
+  machine
+}
+
+pub fn Machine.run(edit self, statement: Statement) {
+  @now += 1
+  match statement {
+    :allocate(variable, bytes) => {
+      @allocated = @allocated.checked_add(bytes) else fail RunError.too_many_bytes
+      @allocate(variable, bytes)
+    }
+    :assign(variable, value) => @set(variable, @evaluate(value))
+    :load(variable, holder, field) => @set(variable, @fields.get((@dereference(holder), field)))
+    :store(write) => @store(write)
+    :call(function, arguments, destination) => @call(Frame { function, destination }, arguments)
+    :leave(value) => @leave(value)
+  }
+}
+
+fn Machine.evaluate(self, operand: Operand) -> Object? {
+  name = try operand
+  if name == global { return global_object }
+  position = @scopes.find(@collector.current, name) else fail RunError.unknown_variable(name)
+  @scopes.variables[position].object
+}
+
+fn Machine.dereference(self, holder: Name) -> Object {
+  @evaluate(holder) else fail RunError.null_holder(holder)
+}
+
+fn Machine.set(edit self, variable: Name, object: Object?) {
+  _ = @scopes.set(@collector.current, variable, object)
+}
+
+fn Machine.allocate(edit self, variable: Name, bytes: Amount) {
+  @allocations.push(Allocation { bytes, born: @now })
+  object = @collector.allocate()
+  @set(variable, object)
+}
+
+fn Machine.store(edit self, write: Write) {
+  holder = @dereference(write.holder)
+  target = @evaluate(write.value) else {
+    @fields.swap_remove((holder, write.field))
+    return
+  }
+
+  _ = @collector.merge(holder, target)
+  @fields.put((holder, write.field), target)
+}
+
+fn Machine.call(edit self, frame: Frame, arguments: [Argument]) {
+  values = arguments.map(argument => @evaluate(argument.value))
+  @collector.enter_call()
+  @stack.push(frame)
+  for index, argument in arguments {
+    if @scopes.find(@collector.current, argument.parameter) is not none {
+      fail RunError.repeated_parameter(argument.parameter)
+    }
+
+    @set(argument.parameter, values[index])
+  }
+}
+
+fn Machine.leave(edit self, value: Operand) {
+  frame = @stack.pop() else fail RunError.return_outside_call
+  returned = @evaluate(value)
+  while @scopes.pop(@collector.current) is not none {}
+  @collector.leave_call(returned, @now)
+  if frame.destination is some(variable) { @set(variable, returned) }
+}

@@ -1,0 +1,63 @@
+import ./trace
+
+// Runs statements that are separated by semicolons.
+fn run_all(statements: Str) -> Machine {
+  var machine = Machine(), names = trace.Names()
+  for line in statements.split(';') {
+    if trace.parse(line, edit names) is some(statement) { machine.run(statement) }
+  }
+
+  machine
+}
+
+// Returns the step that freed each of the trace's objects, or 0 for one that's still held.
+fn freeing_steps(statements: Str) -> List<Int> {
+  var machine = run_all(statements), steps = List<Int>()
+  for object in 1..machine.allocations.size {
+    steps.push(machine.collector.freed_at(object) else 0)
+  }
+
+  steps
+}
+
+test "a write contaminates in both directions, and clearing it doesn't undo that" {
+  expect freeing_steps("call f; a = new 1; call g a; b = new 1; return; return") == [6, 5]
+  write = each("a.x = b", "b.x = a")
+  expect freeing_steps("call f; a = new 1; call g a; b = new 1; {write}; return; return") == [7, 7]
+  expect freeing_steps("a = new 1; call g a; b = new 1; a.x = b; a.x = null; return") == [0, 0]
+}
+
+test "a returned object goes to the caller, even if the caller ignores it" {
+  call = each("call g", "a = call g")
+  expect freeing_steps("call f; {call}; b = new 1; return b; return") == [5]
+  expect freeing_steps("call f; a = call g; b = new 1; return b; return a") == [0]
+}
+
+test "what's linked to `global` is never freed" {
+  expect freeing_steps("call f; a = new 1; b = new 1; global.x = a; return") == [0, 5]
+}
+
+test "a field gives back what was written, and is null until then" {
+  expect freeing_steps("a = new 1; a.x = a; call f a; b = a.x; c = new 1; b.y = c; return")
+    == [0, 0]
+  expect run_all("a = new 1; b = a.x; b.y = a") fails :null_holder(_)
+  expect run_all("a = new 1; a.x = a; a.x = null; b = a.x; c = b.x") fails :null_holder(_)
+}
+
+test "arguments are all read before any parameter is set" {
+  expect run_all("a = new 1; b = null; call f a=b b=a; b.x = b").now == 4
+  expect run_all("a = new 1; b = null; call f a=b b=a; a.x = a") fails :null_holder(_)
+}
+
+test "a bare return sets the destination to null" {
+  expect run_all("a = new 1; a = call f; return; a.x = a") fails :null_holder(_)
+}
+
+test "mistakes" {
+  expect run_all(
+    each("a = b", "a = new 1; call f; b = a", "call f; a = new 1; return; b = a")
+  ) fails :unknown_variable(_)
+  expect run_all("a = new 1; call f a a") fails :repeated_parameter(_)
+  expect run_all(each("return", "call f; return; return")) fails :return_outside_call
+  expect run_all("a = new 9223372036854775807; a = new 1") fails :too_many_bytes
+}

@@ -1,6 +1,8 @@
 // Runs a trace's statements. It keeps the variables and fields, and tells the collector about each
 // allocation, write, call and return.
 import ./collector { Collector, Object, Step, top_level }
+import ./history { History, Lifetime }
+import ./reachability { Fields, death_steps }
 import ./scopes { Scopes }
 import ./trace { Amount, Argument, Name, Operand, Statement, Write, global }
 
@@ -22,9 +24,10 @@ data Frame { function: Name, destination: Name? }
 pub type Machine {
   collector: Collector,
   scopes: Scopes,
-  fields: Map<(Object, Name), Object> = Map(),  // A null field has no entry.
+  fields: Fields = Map(),  // A null field has no entry.
   stack: List<Frame> = [],
   allocations: List<Allocation> = [],  // by object
+  stamps: List<Step> = [],             // by object, the last step at which it lost a reference
   allocated: Amount = 0,
   now: Step = 0,
 }
@@ -50,6 +53,28 @@ pub fn Machine.run(edit self, statement: Statement) {
   }
 }
 
+// Ends the trace. Any calls that haven't returned are taken to be still running.
+pub fn Machine.finish(take self) -> History {
+  after_end = @now + 1
+  for variable in @scopes.variables {
+    if variable.object is some(object) { @stamps[object] = after_end }
+  }
+
+  deaths = death_steps(replace(edit @stamps, []), @fields)
+  var lifetimes = List<Lifetime>()
+  for object, allocation in @allocations {
+    freed = @collector.freed_at(object) else after_end
+    lifetimes.push(Lifetime {
+      bytes: allocation.bytes,
+      born: allocation.born,
+      died: deaths[object],
+      freed,
+    })
+  }
+
+  History { steps: @now, lifetimes }
+}
+
 fn Machine.evaluate(self, operand: Operand) -> Object? {
   name = try operand
   if name == global { return global_object }
@@ -61,25 +86,33 @@ fn Machine.dereference(self, holder: Name) -> Object {
   @evaluate(holder) else fail RunError.null_holder(holder)
 }
 
+// Call this with whatever a variable or a field has just stopped holding.
+fn Machine.release(edit self, lost: Object?) {
+  if lost is some(object) { @stamps[object] = @now }
+}
+
 fn Machine.set(edit self, variable: Name, object: Object?) {
-  _ = @scopes.set(@collector.current, variable, object)
+  lost = @scopes.set(@collector.current, variable, object)
+  @release(lost)
 }
 
 fn Machine.allocate(edit self, variable: Name, bytes: Amount) {
   @allocations.push(Allocation { bytes, born: @now })
+  @stamps.push(@now)
   object = @collector.allocate()
   @set(variable, object)
 }
 
 fn Machine.store(edit self, write: Write) {
   holder = @dereference(write.holder)
-  target = @evaluate(write.value) else {
+  lost = if @evaluate(write.value) is some(target) {
+    _ = @collector.merge(holder, target)
+    @fields.put((holder, write.field), target)
+  } else {
     @fields.swap_remove((holder, write.field))
-    return
   }
 
-  _ = @collector.merge(holder, target)
-  @fields.put((holder, write.field), target)
+  @release(lost)
 }
 
 fn Machine.call(edit self, frame: Frame, arguments: [Argument]) {
@@ -98,7 +131,7 @@ fn Machine.call(edit self, frame: Frame, arguments: [Argument]) {
 fn Machine.leave(edit self, value: Operand) {
   frame = @stack.pop() else fail RunError.return_outside_call
   returned = @evaluate(value)
-  while @scopes.pop(@collector.current) is not none {}
+  while @scopes.pop(@collector.current) is some(variable) { @release(variable.object) }
   @collector.leave_call(returned, @now)
   if frame.destination is some(variable) { @set(variable, returned) }
 }

@@ -1,3 +1,4 @@
+import ./model
 import ./trace
 
 // Runs statements that are separated by semicolons.
@@ -12,12 +13,12 @@ fn run_all(statements: Str) -> Machine {
 
 // Returns the step that freed each of the trace's objects, or 0 for one that's still held.
 fn freeing_steps(statements: Str) -> List<Int> {
-  var machine = run_all(statements), steps = List<Int>()
-  for object in 1..machine.allocations.size {
-    steps.push(machine.collector.freed_at(object) else 0)
-  }
+  history = run_all(statements).finish()
+  history.lifetimes[1..].map(life => if life.freed > history.steps { 0 } else { life.freed })
+}
 
-  steps
+fn death_steps_in(statements: Str) -> List<Int> {
+  run_all(statements).finish().lifetimes[1..].map(life => life.died)
 }
 
 test "a write contaminates in both directions, and clearing it doesn't undo that" {
@@ -60,4 +61,22 @@ test "mistakes" {
   expect run_all("a = new 1; call f a a") fails :repeated_parameter(_)
   expect run_all(each("return", "call f; return; return")) fails :return_outside_call
   expect run_all("a = new 9223372036854775807; a = new 1") fails :too_many_bytes
+}
+
+test "an object dies when its last path from a variable goes" {
+  expect death_steps_in("a = new 1; a = new 1; a = a") == [2, 4]
+  expect death_steps_in("a = new 1; b = new 1; a.x = b; b.x = a; b = null; a = null") == [6, 6]
+  expect death_steps_in("a = new 1; b = new 1; a.x = b; b = null; a.x = null; a = null") == [6, 5]
+  expect death_steps_in("call f; a = new 1; return a; b = call f; a = new 1; return a") == [3, 7]
+}
+
+test "every object dies and is freed when the model says" (seed: u64, length: u8) {
+  expected = model.random_run(seed, length)
+  history = run_all(expected.lines.join(";")).finish()
+  expect history.lifetimes.size == expected.objects.size
+  for index, life in history.lifetimes {
+    object = expected.objects[index]
+    expect life.died == (object.died else history.steps + 1)
+    expect life.freed == (object.freed else history.steps + 1)
+  }
 }

@@ -1,0 +1,132 @@
+// A slow, plain version of the whole replay, which calls nothing of the program's. It makes up a
+// random trace as it goes. Groups are labels, frames are depths, and it marks after every step.
+import random
+
+pub data Object {
+  bytes: Int,
+  fields: Map<Text, Int?> = Map(),
+  group: Int,
+  depth: Int,  // of the frame that its group is tied to
+  died: Int? = none,
+  freed: Int? = none,
+}
+
+data Frame { variables: Map<Text, Int?>, destination: Text? = none }
+
+pub type Model {
+  pub lines: List<Text> = [],
+  pub objects: List<Object>,
+  frames: List<Frame>,
+  rng: random.Rng,
+}
+
+pub fn random_run(seed: u64, length: Int) -> Model {
+  var model = Model {
+    objects: [Object { bytes: 0, group: 0, depth: 0 }],
+    frames: [Frame { variables: Map() }],
+    rng: random.new(seed),
+  }
+
+  while model.lines.size < length {
+    if model.act() is some(line) {
+      model.lines.push(line)
+      model.mark()
+    }
+  }
+
+  model
+}
+
+fn Model.depth(self) -> Int { @frames.size - 1 }
+
+fn Model.step(self) -> Int { @lines.size + 1 }
+
+fn Model.pick(edit self, names: [Str]) -> Text { names[@rng.below(names.size)] }
+
+fn Model.set(edit self, name: Str, object: Int?) { @frames[@depth()].variables[name] = object }
+
+// Returns the spelling and the value of an operand. Most are variables.
+fn Model.operand(edit self) -> (Text, Int?) {
+  variables = @frames[@depth()].variables.entry_list()
+  if @rng.below(20) == 0 { return ("global", 0) }
+  if variables.is_empty() or @rng.below(10) == 0 { return ("null", none) }
+  chosen = variables[@rng.below(variables.size)]
+  (chosen.key, chosen.value)
+}
+
+// Carries out a random statement and returns it, or returns none if it would be a mistake.
+fn Model.act(edit self) -> Text? {
+  variable = @pick(["a", "b", "c", "d"])
+  field = @pick(["x", "y"])
+  (first_name, first) = @operand()
+  (second_name, second) = @operand()
+  match @rng.below(16) {
+    0..=4 => {
+      bytes = @rng.below(100)
+      @objects.push(Object { bytes, group: @objects.size, depth: @depth() })
+      @set(variable, @objects.size - 1)
+      "{variable} = new {bytes}"
+    }
+    5 => {
+      @set(variable, first)
+      "{variable} = {first_name}"
+    }
+    6 => {
+      @set(variable, @objects[try first].fields.get(field) else none)
+      "{variable} = {first_name}.{field}"
+    }
+    7..=11 => {
+      holder = try first
+      @objects[holder].fields[field] = second
+      if second is some(target) { @merge(holder, target) }
+      "{first_name}.{field} = {second_name}"
+    }
+    12..=13 => {
+      destination = if @rng.below(2) == 0 { some(variable) } else { none }
+      @frames.push(Frame { variables: Map.of_pairs([("a", first), ("b", second)]), destination })
+      prefix = if destination is some(name) { "{name} = " } else { "" }
+      "{prefix}call f a={first_name} b={second_name}"
+    }
+    else => {
+      if @depth() == 0 { return none }
+      @leave(first)
+      "return {first_name}"
+    }
+  }
+}
+
+fn Model.merge(edit self, holder: Int, target: Int) {
+  groups = [@objects[holder].group, @objects[target].group]
+  depth = min(@objects[holder].depth, @objects[target].depth)
+  for edit object in @objects {
+    if groups.has(object.group) { (object.group, object.depth) = (groups[0], depth) }
+  }
+}
+
+fn Model.leave(edit self, value: Int?) {
+  (depth, step) = (@depth(), @step())
+  returned_group = value.map(object => @objects[object].group)
+  for edit object in @objects {
+    if object.freed is not none or object.depth < depth { continue }
+    if object.group == returned_group { object.depth -= 1 } else { object.freed = step }
+  }
+
+  frame = @frames.pop() else panic("there's a call to leave")
+  if frame.destination is some(name) { @set(name, value) }
+}
+
+fn Model.mark(edit self) {
+  var marked = Set<Int>(), pending: List<Int?> = [0]
+  for frame in @frames { pending.append(frame.variables.values()) }
+  while pending.pop() is some(reference) {
+    object = reference else continue
+    if marked.has(object) { continue }
+    marked.add(object)
+    pending.append(@objects[object].fields.values())
+  }
+
+  step = @lines.size
+  for index, edit object in @objects {
+    if object.died is none and not marked.has(index) { object.died = step }
+  }
+}

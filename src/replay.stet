@@ -1,0 +1,35 @@
+// Takes a trace a line at a time, and words its mistakes.
+import ./history { History }
+import ./machine { Machine, RunError }
+import ./trace { Names, SyntaxError }
+
+pub data Mistake { line: Size, message: Text }
+
+pub type Replay { names: Names, machine: Machine, line: Size = 0 }
+
+pub fn Replay.new() -> Replay { Replay { names: Names(), machine: Machine() } }
+
+// After a mistake, the replay can't go on.
+pub fn Replay.add_line(edit self, line: [u8]) {
+  @line += 1
+  parsed = trace.parse(line, edit @names) catch error {
+    fail Mistake { line: @line, message: error.message }
+  }
+
+  statement = parsed else return
+  @machine.run(statement) catch error {
+    fail Mistake { line: @line, message: explain(error, @names) }
+  }
+}
+
+pub fn Replay.finish(take self) -> History { (take @machine).finish() }
+
+fn explain(error: RunError, names: Names) -> Text {
+  match error {
+    :unknown_variable(name) => "`{names.text(name)}` hasn't been set in this call"
+    :null_holder(name) => "`{names.text(name)}` is null, so it has no fields"
+    :repeated_parameter(name) => "the parameter `{names.text(name)}` is given twice"
+    :return_outside_call => "there's no call to return from"
+    :too_many_bytes => "more than {Int.max_value()} bytes have been allocated in all"
+  }
+}

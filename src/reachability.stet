@@ -4,47 +4,30 @@
 // An object is stamped whenever it loses a reference. Nothing can write to garbage, so the fields
 // that an object has at the end are those that it died with. So an object dies at the latest stamp
 // of any object that leads to it in the final heap, including itself.
+import ./adjacency { Adjacency }
 import ./collector { Object, Step }
 import ./trace { Name }
 
 pub type Fields = Map<(Object, Name), Object>
 
-// Every field's target, grouped by the field's holder.
-type Edges { starts: List<Size>, targets: List<Object> }
-
-fn Edges.new(object_count: Size, fields: Fields) -> Edges {
-  var starts = List.filled(object_count + 1, Size(0))
-  for (holder, _), _ in fields { starts[holder] += 1 }
-  for object in 0..object_count { starts[object + 1] += starts[object] }
-
-  // Each object's range is filled from its end, which leaves `starts` at its beginning.
-  var targets = List.filled(fields.size, Object(0))
-  for (holder, _), target in fields {
-    starts[holder] -= 1
-    targets[starts[holder]] = target
-  }
-
-  Edges { starts, targets }
-}
-
-fn Edges.from(self, holder: Object) -> [Object] { @targets[@starts[holder]..@starts[holder + 1]] }
-
 // `stamps` has the last step at which each object lost a reference. For an object that a variable
 // still holds, that's the step after the trace's last.
 pub fn death_steps(take stamps: List<Step>, fields: Fields) -> List<Step> {
-  edges = Edges(stamps.size, fields)
+  targets = Adjacency(stamps.size, add => {
+    for (holder, _), target in fields { add(holder, target) }
+  })
 
   // The latest stamps spread first, so that no object's is raised twice.
   var sources = List<(Step, Object)>(), pending = List<Object>()
   for object, stamp in stamps {
-    if not edges.from(object).is_empty() { sources.push((stamp, object)) }
+    if not targets.get(object).is_empty() { sources.push((stamp, object)) }
   }
 
   sources.sort_by_int(((stamp, _)) => stamp)
   for (stamp, source) in reverse sources {
     if stamps[source] == stamp { pending.push(source) }
     while pending.pop() is some(holder) {
-      for target in edges.from(holder) {
+      for target in targets.get(holder) {
         if stamps[target] >= stamp { continue }
         stamps[target] = stamp
         pending.push(target)

@@ -1,16 +1,32 @@
 // What a finished trace did to each object. The reports are all worked out from this.
-import ./collector { Step }
-import ./trace { Amount }
+import ./collector { Object, Step }
+import ./trace { Amount, Name, Write }
 
 // Something that never happened in the trace has the step after its last.
 pub data Lifetime {
   bytes: Amount,
   born: Step,
   died: Step,  // the step that made it unreachable
+  // When the call that allocated it, and each call that it was returned to, had all returned. It
+  // would be held until then even if there were no writes.
+  orphaned: Step,
   freed: Step,
-} where born <= died <= freed
+} where born <= died <= freed, orphaned <= freed
+
+// A write as it would be in the traced program's source. At the top level it has no function.
+pub data Site { function: Name?, write: Write }
+
+// A write that merged two groups. The links of a group form a tree over its objects.
+pub data Link {
+  holder: Object,
+  target: Object,
+  line: Size,
+  site: Size,  // a position in the history's sites
+}
 
 pub data History {
   steps: Step,
   lifetimes: List<Lifetime>,  // by object. The first is the one behind `global`.
+  links: List<Link> = [],     // in the trace's order
+  sites: List<Site> = [],
 }

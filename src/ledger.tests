@@ -1,8 +1,8 @@
 test "an object's bytes are live, then kept, then freed" {
   lifetimes: List<Lifetime> = [
-    Lifetime { bytes: 10, born: 1, died: 2, freed: 4 },
-    Lifetime { bytes: 5, born: 2, died: 3, freed: 3 },
-    Lifetime { bytes: 1, born: 3, died: 5, freed: 5 },
+    Lifetime { bytes: 10, born: 1, died: 2, orphaned: 4, freed: 4 },
+    Lifetime { bytes: 5, born: 2, died: 3, orphaned: 3, freed: 3 },
+    Lifetime { bytes: 1, born: 3, died: 5, orphaned: 5, freed: 5 },
   ]
   expect balances(History { steps: 4, lifetimes }) == [
     Balance {},

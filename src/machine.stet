@@ -1,7 +1,7 @@
 // Runs a trace's statements. It keeps the variables and fields, and tells the collector about each
 // allocation, write, call and return.
-import ./collector { Collector, Object, Step, top_level }
-import ./history { History, Lifetime }
+import ./collector { Call, Collector, Object, Step, top_level }
+import ./history { History, Lifetime, Link, Site }
 import ./reachability { Fields, death_steps }
 import ./scopes { Scopes }
 import ./trace { Amount, Argument, Name, Operand, Statement, Write, global }
@@ -16,7 +16,11 @@ pub type RunError =
 // The object behind `global`. It has no bytes, and belongs to the top level.
 const global_object: Object = 0
 
-data Allocation { bytes: Amount, born: Step }
+data Allocation {
+  bytes: Amount,
+  born: Step,
+  own_call: Call,  // the last to return of its allocator and the calls that it was returned to
+}
 
 // A call that's running. What it returns goes into its caller's variable `destination`.
 data Frame { function: Name, destination: Name? }
@@ -28,6 +32,8 @@ pub type Machine {
   stack: List<Frame> = [],
   allocations: List<Allocation> = [],  // by object
   stamps: List<Step> = [],             // by object, the last step at which it lost a reference
+  links: List<Link> = [],
+  sites: Map<Site, ()> = Map(),
   allocated: Amount = 0,
   now: Step = 0,
 }
@@ -38,7 +44,7 @@ pub fn Machine.new() -> Machine {
   machine
 }
 
-pub fn Machine.run(edit self, statement: Statement) {
+pub fn Machine.run(edit self, statement: Statement, line: Size) {
   @now += 1
   match statement {
     :allocate(variable, bytes) => {
@@ -47,7 +53,7 @@ pub fn Machine.run(edit self, statement: Statement) {
     }
     :assign(variable, value) => @set(variable, @evaluate(value))
     :load(variable, holder, field) => @set(variable, @fields.get((@dereference(holder), field)))
-    :store(write) => @store(write)
+    :store(write) => @store(write, line)
     :call(function, arguments, destination) => @call(Frame { function, destination }, arguments)
     :leave(value) => @leave(value)
   }
@@ -63,16 +69,16 @@ pub fn Machine.finish(take self) -> History {
   deaths = death_steps(replace(edit @stamps, []), @fields)
   var lifetimes = List<Lifetime>()
   for object, allocation in @allocations {
-    freed = @collector.freed_at(object) else after_end
     lifetimes.push(Lifetime {
       bytes: allocation.bytes,
       born: allocation.born,
       died: deaths[object],
-      freed,
+      orphaned: @collector.returned_at(allocation.own_call) else after_end,
+      freed: @collector.freed_at(object) else after_end,
     })
   }
 
-  History { steps: @now, lifetimes }
+  History { steps: @now, lifetimes, links: replace(edit @links, []), sites: @sites.keys() }
 }
 
 fn Machine.evaluate(self, operand: Operand) -> Object? {
@@ -97,16 +103,20 @@ fn Machine.set(edit self, variable: Name, object: Object?) {
 }
 
 fn Machine.allocate(edit self, variable: Name, bytes: Amount) {
-  @allocations.push(Allocation { bytes, born: @now })
+  @allocations.push(Allocation { bytes, born: @now, own_call: @collector.current })
   @stamps.push(@now)
   object = @collector.allocate()
   @set(variable, object)
 }
 
-fn Machine.store(edit self, write: Write) {
+fn Machine.store(edit self, write: Write, line: Size) {
   holder = @dereference(write.holder)
   lost = if @evaluate(write.value) is some(target) {
-    _ = @collector.merge(holder, target)
+    if @collector.merge(holder, target) {
+      site = @sites.position_or_insert(Site { function: @stack.last()?.function, write }, ())
+      @links.push(Link { holder, target, line, site })
+    }
+
     @fields.put((holder, write.field), target)
   } else {
     @fields.swap_remove((holder, write.field))
@@ -133,5 +143,10 @@ fn Machine.leave(edit self, value: Operand) {
   returned = @evaluate(value)
   while @scopes.pop(@collector.current) is some(variable) { @release(variable.object) }
   @collector.leave_call(returned, @now)
+  if returned is some(object) {
+    edit own_call = @allocations[object].own_call
+    if @collector.returned_at(own_call) is not none { own_call = @collector.current }
+  }
+
   if frame.destination is some(variable) { @set(variable, returned) }
 }

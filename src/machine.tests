@@ -4,8 +4,8 @@ import ./trace
 // Runs statements that are separated by semicolons.
 fn run_all(statements: Str) -> Machine {
   var machine = Machine(), names = trace.Names()
-  for line in statements.split(';') {
-    if trace.parse(line, edit names) is some(statement) { machine.run(statement) }
+  for index, line in statements.split(';').list() {
+    if trace.parse(line, edit names) is some(statement) { machine.run(statement, index + 1) }
   }
 
   machine
@@ -70,6 +70,12 @@ test "an object dies when its last path from a variable goes" {
   expect death_steps_in("call f; a = new 1; return a; b = call f; a = new 1; return a") == [3, 7]
 }
 
+test "only a write that merges is a link, and the same write in the same function is one site" {
+  body = "b = new 1; a.x = b; a.y = b; return"
+  history = run_all("a = new 1; call f a; {body}; call g a; {body}; call f a; {body}").finish()
+  expect history.links.map(link => (link.line, link.site)) == [(4, 0), (9, 1), (14, 0)]
+}
+
 test "every object dies and is freed when the model says" (seed: u64, length: u8) {
   expected = model.random_run(seed, length)
   history = run_all(expected.lines.join(";")).finish()
@@ -78,5 +84,9 @@ test "every object dies and is freed when the model says" (seed: u64, length: u8
     object = expected.objects[index]
     expect life.died == (object.died else history.steps + 1)
     expect life.freed == (object.freed else history.steps + 1)
+    expect life.orphaned == (object.orphaned else history.steps + 1)
   }
+
+  expect history.links.map(link => (link.holder, link.target, link.line))
+    == expected.links.map(link => (link.holder, link.target, link.line))
 }

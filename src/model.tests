@@ -6,9 +6,18 @@ pub data Object {
   bytes: Int,
   fields: Map<Text, Int?> = Map(),
   group: Int,
-  depth: Int,  // of the frame that its group is tied to
+  depth: Int,      // of the frame that its group is tied to
+  own_depth: Int,  // of the frame that it would be tied to if there were no writes
+  orphaned: Int? = none,
   died: Int? = none,
   freed: Int? = none,
+}
+
+pub data Link {
+  holder: Size,
+  target: Size,
+  line: Size,
+  kept: Map<Int, Int> = Map(),  // by step, the bytes that were charged to it
 }
 
 data Frame { variables: Map<Text, Int?>, destination: Text? = none }
@@ -16,13 +25,15 @@ data Frame { variables: Map<Text, Int?>, destination: Text? = none }
 pub type Model {
   pub lines: List<Text> = [],
   pub objects: List<Object>,
+  pub links: List<Link> = [],
+  pub own_call_waits: Int = 0,
   frames: List<Frame>,
   rng: random.Rng,
 }
 
 pub fn random_run(seed: u64, length: Int) -> Model {
   var model = Model {
-    objects: [Object { bytes: 0, group: 0, depth: 0 }],
+    objects: [Object { bytes: 0, group: 0, depth: 0, own_depth: 0 }],
     frames: [Frame { variables: Map() }],
     rng: random.new(seed),
   }
@@ -31,6 +42,7 @@ pub fn random_run(seed: u64, length: Int) -> Model {
     if model.act() is some(line) {
       model.lines.push(line)
       model.mark()
+      model.charge()
     }
   }
 
@@ -63,7 +75,7 @@ fn Model.act(edit self) -> Text? {
   match @rng.below(16) {
     0..=4 => {
       bytes = @rng.below(100)
-      @objects.push(Object { bytes, group: @objects.size, depth: @depth() })
+      @objects.push(Object { bytes, group: @objects.size, depth: @depth(), own_depth: @depth() })
       @set(variable, @objects.size - 1)
       "{variable} = new {bytes}"
     }
@@ -97,6 +109,7 @@ fn Model.act(edit self) -> Text? {
 
 fn Model.merge(edit self, holder: Int, target: Int) {
   groups = [@objects[holder].group, @objects[target].group]
+  if groups[0] != groups[1] { @links.push(Link { holder, target, line: @step() }) }
   depth = min(@objects[holder].depth, @objects[target].depth)
   for edit object in @objects {
     if groups.has(object.group) { (object.group, object.depth) = (groups[0], depth) }
@@ -109,6 +122,14 @@ fn Model.leave(edit self, value: Int?) {
   for edit object in @objects {
     if object.freed is not none or object.depth < depth { continue }
     if object.group == returned_group { object.depth -= 1 } else { object.freed = step }
+  }
+
+  for index, edit object in @objects {
+    if index == value and (object.orphaned is not none or object.own_depth == depth) {
+      (object.own_depth, object.orphaned) = (depth - 1, none)
+    } else if object.orphaned is none and object.own_depth == depth {
+      object.orphaned = step
+    }
   }
 
   frame = @frames.pop() else panic("there's a call to leave")
@@ -129,4 +150,40 @@ fn Model.mark(edit self) {
   for index, edit object in @objects {
     if object.died is none and not marked.has(index) { object.died = step }
   }
+}
+
+fn Object.is_stranded(self) -> Bool { @died is not none and @orphaned is not none }
+
+// Charges one step's wait for each object that's dead and not yet freed.
+fn Model.charge(edit self) {
+  var charged = Set<Int>()
+  for index in 0..@objects.size {
+    object = @objects[index]
+    if object.died is none or object.freed is not none or charged.has(index) { continue }
+    if not object.is_stranded() {
+      @own_call_waits += object.bytes
+      continue
+    }
+
+    clump = @clump_of(index)
+    charged.add_all(clump)
+    bytes = clump.keys().sum(member => @objects[member].bytes)
+    earliest = @links.find_where(link => clump.has(link.holder) != clump.has(link.target))
+      else panic("something holds an object that isn't freed")
+    @links[earliest].kept.get_or_insert(@lines.size, 0) += bytes
+  }
+}
+
+fn Model.clump_of(self, start: Int) -> Set<Int> {
+  var clump = Set.of([start]), size = 0
+  while clump.size > size {
+    size = clump.size
+    for link in @links {
+      for (from, to) in [(link.holder, link.target), (link.target, link.holder)] {
+        if clump.has(from) and @objects[to].is_stranded() { clump.add(to) }
+      }
+    }
+  }
+
+  clump
 }

@@ -17,7 +17,7 @@ pub fn Replay.add_line(edit self, line: [u8]) {
   }
 
   statement = parsed else return
-  @machine.run(statement) catch error {
+  @machine.run(statement, @line) catch error {
     fail Mistake { line: @line, message: explain(error, @names) }
   }
 }

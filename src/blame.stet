@@ -1,0 +1,145 @@
+// Charges the time that garbage waits to the writes that made it wait.
+//
+// An object has a reason to stay while it's reachable or its own call is running. After that it's
+// stranded, and only links can be holding it. Stranded objects that are linked to each other form a
+// clump. At each step, a clump's bytes are charged to the earliest link that ties it to an object
+// with a reason to stay. A clump with no such link is a whole group, and has been freed.
+//
+// Objects are only ever added to clumps, so one pass over them in the order that they were stranded
+// does it all, with union-find for the clumps and a heap of each one's links.
+import ./adjacency { Adjacency }
+import ./collector { Object, Step }
+import ./disjoint_sets { DisjointSets }
+import ./history { History, Lifetime, Link }
+import ./skew_heaps { SkewHeaps }
+
+pub data Cost {
+  byte_steps: i128 = 0,  // the bytes that were kept, added up over every step
+  most_bytes: Int = 0,   // the most that were kept at once
+  steps: Int = 0,        // the steps after which any were kept
+}
+
+pub data Blame {
+  own_calls: i128,    // the byte-steps that garbage waited for its own call, which no write caused
+  writes: i128,       // the byte-steps that it waited after that
+  costs: List<Cost>,  // by link. Their byte-steps add up to `writes`.
+}
+
+// Adds up a cost as the bytes that are charged to it come and go.
+type Meter { cost: Cost = Cost {}, bytes: Int = 0, since: Step = 0 }
+
+fn Meter.change(edit self, bytes: Int, now: Step) {
+  // Bytes that come and go within one step were never kept.
+  if now > @since and @bytes > 0 {
+    @cost.byte_steps += i128(@bytes) * (now - @since)
+    @cost.most_bytes = max(@cost.most_bytes, @bytes)
+    @cost.steps += now - @since
+  }
+
+  @bytes += bytes
+  @since = now
+}
+
+data Clump {
+  bytes: Int = 0,
+  // The top of the heap of its links. This one leads out of the clump, but others may no longer.
+  earliest_link: Size? = none,
+}
+
+type Sweep {
+  links: [Link],
+  is_stranded: List<Bool>,  // by object
+  members: DisjointSets,
+  clumps: List<Clump>,  // by leader
+  heaps: SkewHeaps,
+  meters: List<Meter>,  // by link
+}
+
+pub fn assign(history: History) -> Blame {
+  var own_calls: i128 = 0, writes: i128 = 0
+  for life in history.lifetimes {
+    own_calls += i128(life.bytes) * (stranded_at(life) - life.died)
+    writes += i128(life.bytes) * (life.freed - stranded_at(life))
+  }
+
+  // The sweep never reads when anything was freed, so this checks it against the collector.
+  costs = sweep_costs(history)
+  if costs.sum(cost => cost.byte_steps) != writes { panic("a wait wasn't charged exactly once") }
+
+  Blame { own_calls, writes, costs }
+}
+
+fn stranded_at(life: Lifetime) -> Step { max(life.died, life.orphaned) }
+
+fn sweep_costs(history: History) -> List<Cost> {
+  links_of = Adjacency(history.lifetimes.size, add => {
+    for number, link in history.links {
+      add(link.holder, number)
+      add(link.target, number)
+    }
+  })
+
+  var strandings = List<(Step, Object)>()
+  for object, life in history.lifetimes {
+    if not links_of.get(object).is_empty() { strandings.push((stranded_at(life), object)) }
+  }
+
+  strandings.sort_by_int(((step, _)) => step)
+  var sweep = Sweep(history.lifetimes.size, history.links)
+  for (step, object) in strandings {
+    sweep.strand(object, history.lifetimes[object].bytes, links_of.get(object), step)
+  }
+
+  sweep.meters.map(meter => meter.cost)
+}
+
+fn Sweep.new(object_count: Size, links: [Link]) -> Sweep {
+  var members = DisjointSets()
+  for _ in 0..object_count { _ = members.add() }
+
+  Sweep {
+    links,
+    is_stranded: List.filled(object_count, false),
+    members,
+    clumps: List.filled(object_count, Clump {}),
+    heaps: SkewHeaps(links.size),
+    meters: List.filled(links.size, Meter {}),
+  }
+}
+
+// Makes one clump of the object and the clumps that it's linked to, and moves their charges.
+fn Sweep.strand(edit self, object: Object, bytes: Int, own_links: [Size], now: Step) {
+  var clump = Clump { bytes }, leader = @members.find(object)
+  for number in own_links {
+    link = @links[number]
+    neighbor = if link.holder == object { link.target } else { link.holder }
+    if not @is_stranded[neighbor] {
+      clump.earliest_link = @heaps.merge(clump.earliest_link, number)
+      continue
+    }
+
+    // Links form a tree, so no two of them lead to the same clump.
+    other_leader = @members.find(neighbor)
+    other = @clumps[other_leader]
+    clump.bytes += other.bytes
+    @charge(other.earliest_link, -other.bytes, now)
+    clump.earliest_link = @heaps.merge(clump.earliest_link, other.earliest_link)
+    leader = @members.merge(leader, other_leader)
+  }
+
+  @is_stranded[object] = true
+  while clump.earliest_link is some(number) and @is_inside_clump(@links[number]) {
+    clump.earliest_link = @heaps.pop(number)
+  }
+
+  @charge(clump.earliest_link, clump.bytes, now)
+  @clumps[leader] = clump
+}
+
+fn Sweep.is_inside_clump(self, link: Link) -> Bool {
+  @is_stranded[link.holder] and @is_stranded[link.target]
+}
+
+fn Sweep.charge(edit self, link: Size?, bytes: Int, now: Step) {
+  if link is some(number) { @meters[number].change(bytes, now) }
+}

@@ -1,0 +1,91 @@
+import ./model
+import ./replay { Replay }
+
+fn history_of(lines: [Text]) -> History {
+  var replay = Replay()
+  for line in lines { replay.add_line(line) }
+  replay.finish()
+}
+
+// Returns the line and the byte-steps of each link.
+fn charges(text: Str) -> List<(Int, i128)> {
+  history = history_of(text.lines().map(line => "{line}"))
+  costs = assign(history).costs
+  List.filled_by(costs.size, number => (Int(history.links[number].line), costs[number].byte_steps))
+}
+
+test "garbage that waits only for its own call is no write's fault" {
+  blame = assign(history_of(["call f", "a = new 10", "a = null", "a = null", "return"]))
+  expect blame == Blame { own_calls: 20, writes: 0, costs: [] }
+}
+
+test "a dead structure is charged to the write that ties it down, and not to those inside it" {
+  expect charges("""
+    call handle
+      request = new 10
+      body = new 100
+      request.body = body
+      global.last = request
+    return
+    global.last = null
+    a = null
+    """)
+    == [(4, 0), (5, 220)]
+}
+
+test "scratch that points at a result is charged to that write, and not to the result's" {
+  expect charges("""
+    call build
+      result = new 1
+      scratch = new 100
+      scratch.owner = result
+      global.result = result
+    return
+    """)
+    == [(4, 100), (5, 0)]
+}
+
+test "a write within one call is charged when a return drags its garbage along" {
+  expect charges("""
+    call outer
+      call inner
+        result = new 1
+        scratch = new 100
+        scratch.owner = result
+      return result
+      a = null
+    return
+    """)
+    == [(5, 200)]
+}
+
+test "of two writes that hold the same garbage, the earlier pays while its object stays" {
+  expect charges("""
+    call outer
+      near = new 1
+      call inner near
+        scratch = new 100
+        scratch.near = near
+        scratch.far = global
+      return
+      a = null
+    return
+    """)
+    == [(5, 200), (6, 101)]
+}
+
+test "a cost can pass what an Int holds" {
+  expect charges("call f\na = new {Int.max_value()}\na.x = global\nreturn\na = null\na = null")
+    == [(3, i128(Int.max_value()) * 3)]
+}
+
+test "each write costs what the model says" (seed: u64, length: u8) {
+  expected = model.random_run(seed, length)
+  blame = assign(history_of(expected.lines))
+  expect blame.own_calls == expected.own_call_waits
+  expect blame.costs == expected.links.map(link => Cost {
+    byte_steps: link.kept.values().sum(),
+    most_bytes: link.kept.values().max() else 0,
+    steps: link.kept.count((_, bytes) => bytes > 0),
+  })
+}

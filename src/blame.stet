@@ -69,6 +69,23 @@ pub fn assign(history: History) -> Blame {
   Blame { own_calls, writes, costs }
 }
 
+// Returns the positions of the costs that aren't zero, dearest first. A tie goes to the earlier.
+pub fn rank(costs: [Cost]) -> List<Size> {
+  claim every position in result { position < costs.size }
+  claim every position, cost in costs { result.has(position) == (cost.byte_steps > 0) }
+  claim every at in 1..result.size {
+    costs[result[at - 1]].byte_steps >= costs[result[at]].byte_steps
+  }
+
+  var ranking = List<Size>()
+  for position, cost in costs {
+    if cost.byte_steps > 0 { ranking.push(position) }
+  }
+
+  ranking.sort_by(position => -costs[position].byte_steps)
+  ranking
+}
+
 fn stranded_at(life: Lifetime) -> Step { max(life.died, life.orphaned) }
 
 fn sweep_costs(history: History) -> List<Cost> {

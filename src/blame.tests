@@ -4,7 +4,7 @@ import ./replay { Replay }
 fn history_of(lines: [Text]) -> History {
   var replay = Replay()
   for line in lines { replay.add_line(line) }
-  replay.finish()
+  replay.finish().0
 }
 
 // Returns the line and the byte-steps of each link.
@@ -88,4 +88,9 @@ test "each write costs what the model says" (seed: u64, length: u8) {
     most_bytes: link.kept.values().max() else 0,
     steps: link.kept.count((_, bytes) => bytes > 0),
   })
+}
+
+test "the dearest comes first, ties stay in order, and what cost nothing is left out" {
+  expect rank([5, 0, 9, 5, 1].map(byte_steps => Cost { byte_steps })) == [2, 0, 3, 4]
+  expect rank([]).is_empty()
 }

@@ -1,18 +1,22 @@
-// gba [TRACE]
+// gba [--top N] [TRACE]
 //
 // Replays a trace under contaminated collection, and reports what that kept needlessly.
 import cli
 import io
 import system
+import ./blame
 import ./ledger
 import ./replay { Mistake, Replay }
 import ./report
 
-// Replays a trace of calls, returns, allocations and writes under contaminated collection, and
-// compares the result with true reachability.
+// Replays a trace of calls, returns, allocations and writes under contaminated collection,
+// compares the result with true reachability, and ranks the writes that kept the most garbage.
 data Options {
   trace: cli.FileOrDash?,  // the trace to replay, or else standard input
+  top: Top = 10,           // how many writes to list
 }
+
+type Top = Int where it >= 1
 
 Options is cli.Cli { trace as "TRACE" }
 
@@ -20,6 +24,13 @@ fn read_trace(options: Options) -> Replay {
   var replay = Replay()
   io.reader_or_stdin(options.trace?.path()).each_line(line => replay.add_line(line))
   replay
+}
+
+fn print_report(take replay: Replay, options: Options, add: fn([u8]) fails io.Error) {
+  (history, names) = replay.finish()
+  add(report.summary(history, ledger.balances(history)))
+  add("\n")
+  add(report.culprits(history, names, blame.assign(history), options.top))
 }
 
 fn report_error(exit_code: u8, message: Str) -> u8 {
@@ -35,9 +46,7 @@ fn main() -> u8 {
     }
   }
 
-  history = replay.finish()
-  balances = ledger.balances(history)
-  io.with_stdout(add => add(report.summary(history, balances))) catch error {
+  io.with_stdout(add => print_report(replay, options, add)) catch error {
     return report_error(3, "the output is incomplete: {error}")
   }
 

@@ -31,6 +31,14 @@ test "the report on a small trace, from a file or from standard input" with scen
       exact collection  1,100  after step 4
       contaminated      1,600  after step 8  1.45x as much
 
+    Garbage waited, in byte-steps
+      for its own call to return      0    0.0%
+      because of writes           4,000  100.0%
+
+    Writes that kept the most bytes waiting longest
+      byte-steps   share  most bytes  steps  line  in      write
+           4,000  100.0%       1,000      4     5  handle  request.cache = cache
+
     """
   with_tool(() => {
     expect run_command("leak") == CommandResult { stdout }
@@ -39,10 +47,47 @@ test "the report on a small trace, from a file or from standard input" with scen
   })
 }
 
+// Three calls each leave something in a global variable, which is later overwritten.
+const three_leaks = """
+  call keep
+    a = new 100
+    global.last = a
+  return
+  # A comment is a line, but not a step.
+  call keep
+    a = new 700
+    global.last = a
+  return
+  call other
+    b = new 5
+    global.last = b
+  return
+  global.last = null
+  """
+
+// Returns the lines of the report that follow the ranking's title.
+fn ranking(arguments: Str, input: Str) -> List<Text> {
+  (_, some(rest)) = run_command(arguments, input: input).stdout.cut_text("longest\n") else return []
+  rest.lines().map(line => "{line}")
+}
+
+test "the writes are ranked by cost, and --top cuts the list short" with scenarios {
+  with_tool(() => {
+    expect ranking("--top 3", three_leaks) == [
+      "  byte-steps  share  most bytes  steps  line  in     write",
+      "       2,100  74.9%         700      3     8  keep   global.last = a",
+      "         700  25.0%         100      7     3  keep   global.last = a",
+      "           5   0.2%           5      1    12  other  global.last = b",
+    ]
+    expect ranking("--top 1", three_leaks)[2..] == ["  and 2 more"]
+  })
+}
+
 test "an empty trace has nothing to report" with scenarios {
   with_tool(() => {
     result = run_command("", input: "# nothing\n")
     expect result.exit_code == 0 and result.stdout.starts_with("0 steps, 0 objects\n")
+    expect result.stdout.ends_with("No write kept any bytes waiting.\n")
   })
 }
 
@@ -69,7 +114,7 @@ test "a missing file or a wrong option exits with 2" with scenarios {
   with_tool(() => {
     expect run_command("x")
       == CommandResult { exit_code: 2, stderr: "gba: \"x\": no such file or folder\n" }
-    expect run_command("--nonsense").exit_code == 2
+    expect run_command(each("--nonsense", "--top 0")).exit_code == 2
     expect run_command("--help").stdout.contains("usage")
   })
 }
@@ -83,8 +128,7 @@ test "a damaged trace is replayed or refused" (position: u16, new_byte: u8?) {
     replay.add_line(line) catch _ { return }
   }
 
-  history = replay.finish()
-  _ = report.summary(history, ledger.balances(history))
+  print_report(replay, Options { trace: none }, _ => {})
 }
 
 test "a reader that goes away ends the tool with 141" with scenarios {

@@ -22,7 +22,7 @@ pub fn Replay.add_line(edit self, line: [u8]) {
   }
 }
 
-pub fn Replay.finish(take self) -> History { (take @machine).finish() }
+pub fn Replay.finish(take self) -> (History, Names) { ((take @machine).finish(), take @names) }
 
 fn explain(error: RunError, names: Names) -> Text {
   match error {

@@ -1,7 +1,9 @@
 // Lays out the results as text.
 import unicode
+import ./blame { Blame, rank }
 import ./history { History }
 import ./ledger { Balance }
+import ./trace { Names }
 
 // Compares the collector with true reachability. `balances` is the history's ledger.
 pub fn summary(history: History, balances: [Balance]) -> Text {
@@ -42,6 +44,57 @@ fn peak(balances: [Balance], bytes: fn(Balance) -> Int) -> (Int, Int) {
 
   best
 }
+
+// Says what the garbage waited for, and lists up to `top` of the writes that cost the most.
+pub fn culprits(history: History, names: Names, blame: Blame, top: Int) -> Text {
+  total = blame.own_calls + blame.writes
+  waits = [
+    cells([
+      "for its own call to return",
+      with_commas(blame.own_calls),
+      percent(blame.own_calls, total),
+    ]),
+    cells(["because of writes", with_commas(blame.writes), percent(blame.writes, total)]),
+  ]
+
+  text = section("Garbage waited, in byte-steps", waits, [:left, :right, :right])
+  text + "\n" + ranked_writes(history, names, blame, top)
+}
+
+fn ranked_writes(history: History, names: Names, blame: Blame, top: Int) -> Text {
+  ranking = rank(blame.costs)
+  if ranking.is_empty() { return "No write kept any bytes waiting.\n" }
+
+  var rows = List<List<Text>>()
+  rows.push(["byte-steps", "share", "most bytes", "steps", "line", "in", "write"])
+  for position in ranking.first_items(top) {
+    (cost, link) = (blame.costs[position], history.links[position])
+    site = history.sites[link.site]
+    rows.push([
+      with_commas(cost.byte_steps),
+      percent(cost.byte_steps, blame.own_calls + blame.writes),
+      cost.most_bytes.with_commas(),
+      cost.steps.with_commas(),
+      "{link.line}",
+      if site.function is some(name) { names.text(name) } else { "(top level)" },
+      names.write_text(site.write),
+    ])
+  }
+
+  title = "Writes that kept the most bytes waiting longest"
+  text = section(title, rows, [:right, :right, :right, :right, :right])
+  if ranking.size <= top { text } else { "{text}  and {(ranking.size - top).with_commas()} more\n" }
+}
+
+fn with_commas(number: i128) -> Text {
+  require number >= 0
+
+  if number < 1000 { return "{number}" }
+  "{with_commas(number / 1000)},{Int(number % 1000).zero_pad(3)}"
+}
+
+expect with_commas(999) == "999" and with_commas(1000) == "1,000"
+expect with_commas(i128(Int.max_value()) * 1000 + 7) == "9,223,372,036,854,775,807,007"
 
 fn percent(share: i128, whole: i128) -> Text {
   if whole == 0 { return "" }

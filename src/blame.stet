@@ -19,10 +19,14 @@ pub data Cost {
   steps: Int = 0,        // the steps after which any were kept
 }
 
+// Whether each line of the trace has its own cost, or those from one site share one.
+pub type Grouping = line | site
+
 pub data Blame {
+  grouping: Grouping,
   own_calls: i128,    // the byte-steps that garbage waited for its own call, which no write caused
   writes: i128,       // the byte-steps that it waited after that
-  costs: List<Cost>,  // by link. Their byte-steps add up to `writes`.
+  costs: List<Cost>,  // by link or by site. Their byte-steps add up to `writes`.
 }
 
 // Adds up a cost as the bytes that are charged to it come and go.
@@ -48,14 +52,15 @@ data Clump {
 
 type Sweep {
   links: [Link],
+  grouping: Grouping,
   is_stranded: List<Bool>,  // by object
   members: DisjointSets,
   clumps: List<Clump>,  // by leader
   heaps: SkewHeaps,
-  meters: List<Meter>,  // by link
+  meters: List<Meter>,  // by link or by site
 }
 
-pub fn assign(history: History) -> Blame {
+pub fn assign(history: History, grouping: Grouping) -> Blame {
   var own_calls: i128 = 0, writes: i128 = 0
   for life in history.lifetimes {
     own_calls += i128(life.bytes) * (stranded_at(life) - life.died)
@@ -63,10 +68,10 @@ pub fn assign(history: History) -> Blame {
   }
 
   // The sweep never reads when anything was freed, so this checks it against the collector.
-  costs = sweep_costs(history)
+  costs = sweep_costs(history, grouping)
   if costs.sum(cost => cost.byte_steps) != writes { panic("a wait wasn't charged exactly once") }
 
-  Blame { own_calls, writes, costs }
+  Blame { grouping, own_calls, writes, costs }
 }
 
 // Returns the positions of the costs that aren't zero, dearest first. A tie goes to the earlier.
@@ -88,7 +93,7 @@ pub fn rank(costs: [Cost]) -> List<Size> {
 
 fn stranded_at(life: Lifetime) -> Step { max(life.died, life.orphaned) }
 
-fn sweep_costs(history: History) -> List<Cost> {
+fn sweep_costs(history: History, grouping: Grouping) -> List<Cost> {
   links_of = Adjacency(history.lifetimes.size, add => {
     for number, link in history.links {
       add(link.holder, number)
@@ -102,7 +107,7 @@ fn sweep_costs(history: History) -> List<Cost> {
   }
 
   strandings.sort_by_int(((step, _)) => step)
-  var sweep = Sweep(history.lifetimes.size, history.links)
+  var sweep = Sweep(history, grouping)
   for (step, object) in strandings {
     sweep.strand(object, history.lifetimes[object].bytes, links_of.get(object), step)
   }
@@ -110,17 +115,24 @@ fn sweep_costs(history: History) -> List<Cost> {
   sweep.meters.map(meter => meter.cost)
 }
 
-fn Sweep.new(object_count: Size, links: [Link]) -> Sweep {
+fn Sweep.new(history: History, grouping: Grouping) -> Sweep {
+  object_count = history.lifetimes.size
+  meter_count = match grouping {
+    :line => history.links.size
+    :site => history.sites.size
+  }
+
   var members = DisjointSets()
   for _ in 0..object_count { _ = members.add() }
 
   Sweep {
-    links,
+    links: history.links,
+    grouping,
     is_stranded: List.filled(object_count, false),
     members,
     clumps: List.filled(object_count, Clump {}),
-    heaps: SkewHeaps(links.size),
-    meters: List.filled(links.size, Meter {}),
+    heaps: SkewHeaps(history.links.size),
+    meters: List.filled(meter_count, Meter {}),
   }
 }
 
@@ -158,5 +170,11 @@ fn Sweep.is_inside_clump(self, link: Link) -> Bool {
 }
 
 fn Sweep.charge(edit self, link: Size?, bytes: Int, now: Step) {
-  if link is some(number) { @meters[number].change(bytes, now) }
+  number = link else return
+  meter = match @grouping {
+    :line => number
+    :site => @links[number].site
+  }
+
+  @meters[meter].change(bytes, now)
 }

@@ -10,13 +10,13 @@ fn history_of(lines: [Text]) -> History {
 // Returns the line and the byte-steps of each link.
 fn charges(text: Str) -> List<(Int, i128)> {
   history = history_of(text.lines().map(line => "{line}"))
-  costs = assign(history).costs
+  costs = assign(history, :line).costs
   List.filled_by(costs.size, number => (Int(history.links[number].line), costs[number].byte_steps))
 }
 
 test "garbage that waits only for its own call is no write's fault" {
-  blame = assign(history_of(["call f", "a = new 10", "a = null", "a = null", "return"]))
-  expect blame == Blame { own_calls: 20, writes: 0, costs: [] }
+  blame = assign(history_of(["call f", "a = new 10", "a = null", "a = null", "return"]), :line)
+  expect blame == Blame { grouping: :line, own_calls: 20, writes: 0, costs: [] }
 }
 
 test "a dead structure is charged to the write that ties it down, and not to those inside it" {
@@ -79,15 +79,30 @@ test "a cost can pass what an Int holds" {
     == [(3, i128(Int.max_value()) * 3)]
 }
 
+fn cost_of(links: [model.Link]) -> Cost {
+  var kept = Map<Int, Int>()
+  for link in links {
+    for step, bytes in link.kept { kept.get_or_insert(step, 0) += bytes }
+  }
+
+  Cost {
+    byte_steps: kept.values().sum(),
+    most_bytes: kept.values().max() else 0,
+    steps: kept.count((_, bytes) => bytes > 0),
+  }
+}
+
 test "each write costs what the model says" (seed: u64, length: u8) {
   expected = model.random_run(seed, length)
-  blame = assign(history_of(expected.lines))
+  blame = assign(history_of(expected.lines), :line)
   expect blame.own_calls == expected.own_call_waits
-  expect blame.costs == expected.links.map(link => Cost {
-    byte_steps: link.kept.values().sum(),
-    most_bytes: link.kept.values().max() else 0,
-    steps: link.kept.count((_, bytes) => bytes > 0),
-  })
+  expect blame.costs == expected.links.map(link => cost_of([link]))
+}
+
+test "each site costs what the model says" (seed: u64, length: u8) {
+  expected = model.random_run(seed, length)
+  sites = expected.links.group_by(link => (link.is_in_call, "{expected.lines[link.line - 1]}"))
+  expect assign(history_of(expected.lines), :site).costs == sites.map((_, links) => cost_of(links))
 }
 
 test "the dearest comes first, ties stay in order, and what cost nothing is left out" {

@@ -1,4 +1,4 @@
-// gba [--top N] [TRACE]
+// gba [--top N] [--by line|site] [TRACE]
 //
 // Replays a trace under contaminated collection, and reports what that kept needlessly.
 import cli
@@ -12,13 +12,14 @@ import ./report
 // Replays a trace of calls, returns, allocations and writes under contaminated collection,
 // compares the result with true reachability, and ranks the writes that kept the most garbage.
 data Options {
-  trace: cli.FileOrDash?,  // the trace to replay, or else standard input
-  top: Top = 10,           // how many writes to list
+  trace: cli.FileOrDash?,            // the trace to replay, or else standard input
+  top: Top = 10,                     // how many writes to list
+  grouping: blame.Grouping = :line,  // rank each line, or add up a function's repeats of a write
 }
 
 type Top = Int where it >= 1
 
-Options is cli.Cli { trace as "TRACE" }
+Options is cli.Cli { trace as "TRACE", grouping as "--by" }
 
 fn read_trace(options: Options) -> Replay {
   var replay = Replay()
@@ -30,7 +31,7 @@ fn print_report(take replay: Replay, options: Options, add: fn([u8]) fails io.Er
   (history, names) = replay.finish()
   add(report.summary(history, ledger.balances(history)))
   add("\n")
-  add(report.culprits(history, names, blame.assign(history), options.top))
+  add(report.culprits(history, names, blame.assign(history, options.grouping), options.top))
 }
 
 fn report_error(exit_code: u8, message: Str) -> u8 {

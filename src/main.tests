@@ -83,6 +83,16 @@ test "the writes are ranked by cost, and --top cuts the list short" with scenari
   })
 }
 
+test "--by site adds up a function's repeats of a write" with scenarios {
+  with_tool(() => {
+    expect ranking("--by site", three_leaks) == [
+      "  byte-steps  share  most bytes  steps  merges  in     write",
+      "       2,800  99.8%         800      7       2  keep   global.last = a",
+      "           5   0.2%           5      1       1  other  global.last = b",
+    ]
+  })
+}
+
 test "an empty trace has nothing to report" with scenarios {
   with_tool(() => {
     result = run_command("", input: "# nothing\n")
@@ -114,7 +124,7 @@ test "a missing file or a wrong option exits with 2" with scenarios {
   with_tool(() => {
     expect run_command("x")
       == CommandResult { exit_code: 2, stderr: "gba: \"x\": no such file or folder\n" }
-    expect run_command(each("--nonsense", "--top 0")).exit_code == 2
+    expect run_command(each("--nonsense", "--top 0", "--by size")).exit_code == 2
     expect run_command("--help").stdout.contains("usage")
   })
 }

@@ -17,6 +17,7 @@ pub data Link {
   holder: Size,
   target: Size,
   line: Size,
+  is_in_call: Bool,             // Every call is of the same function.
   kept: Map<Int, Int> = Map(),  // by step, the bytes that were charged to it
 }
 
@@ -109,7 +110,10 @@ fn Model.act(edit self) -> Text? {
 
 fn Model.merge(edit self, holder: Int, target: Int) {
   groups = [@objects[holder].group, @objects[target].group]
-  if groups[0] != groups[1] { @links.push(Link { holder, target, line: @step() }) }
+  if groups[0] != groups[1] {
+    @links.push(Link { holder, target, line: @step(), is_in_call: @depth() > 0 })
+  }
+
   depth = min(@objects[holder].depth, @objects[target].depth)
   for edit object in @objects {
     if groups.has(object.group) { (object.group, object.depth) = (groups[0], depth) }

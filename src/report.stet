@@ -65,17 +65,26 @@ fn ranked_writes(history: History, names: Names, blame: Blame, top: Int) -> Text
   ranking = rank(blame.costs)
   if ranking.is_empty() { return "No write kept any bytes waiting.\n" }
 
+  (heading, numbers) = match blame.grouping {
+    :line => ("line", history.links.map(link => link.line))
+    :site => ("merges", merges_by_site(history))
+  }
+
   var rows = List<List<Text>>()
-  rows.push(["byte-steps", "share", "most bytes", "steps", "line", "in", "write"])
+  rows.push(["byte-steps", "share", "most bytes", "steps", heading, "in", "write"])
   for position in ranking.first_items(top) {
-    (cost, link) = (blame.costs[position], history.links[position])
-    site = history.sites[link.site]
+    cost = blame.costs[position]
+    site = match blame.grouping {
+      :line => history.sites[history.links[position].site]
+      :site => history.sites[position]
+    }
+
     rows.push([
       with_commas(cost.byte_steps),
       percent(cost.byte_steps, blame.own_calls + blame.writes),
       cost.most_bytes.with_commas(),
       cost.steps.with_commas(),
-      "{link.line}",
+      "{numbers[position]}",
       if site.function is some(name) { names.text(name) } else { "(top level)" },
       names.write_text(site.write),
     ])
@@ -84,6 +93,12 @@ fn ranked_writes(history: History, names: Names, blame: Blame, top: Int) -> Text
   title = "Writes that kept the most bytes waiting longest"
   text = section(title, rows, [:right, :right, :right, :right, :right])
   if ranking.size <= top { text } else { "{text}  and {(ranking.size - top).with_commas()} more\n" }
+}
+
+fn merges_by_site(history: History) -> List<Size> {
+  var counts = List.filled(history.sites.size, Size(0))
+  for link in history.links { counts[link.site] += 1 }
+  counts
 }
 
 fn with_commas(number: i128) -> Text {

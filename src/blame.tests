@@ -3,7 +3,7 @@ import ./replay { Replay }
 
 fn history_of(lines: [Text]) -> History {
   var replay = Replay()
-  for line in lines { replay.add_line(line) }
+  for line in lines { _ = replay.add_line(line) }
   replay.finish().0
 }
 

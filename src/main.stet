@@ -1,13 +1,16 @@
-// gba [--top N] [--by line|site] [TRACE]
+// gba [--top N] [--by line|site] [--timeline] [TRACE]
 //
 // Replays a trace under contaminated collection, and reports what that kept needlessly.
 import cli
 import io
 import system
 import ./blame
+import ./history { History }
 import ./ledger
 import ./replay { Mistake, Replay }
 import ./report
+import ./timeline { Timeline }
+import ./trace { Names }
 
 // Replays a trace of calls, returns, allocations and writes under contaminated collection,
 // compares the result with true reachability, and ranks the writes that kept the most garbage.
@@ -15,20 +18,26 @@ data Options {
   trace: cli.FileOrDash?,            // the trace to replay, or else standard input
   top: Top = 10,                     // how many writes to list
   grouping: blame.Grouping = :line,  // rank each line, or add up a function's repeats of a write
+  timeline: Bool,                    // in place of the report, list the bytes after every step
 }
 
 type Top = Int where it >= 1
 
 Options is cli.Cli { trace as "TRACE", grouping as "--by" }
 
-fn read_trace(options: Options) -> Replay {
-  var replay = Replay()
-  io.reader_or_stdin(options.trace?.path()).each_line(line => replay.add_line(line))
-  replay
+// The timeline is left empty unless the options ask for it.
+fn read_trace(options: Options) -> (History, Names, Timeline) {
+  var replay = Replay(), timeline = Timeline()
+  io.reader_or_stdin(options.trace?.path()).each_line(line => {
+    is_step = replay.add_line(line)
+    if is_step and options.timeline { timeline.add_step(line) }
+  })
+
+  (history, names) = replay.finish()
+  (history, names, timeline)
 }
 
-fn print_report(take replay: Replay, options: Options, add: fn([u8]) fails io.Error) {
-  (history, names) = replay.finish()
+fn print_report(history: History, names: Names, options: Options, add: fn([u8]) fails io.Error) {
   add(report.summary(history, ledger.balances(history)))
   add("\n")
   add(report.culprits(history, names, blame.assign(history, options.grouping), options.top))
@@ -40,14 +49,20 @@ fn report_error(exit_code: u8, message: Str) -> u8 {
 
 fn main() -> u8 {
   options = cli.read<Options>("gba") catch error { return cli.report(error) }
-  replay = read_trace(options) catch error {
+  (history, names, timeline) = read_trace(options) catch error {
     return match error {
       Mistake(mistake) => report_error(1, "line {mistake.line}: {mistake.message}")
       io.Error(reason) => report_error(2, "{reason}")
     }
   }
 
-  io.with_stdout(add => print_report(replay, options, add)) catch error {
+  io.with_stdout(add => {
+    if options.timeline {
+      timeline.write(ledger.balances(history), add)
+    } else {
+      print_report(history, names, options, add)
+    }
+  }) catch error {
     return report_error(3, "the output is incomplete: {error}")
   }
 

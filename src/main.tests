@@ -1,5 +1,6 @@
 // These tests run the real main on a simulated machine.
 import server/scenarios { CommandResult, run_command, start_command }
+import ./model
 
 const leak = """
   call main
@@ -93,6 +94,27 @@ test "--by site adds up a function's repeats of a write" with scenarios {
   })
 }
 
+test "--timeline lists the bytes after each statement" with scenarios {
+  input = "call f\n\n  a = new 10  # \u{1b}\n  a = new 5\nreturn\n"
+  with_tool(() => {
+    expect run_command("--timeline", input: input).stdout.lines() == [
+      "     step      freed       live       kept  allocated  statement",
+      "        1          0          0          0          0  call f",
+      "        2          0         10          0         10    a = new 10",
+      "        3          0          5         10         15    a = new 5",
+      "        4         15          0          0         15  return",
+    ]
+  })
+}
+
+test "the timeline matches the model's count at every step" (seed: u64, length: u8) with scenarios {
+  expected = model.random_run(seed, length)
+  with_tool(() => {
+    output = run_command("--timeline", input: expected.lines.join("\n")).stdout
+    expect output.lines()[1..].map(row => row.words().list().join(" ")) == expected.timeline
+  })
+}
+
 test "an empty trace has nothing to report" with scenarios {
   with_tool(() => {
     result = run_command("", input: "# nothing\n")
@@ -135,10 +157,11 @@ test "a damaged trace is replayed or refused" (position: u16, new_byte: u8?) {
   index = Int(position) % input.size
   if new_byte is some(byte) { input[index] = byte } else { input.truncate(index) }
   for line in input.split('\n') {
-    replay.add_line(line) catch _ { return }
+    _ = replay.add_line(line) catch _ { return }
   }
 
-  print_report(replay, Options { trace: none }, _ => {})
+  (history, names) = replay.finish()
+  print_report(history, names, Options { trace: none, timeline: false }, _ => {})
 }
 
 test "a reader that goes away ends the tool with 141" with scenarios {

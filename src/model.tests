@@ -27,6 +27,7 @@ pub type Model {
   pub lines: List<Text> = [],
   pub objects: List<Object>,
   pub links: List<Link> = [],
+  pub timeline: List<Text> = [],
   pub own_call_waits: Int = 0,
   frames: List<Frame>,
   rng: random.Rng,
@@ -44,6 +45,7 @@ pub fn random_run(seed: u64, length: Int) -> Model {
       model.lines.push(line)
       model.mark()
       model.charge()
+      model.count_bytes(line)
     }
   }
 
@@ -154,6 +156,16 @@ fn Model.mark(edit self) {
   for index, edit object in @objects {
     if object.died is none and not marked.has(index) { object.died = step }
   }
+}
+
+fn Model.count_bytes(edit self, line: Str) {
+  freed = @objects.filter(object => object.freed is not none).sum(object => object.bytes)
+  live = @objects.filter(object => object.died is none).sum(object => object.bytes)
+  kept = @objects
+    .filter(object => object.died is not none and object.freed is none)
+    .sum(object => object.bytes)
+  allocated = @objects.sum(object => object.bytes)
+  @timeline.push("{@lines.size} {freed} {live} {kept} {allocated} {line}")
 }
 
 fn Object.is_stranded(self) -> Bool { @died is not none and @orphaned is not none }

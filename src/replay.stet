@@ -9,17 +9,19 @@ pub type Replay { names: Names, machine: Machine, line: Size = 0 }
 
 pub fn Replay.new() -> Replay { Replay { names: Names(), machine: Machine() } }
 
-// After a mistake, the replay can't go on.
-pub fn Replay.add_line(edit self, line: [u8]) {
+// Returns whether the line was a step. After a mistake, the replay can't go on.
+pub fn Replay.add_line(edit self, line: [u8]) -> Bool {
   @line += 1
   parsed = trace.parse(line, edit @names) catch error {
     fail Mistake { line: @line, message: error.message }
   }
 
-  statement = parsed else return
+  statement = parsed else return false
   @machine.run(statement, @line) catch error {
     fail Mistake { line: @line, message: explain(error, @names) }
   }
+
+  true
 }
 
 pub fn Replay.finish(take self) -> (History, Names) { ((take @machine).finish(), take @names) }

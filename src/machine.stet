@@ -37,11 +37,72 @@ pub type Machine {
   allocated: Amount = 0,
   now: Step = 0,
 }
+  // These are why nothing reachable is ever freed. A variable's group lasts as long as its call,
+  // and a field never leads out of its group.
+  claim every variable in @scopes.variables {
+    @collector.is_running(variable.call) and outlasts(@collector, variable.object, variable.call)
+  }
+
+  claim every (holder, _), target in @fields {
+    holder < @collector.object_count()
+      and target < @collector.object_count()
+      and @collector.group(holder) == @collector.group(target)
+  }
+
+  claim outlasts(@collector, global_object, top_level)
+
+// Says whether the object, if there is one, will be held for as long as the call is running.
+spec fn outlasts(collector: Collector, value: Object?, call: Int) -> Bool {
+  if value is some(object) {
+    collector.holds(object) and collector.tie(object) <= call
+  } else {
+    true
+  }
+}
+
+// Says whether following some fields, one after another, leads from one object to another.
+spec fn Machine.leads(self, from: Object, path: [Name], to: Object) -> Bool {
+  decreases path.size
+
+  field = path.first() else return from == to
+  @fields.get((from, field)) is some(next) and @leads(next, path[1..], to)
+}
+
+// A group is never freed while any member is reachable from a variable or from `global`.
+pub proof fn reachable_groups_are_held(
+  machine: Machine,
+  root: Object,
+  path: [Name],
+  reached: Object,
+) {
+  require root == global_object
+    or any variable in machine.scopes.variables { variable.object == root }
+  require machine.leads(root, path, reached)
+  claim machine.collector.holds(reached)
+  claim every member in 0..machine.collector.object_count() {
+    if machine.collector.group(member) == machine.collector.group(reached) {
+      machine.collector.holds(member)
+    }
+  }
+
+  fields_lead_to_held(machine, root, path, reached)
+}
+
+proof fn fields_lead_to_held(machine: Machine, from: Object, path: [Name], to: Object) {
+  require machine.collector.holds(from) and machine.leads(from, path, to)
+  claim machine.collector.holds(to)
+  decreases path.size
+
+  if path.first() is some(field) and machine.fields.get((from, field)) is some(next) {
+    fields_lead_to_held(machine, next, path[1..], to)
+  }
+}
 
 pub fn Machine.new() -> Machine {
-  var machine = Machine { collector: Collector(), scopes: Scopes() }
-  machine.allocate(global, 0)
-  machine
+  var collector = Collector(), scopes = Scopes()
+  _ = scopes.set(top_level, global, collector.allocate())
+  allocations: List<Allocation> = [Allocation { bytes: 0, born: 0, own_call: top_level }]
+  Machine { collector, scopes, allocations, stamps: [0] }
 }
 
 pub fn Machine.run(edit self, statement: Statement, line: Size) {
@@ -82,6 +143,8 @@ pub fn Machine.finish(take self) -> History {
 }
 
 fn Machine.evaluate(self, operand: Operand) -> Object? {
+  claim if succeeds { outlasts(@collector, result, @collector.current) }
+
   name = try operand
   if name == global { return global_object }
   position = @scopes.find(@collector.current, name) else fail RunError.unknown_variable(name)
@@ -98,6 +161,8 @@ fn Machine.release(edit self, lost: Object?) {
 }
 
 fn Machine.set(edit self, variable: Name, object: Object?) {
+  proved require outlasts(@collector, object, @collector.current)
+
   lost = @scopes.set(@collector.current, variable, object)
   @release(lost)
 }

@@ -14,6 +14,9 @@ pub type Scopes {
   pub readonly variables: List<Variable> = [],
   newest: List<Size?> = [],  // by name, the position of the newest variable that has it
 }
+  claim every older, variable in @variables {
+    every newer in older..@variables.size { variable.call <= @variables[newer].call }
+  }
 
 pub fn Scopes.new() -> Scopes {
   claim result.variables.is_empty()
@@ -31,6 +34,13 @@ pub fn Scopes.find(self, innermost: Call, name: Name) -> Size? {
 
 // Sets or adds a variable of the innermost call, and returns what it held.
 pub fn Scopes.set(edit self, innermost: Call, name: Name, object: Object?) -> Object? {
+  proved require every variable in @variables { variable.call <= innermost }
+  claim @variables.size >= old @variables.size
+  claim every at, variable in @variables {
+    (variable.call == innermost and variable.object == object)
+      or (at < old @variables.size and variable == (old @variables)[at])
+  }
+
   if @find(innermost, name) is some(position) {
     return replace(edit @variables[position].object, object)
   }
@@ -43,6 +53,13 @@ pub fn Scopes.set(edit self, innermost: Call, name: Name, object: Object?) -> Ob
 
 // Removes one of the innermost call's variables. Returns none once it has no more.
 pub fn Scopes.pop(edit self, innermost: Call) -> Variable? {
+  proved require every variable in @variables { variable.call <= innermost }
+  claim if result is some(variable) {
+    old @variables == @variables + [variable]
+  } else {
+    @variables == old @variables and every variable in @variables { variable.call < innermost }
+  }
+
   if @variables.last()?.call != innermost { return none }
   variable = try @variables.pop()
   @newest[variable.name] = variable.shadows

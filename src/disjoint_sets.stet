@@ -52,6 +52,7 @@ pub fn DisjointSets.find(edit self, member: Size) -> Size {
 
   var at = member
   while @parents[at] != at {
+    // Skipping to a grandparent never leaves the member's set.
     invariant at < @parents.size and @leaders[at] == @leaders[member]
 
     grandparent = @parents[@parents[at]]

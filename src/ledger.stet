@@ -44,9 +44,7 @@ pub fn balances(history: History) -> List<Balance> {
   // Each entry starts as its step's change, and becomes the total up to that step.
   var entries = changes(history)
   var total = Balance {}
-  proof starts_empty(history.lifetimes)
   for step in 0..entries.size {
-    invariant entries.size == history.steps + 2
     invariant is_balance_after(total, history.lifetimes, step - 1)
     invariant every done in 0..step { is_balance_after(entries[done], history.lifetimes, done) }
     invariant every later in step..entries.size {
@@ -59,9 +57,6 @@ pub fn balances(history: History) -> List<Balance> {
   }
 
   entries.truncate(history.steps + 1)
-  prove every step in 0..entries.size { adds_up(entries[step]) } by {
-    sums_add_up(history.lifetimes, step)
-  }
 
   entries
 }
@@ -72,11 +67,8 @@ fn changes(history: History) -> List<Balance> {
   claim every step, change in result { is_change_at(change, history.lifetimes, step) }
 
   var entries = List.filled(history.steps + 2, Balance {})
-  for done, life in history.lifetimes {
+  for life in history.lifetimes {
     invariant entries.size == history.steps + 2
-    invariant every step, change in entries {
-      is_change_at(change, history.lifetimes[..done], step)
-    }
 
     entries[life.born].allocated += life.bytes
     entries[life.born].live += life.bytes

@@ -16,3 +16,15 @@ SPEC.md leaves these open. Each says what the program does for now.
 5. "Live" means truly reachable, whatever the collector thinks.
 6. Each byte's wait is charged exactly once, and never to a write that merged nothing.
 7. A trace with a mistake is refused with its line number, and gets no report.
+
+## Other rules
+- A trace may end with calls still running. Their variables stay live, and waits are counted up to the last step.
+- The top level never returns, so garbage that's tied to it is kept to the end.
+- A write that points at `global`, or at an older call's object, merges like any other.
+- A returned object is tied to the caller even if the caller ignores it.
+- In `r = call f`, `r` keeps its old object until `f` returns. A bare `return` sets it to null.
+- Arguments are all read before any parameter is set.
+- These are mistakes: reading a variable that this call hasn't set, using a field of null, giving a parameter twice, returning from the top level, setting `global`, and allocating more than 2^63 - 1 bytes in all.
+- `call`, `return`, `new` and `null` can't name a variable, but can name a field or a function.
+- Writes of equal cost are ranked in the trace's order, and sites in the order of their first merge.
+- `--top` and `--by` have no effect with `--timeline`.

@@ -84,6 +84,16 @@ test "the writes are ranked by cost, and --top cuts the list short" with scenari
   })
 }
 
+const readme: [u8] = embed "../README.md"
+const example: [u8] = embed "../examples/server.trace"
+
+test "README.md shows what the example prints" with scenarios {
+  with_tool(() => {
+    output = run_command("", input: example.utf8_lossy()).stdout
+    expect readme.contains("```\n{output}```")
+  })
+}
+
 test "--by site adds up a function's repeats of a write" with scenarios {
   with_tool(() => {
     expect ranking("--by site", three_leaks) == [

@@ -78,17 +78,34 @@ pub fn assign(history: History, grouping: Grouping) -> Blame {
 pub fn rank(costs: [Cost]) -> List<Size> {
   claim every position in result { position < costs.size }
   claim every position, cost in costs { result.has(position) == (cost.byte_steps > 0) }
-  claim every at in 1..result.size {
-    costs[result[at - 1]].byte_steps >= costs[result[at]].byte_steps
+  claim every later in 0..result.size {
+    every earlier in 0..later { outranks(costs, result[earlier], result[later]) }
+  }
+
+  // No write is listed twice.
+  claim every later in 0..result.size {
+    every earlier in 0..later { result[earlier] != result[later] }
   }
 
   var ranking = List<Size>()
   for position, cost in costs {
+    invariant every listed in ranking { listed < position }
+    invariant every later in 0..ranking.size {
+      every earlier in 0..later { ranking[earlier] < ranking[later] }
+    }
+
     if cost.byte_steps > 0 { ranking.push(position) }
   }
 
   ranking.sort_by(position => -costs[position].byte_steps)
   ranking
+}
+
+spec fn outranks(costs: [Cost], first: Int, second: Int) -> Bool {
+  costs.get(first) is some(one)
+    and costs.get(second) is some(other)
+    and (one.byte_steps > other.byte_steps
+      or (one.byte_steps == other.byte_steps and first < second))
 }
 
 fn stranded_at(life: Lifetime) -> Step { max(life.died, life.orphaned) }

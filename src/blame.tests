@@ -80,16 +80,8 @@ test "a cost can pass what an Int holds" {
 }
 
 fn cost_of(links: [model.Link]) -> Cost {
-  var kept = Map<Int, Int>()
-  for link in links {
-    for step, bytes in link.kept { kept.get_or_insert(step, 0) += bytes }
-  }
-
-  Cost {
-    byte_steps: kept.values().sum(),
-    most_bytes: kept.values().max() else 0,
-    steps: kept.count((_, bytes) => bytes > 0),
-  }
+  model.Cost { byte_steps, most_bytes, steps } = model.cost_of(links)
+  Cost { byte_steps, most_bytes, steps }
 }
 
 test "each write costs what the model says" (seed: u64, length: u8) {
@@ -101,8 +93,8 @@ test "each write costs what the model says" (seed: u64, length: u8) {
 
 test "each site costs what the model says" (seed: u64, length: u8) {
   expected = model.random_run(seed, length)
-  sites = expected.links.group_by(link => (link.is_in_call, "{expected.lines[link.line - 1]}"))
-  expect assign(history_of(expected.lines), :site).costs == sites.map((_, links) => cost_of(links))
+  expect assign(history_of(expected.lines), :site).costs
+    == expected.sites().map(links => cost_of(links))
 }
 
 test "the dearest comes first, ties stay in order, and what cost nothing is left out" {

@@ -1,6 +1,7 @@
 // These tests run the real main on a simulated machine.
 import server/scenarios { CommandResult, run_command, start_command }
 import ./model
+import ./model_report
 
 const leak = """
   call main
@@ -117,11 +118,71 @@ test "--timeline lists the bytes after each statement" with scenarios {
   })
 }
 
+// Returns the lines that a run prints, without blank ones or the spaces that line up its columns.
+fn printed_rows(arguments: Str, run: model.Model) -> List<Text> {
+  result = run_command(arguments, input: run.lines.join("\n"))
+  expect result.exit_code == 0 and result.stderr == ""
+  result.stdout.lines().filter(row => row != "").map(row => row.words().list().join(" "))
+}
+
 test "the timeline matches the model's count at every step" (seed: u64, length: u8) with scenarios {
-  expected = model.random_run(seed, length)
+  run = model.random_run(seed, length)
   with_tool(() => {
-    output = run_command("--timeline", input: expected.lines.join("\n")).stdout
-    expect output.lines()[1..].map(row => row.words().list().join(" ")) == expected.timeline
+    expect printed_rows("--timeline", run) == model_report.timeline(run)
+  })
+}
+
+test "every number in the report matches the model's" (seed: u64, length: u8) with scenarios {
+  run = model.random_run(seed, length)
+  with_tool(() => {
+    expect printed_rows("", run) == model_report.report(run, by_site: false, top: 10)
+    expect printed_rows("--top 2", run) == model_report.report(run, by_site: false, top: 2)
+    expect printed_rows("--by site", run) == model_report.report(run, by_site: true, top: 10)
+  })
+}
+
+// Some bytes are freed before either peak, and some garbage waits only for its own call.
+const mixed_waits = """
+  call early
+    a = new 300
+  return
+  call outer
+    call inner
+      a = new 200
+      a.up = global
+      b = new 150
+      b = null
+    return
+    c = new 250
+    c = null
+  return
+  """
+
+test "a peak leaves out what was freed, and a share is of all the waiting" with scenarios {
+  stdout = """
+    13 steps, 4 objects
+
+    Bytes at the end
+      freed            700   77.8%
+      live               0    0.0%
+      needlessly kept  200   22.2%
+      allocated        900  100.0%
+
+    Most bytes held at once
+      exact collection  350  after step 8
+      contaminated      450  after step 11  1.29x as much
+
+    Garbage waited, in byte-steps
+      for its own call to return  400  33.3%
+      because of writes           800  66.7%
+
+    Writes that kept the most bytes waiting longest
+      byte-steps  share  most bytes  steps  line  in     write
+             800  66.7%         200      4     7  inner  a.up = global
+
+    """
+  with_tool(() => {
+    expect run_command("", input: mixed_waits) == CommandResult { stdout }
   })
 }
 

@@ -17,17 +17,21 @@ pub data Link {
   holder: Size,
   target: Size,
   line: Size,
-  is_in_call: Bool,             // Every call is of the same function.
+  function: Text,
   kept: Map<Int, Int> = Map(),  // by step, the bytes that were charged to it
 }
 
-data Frame { variables: Map<Text, Int?>, destination: Text? = none }
+pub data Balance { freed: Int, live: Int, kept: Int, allocated: Int }
+
+pub data Cost { byte_steps: Int, most_bytes: Int, steps: Int }
+
+data Frame { function: Text, variables: Map<Text, Int?>, destination: Text? = none }
 
 pub type Model {
   pub lines: List<Text> = [],
   pub objects: List<Object>,
   pub links: List<Link> = [],
-  pub timeline: List<Text> = [],
+  pub balances: List<Balance> = [Balance { freed: 0, live: 0, kept: 0, allocated: 0 }],  // by step
   pub own_call_waits: Int = 0,
   frames: List<Frame>,
   rng: random.Rng,
@@ -36,7 +40,7 @@ pub type Model {
 pub fn random_run(seed: u64, length: Int) -> Model {
   var model = Model {
     objects: [Object { bytes: 0, group: 0, depth: 0, own_depth: 0 }],
-    frames: [Frame { variables: Map() }],
+    frames: [Frame { function: "(top level)", variables: Map() }],
     rng: random.new(seed),
   }
 
@@ -45,11 +49,29 @@ pub fn random_run(seed: u64, length: Int) -> Model {
       model.lines.push(line)
       model.mark()
       model.charge()
-      model.count_bytes(line)
+      model.count_bytes()
     }
   }
 
   model
+}
+
+// Returns the links of each write that one function repeats, in the order of their first.
+pub fn Model.sites(self) -> List<List<Link>> {
+  @links.group_by(link => "{link.function} {@lines[link.line - 1]}").values()
+}
+
+pub fn cost_of(links: [Link]) -> Cost {
+  var kept = Map<Int, Int>()
+  for link in links {
+    for step, bytes in link.kept { kept.get_or_insert(step, 0) += bytes }
+  }
+
+  Cost {
+    byte_steps: kept.values().sum(),
+    most_bytes: kept.values().max() else 0,
+    steps: kept.count((_, bytes) => bytes > 0),
+  }
 }
 
 fn Model.depth(self) -> Int { @frames.size - 1 }
@@ -98,9 +120,11 @@ fn Model.act(edit self) -> Text? {
     }
     12..=13 => {
       destination = if @rng.below(2) == 0 { some(variable) } else { none }
-      @frames.push(Frame { variables: Map.of_pairs([("a", first), ("b", second)]), destination })
+      function = @pick(["f", "g"])
+      variables: Map<Text, Int?> = Map.of_pairs([("a", first), ("b", second)])
+      @frames.push(Frame { function, variables, destination })
       prefix = if destination is some(name) { "{name} = " } else { "" }
-      "{prefix}call f a={first_name} b={second_name}"
+      "{prefix}call {function} a={first_name} b={second_name}"
     }
     else => {
       if @depth() == 0 { return none }
@@ -113,7 +137,7 @@ fn Model.act(edit self) -> Text? {
 fn Model.merge(edit self, holder: Int, target: Int) {
   groups = [@objects[holder].group, @objects[target].group]
   if groups[0] != groups[1] {
-    @links.push(Link { holder, target, line: @step(), is_in_call: @depth() > 0 })
+    @links.push(Link { holder, target, line: @step(), function: @frames[@depth()].function })
   }
 
   depth = min(@objects[holder].depth, @objects[target].depth)
@@ -158,14 +182,14 @@ fn Model.mark(edit self) {
   }
 }
 
-fn Model.count_bytes(edit self, line: Str) {
+fn Model.count_bytes(edit self) {
   freed = @objects.filter(object => object.freed is not none).sum(object => object.bytes)
   live = @objects.filter(object => object.died is none).sum(object => object.bytes)
   kept = @objects
     .filter(object => object.died is not none and object.freed is none)
     .sum(object => object.bytes)
   allocated = @objects.sum(object => object.bytes)
-  @timeline.push("{@lines.size} {freed} {live} {kept} {allocated} {line}")
+  @balances.push(Balance { freed, live, kept, allocated })
 }
 
 fn Object.is_stranded(self) -> Bool { @died is not none and @orphaned is not none }

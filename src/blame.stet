@@ -11,6 +11,7 @@ import ./adjacency { Adjacency }
 import ./collector { Object, Step }
 import ./disjoint_sets { DisjointSets }
 import ./history { History, Lifetime, Link }
+import ./shares
 import ./skew_heaps { SkewHeaps }
 
 pub data Cost {
@@ -27,6 +28,13 @@ pub data Blame {
   own_calls: i128,    // the byte-steps that garbage waited for its own call, which no write caused
   writes: i128,       // the byte-steps that it waited after that
   costs: List<Cost>,  // by link or by site. Their byte-steps add up to `writes`.
+}
+
+// Returns a share of all the waiting, whether or not writes caused it.
+pub fn Blame.share(self, byte_steps: i128) -> i128? {
+  claim shares.is_share(result, byte_steps, @own_calls + @writes)
+
+  shares.in_tenths(byte_steps, @own_calls + @writes)
 }
 
 // Adds up a cost as the bytes that are charged to it come and go.
@@ -61,6 +69,14 @@ type Sweep {
 }
 
 pub fn assign(history: History, grouping: Grouping) -> Blame {
+  // Every step that a byte was needlessly kept is counted once, as one kind of wait or the other.
+  claim result.own_calls + result.writes
+    == history.lifetimes.sum(life => life.bytes * (life.freed - life.died))
+
+  // No write is blamed for the time before an object's own call returned.
+  claim result.writes
+    == history.lifetimes.sum(life => life.bytes * (life.freed - max(life.died, life.orphaned)))
+
   var own_calls: i128 = 0, writes: i128 = 0
   for life in history.lifetimes {
     own_calls += i128(life.bytes) * (stranded_at(life) - life.died)

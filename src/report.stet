@@ -2,14 +2,18 @@
 import unicode
 import ./blame { Blame, rank }
 import ./history { History }
-import ./ledger { Balance }
+import ./ledger { Balance, Peak, Peaks }
+import ./shares
 import ./trace { Names }
 
-// Compares the collector with true reachability. `balances` is the history's ledger.
+// Compares the collector with true reachability.
 pub fn summary(history: History, balances: [Balance]) -> Text {
+  proved require ledger.is_ledger_of(balances, history)
+
   object_count = history.lifetimes.size - 1  // The trace didn't allocate the one behind `global`.
   heading = "{history.steps.with_noun("step")}, {object_count.with_noun("object")}\n"
-  [heading, final_bytes(balances[history.steps]), peak_bytes(balances)].join("\n")
+  peaks = ledger.peaks(history, balances)
+  [heading, final_bytes(balances[history.steps]), peak_bytes(peaks)].join("\n")
 }
 
 fn final_bytes(balance: Balance) -> Text {
@@ -18,43 +22,39 @@ fn final_bytes(balance: Balance) -> Text {
     ("live", balance.live),
     ("needlessly kept", balance.kept),
     ("allocated", balance.allocated),
-  ].map(((label, bytes)) => cells([label, bytes.with_commas(), percent(bytes, balance.allocated)]))
+  ].map(((label, bytes)) => {
+    share = shares.in_tenths(bytes, balance.allocated)
+    cells([label, bytes.with_commas(), percent(share)])
+  })
 
   section("Bytes at the end", rows, [:left, :right, :right])
 }
 
-fn peak_bytes(balances: [Balance]) -> Text {
-  (exact_step, exact) = peak(balances, balance => balance.live)
-  (held_step, held) = peak(balances, balance => balance.live + balance.kept)
-  ratio = if exact == 0 { "" } else { "{(F64(held) / F64(exact)).to_fixed(2)}x as much" }
-  rows = [
-    cells(["exact collection", exact.with_commas(), "after step {exact_step.with_commas()}"]),
-    cells(["contaminated", held.with_commas(), "after step {held_step.with_commas()}", ratio]),
-  ]
+fn peak_bytes(peaks: Peaks) -> Text {
+  Peaks { exact, contaminated } = peaks
+  ratio = if exact.bytes == 0 {
+    ""
+  } else {
+    "{(F64(contaminated.bytes) / F64(exact.bytes)).to_fixed(2)}x as much"
+  }
 
+  rows = [peak_row("exact collection", exact), peak_row("contaminated", contaminated) + [ratio]]
   section("Most bytes held at once", rows, [:left, :right])
 }
 
-// Returns the first step after which the bytes are at their most, and those bytes.
-fn peak(balances: [Balance], bytes: fn(Balance) -> Int) -> (Int, Int) {
-  var best = (0, 0)
-  for step, balance in balances {
-    if bytes(balance) > best.1 { best = (step, bytes(balance)) }
-  }
-
-  best
+fn peak_row(label: Str, peak: Peak) -> List<Text> {
+  [label, peak.bytes.with_commas(), "after step {peak.step.with_commas()}"]
 }
 
 // Says what the garbage waited for, and lists up to `top` of the writes that cost the most.
 pub fn culprits(history: History, names: Names, blame: Blame, top: Int) -> Text {
-  total = blame.own_calls + blame.writes
   waits = [
     cells([
       "for its own call to return",
       with_commas(blame.own_calls),
-      percent(blame.own_calls, total),
+      percent(blame.share(blame.own_calls)),
     ]),
-    cells(["because of writes", with_commas(blame.writes), percent(blame.writes, total)]),
+    cells(["because of writes", with_commas(blame.writes), percent(blame.share(blame.writes))]),
   ]
 
   text = section("Garbage waited, in byte-steps", waits, [:left, :right, :right])
@@ -81,7 +81,7 @@ fn ranked_writes(history: History, names: Names, blame: Blame, top: Int) -> Text
 
     rows.push([
       with_commas(cost.byte_steps),
-      percent(cost.byte_steps, blame.own_calls + blame.writes),
+      percent(blame.share(cost.byte_steps)),
       cost.most_bytes.with_commas(),
       cost.steps.with_commas(),
       "{numbers[position]}",
@@ -111,9 +111,8 @@ fn with_commas(number: i128) -> Text {
 expect with_commas(999) == "999" and with_commas(1000) == "1,000"
 expect with_commas(i128(Int.max_value()) * 1000 + 7) == "9,223,372,036,854,775,807,007"
 
-fn percent(share: i128, whole: i128) -> Text {
-  if whole == 0 { return "" }
-  tenths = share.mul_div(1000, whole, :half_even) else panic("a share is at most the whole")
+fn percent(share: i128?) -> Text {
+  tenths = share else return ""
   "{tenths / 10}.{tenths % 10}%"
 }
 

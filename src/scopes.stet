@@ -18,15 +18,48 @@ pub type Scopes {
     every newer in older..@variables.size { variable.call <= @variables[newer].call }
   }
 
+  // A call has one variable of each name at most, and `newest` and `shadows` skip none.
+  claim every name, newest in @newest { is_last_named(@variables, name, newest, @variables.size) }
+  claim every at, variable in @variables {
+    variable.name < @newest.size and is_last_named(@variables, variable.name, variable.shadows, at)
+  }
+
+  claim every newer, variable in @variables {
+    every older in 0..newer {
+      @variables[older].name != variable.name or @variables[older].call < variable.call
+    }
+  }
+
+// Says whether `position` is that of the last variable before `end` that has the name, if any has.
+spec fn is_last_named(variables: [Variable], name: Int, position: Size?, end: Int) -> Bool {
+  is_named = if position is some(at) {
+    at < end and at < variables.size and variables[at].name == name
+  } else {
+    true
+  }
+
+  is_named and every at, variable in variables {
+    if at < end and variable.name == name { position is some(last) and at <= last }
+  }
+}
+
 pub fn Scopes.new() -> Scopes {
   claim result.variables.is_empty()
 
   Scopes {}
 }
 
+pub spec fn Scopes.position(self, call: Int, name: Int) -> Int? {
+  @variables.find_where(variable => variable.call == call and variable.name == name)
+}
+
 // Returns the position of the innermost call's variable, if it has one of that name.
 pub fn Scopes.find(self, innermost: Call, name: Name) -> Size? {
-  claim if result is some(at) { at < @variables.size and @variables[at].call == innermost }
+  proved require every variable in @variables { variable.call <= innermost }
+  claim result == @position(innermost, name)
+  claim every at, variable in @variables {
+    (result == at) == (variable.call == innermost and variable.name == name)
+  }
 
   position = try try @newest.get(name)
   if @variables[position].call == innermost { position } else { none }
@@ -35,10 +68,17 @@ pub fn Scopes.find(self, innermost: Call, name: Name) -> Size? {
 // Sets or adds a variable of the innermost call, and returns what it held.
 pub fn Scopes.set(edit self, innermost: Call, name: Name, object: Object?) -> Object? {
   proved require every variable in @variables { variable.call <= innermost }
-  claim @variables.size >= old @variables.size
+  spec before = old @variables
+  spec found = old @position(innermost, name)
+  spec changed = found else before.size
+  claim @variables.size == max(before.size, changed + 1)
+  claim result == if found is some(at) { before[at].object } else { none }
   claim every at, variable in @variables {
-    (variable.call == innermost and variable.object == object)
-      or (at < old @variables.size and variable == (old @variables)[at])
+    if at == changed {
+      variable.call == innermost and variable.name == name and variable.object == object
+    } else {
+      variable == before[at]
+    }
   }
 
   if @find(innermost, name) is some(position) {

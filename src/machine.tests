@@ -46,7 +46,7 @@ test "a field gives back what was written, and is null until then" {
 }
 
 test "arguments are all read before any parameter is set" {
-  expect run_all("a = new 1; b = null; call f a=b b=a; b.x = b").now == 4
+  expect run_all("a = new 1; b = null; call f a=b b=a; b.x = b").heap.now == 4
   expect run_all("a = new 1; b = null; call f a=b b=a; a.x = a") fails :null_holder(_)
 }
 

@@ -12,7 +12,7 @@ pub type Fields = Map<(Object, Name), Object>
 
 // `stamps` has the last step at which each object lost a reference. For an object that a variable
 // still holds, that's the step after the trace's last.
-pub fn death_steps(take stamps: List<Step>, fields: Fields) -> List<Step> {
+pub fn spread_stamps(take stamps: List<Step>, fields: Fields) -> List<Step> {
   targets = Adjacency(stamps.size, add => {
     for (holder, _), target in fields { add(holder, target) }
   })
@@ -40,5 +40,5 @@ pub fn death_steps(take stamps: List<Step>, fields: Fields) -> List<Step> {
 
 test "a cycle dies with the last object that leads into it" {
   fields: Fields = Map.of_pairs([((0, 0), 1), ((1, 0), 2), ((2, 0), 1), ((2, 1), 3)])
-  expect death_steps([7, 3, 4, 9, 2], fields) == [7, 7, 7, 9, 2]
+  expect spread_stamps([7, 3, 4, 9, 2], fields) == [7, 7, 7, 9, 2]
 }

@@ -58,6 +58,13 @@ pub spec fn Collector.is_running(self, call: Int) -> Bool {
   0 <= call < @frames.size and @frames[call].returned_at is none
 }
 
+// The number of calls that are running, apart from the top level.
+pub spec fn Collector.depth(self) -> Int {
+  claim result >= 0 and (result == 0) == (@current == top_level)
+
+  @frames[1..].count(frame => frame.returned_at is none)
+}
+
 pub spec fn Collector.group(self, object: Int) -> Int { @groups.leader(object) }
 
 // The call that the object's group is tied to.
@@ -80,34 +87,51 @@ spec fn has_same_calls(now: Collector, before: Collector) -> Bool {
   now.frames == before.frames and now.current == before.current
 }
 
-// Makes an object in a group of its own, tied to the current call.
+pub spec fn is_unchanged(now: Collector, before: Collector) -> Bool {
+  now.object_count() == before.object_count()
+    and has_same_groups(now, before)
+    and has_same_ties(now, before)
+    and has_same_calls(now, before)
+}
+
+// A new object is in a group of its own, tied to the current call.
+pub spec fn is_after_allocation(now: Collector, before: Collector) -> Bool {
+  object = before.object_count()
+  now.object_count() == object + 1
+    and now.group(object) == object
+    and now.tie(object) == before.current
+    and has_same_groups(now, before)
+    and has_same_ties(now, before)
+    and has_same_calls(now, before)
+}
+
 pub fn Collector.allocate(edit self) -> Object {
-  claim result == old @object_count() and @object_count() == result + 1
-  claim @group(result) == result and @tie(result) == @current
-  claim has_same_groups(self, old self) and has_same_ties(self, old self)
-  claim has_same_calls(self, old self)
+  claim result == old @object_count() and is_after_allocation(self, old self)
 
   @ties.push(@current)
   @groups.add()
+}
+
+// The merged group takes the older of the two frames, and no other group changes.
+pub spec fn is_after_merge(now: Collector, before: Collector, first: Int, second: Int) -> Bool {
+  now.object_count() == before.object_count()
+    and has_same_calls(now, before)
+    and every object in 0..before.object_count() {
+      group = before.group(object)
+      if group == before.group(first) or group == before.group(second) {
+        now.group(object) == min(before.group(first), before.group(second))
+          and now.tie(object) == min(before.tie(first), before.tie(second))
+      } else {
+        now.group(object) == group and now.tie(object) == before.tie(object)
+      }
+    }
 }
 
 // Merges two objects' groups. Returns false if they were in one group already.
 pub fn Collector.merge(edit self, first: Object, second: Object) -> Bool {
   proved require @holds(first) and @holds(second)
   claim result == ((old self).group(first) != (old self).group(second))
-  claim @object_count() == old @object_count() and has_same_calls(self, old self)
-
-  // The merged group takes the older of the two frames, and no other group changes.
-  claim every object in 0..@object_count() {
-    before = old self
-    group = before.group(object)
-    if group == before.group(first) or group == before.group(second) {
-      @group(object) == min(before.group(first), before.group(second))
-        and @tie(object) == min(before.tie(first), before.tie(second))
-    } else {
-      @group(object) == group and @tie(object) == before.tie(object)
-    }
-  }
+  claim is_after_merge(self, old self, first, second)
 
   first_leader = @groups.find(first)
   second_leader = @groups.find(second)
@@ -118,35 +142,46 @@ pub fn Collector.merge(edit self, first: Object, second: Object) -> Bool {
   true
 }
 
+// A new call is the current one, and no group changes.
+pub spec fn is_after_call(now: Collector, before: Collector) -> Bool {
+  now.current == before.call_count()
+    and now.frames == before.frames + [Frame { caller: before.current }]
+    and now.object_count() == before.object_count()
+    and has_same_groups(now, before)
+    and has_same_ties(now, before)
+}
+
 pub fn Collector.enter_call(edit self) {
-  claim @current == old @call_count() and @call_count() == @current + 1
-  claim @caller() == old @current
-  claim every call in 0..@current { @returned_at(call) == (old self).returned_at(call) }
-  claim @object_count() == old @object_count()
-  claim has_same_groups(self, old self) and has_same_ties(self, old self)
+  claim is_after_call(self, old self) and @depth() == old @depth() + 1
 
   @frames.push(Frame { caller: @current })
   @current = @frames.size - 1
 }
 
-// Returns from the current call, which frees every group that's still tied to it.
+// The current call has returned at that step, which frees every group that's still tied to it. The
+// returned object's group is tied to the caller first, unless it has an older call already.
+pub spec fn is_after_return(
+  now: Collector,
+  before: Collector,
+  returned: Object?,
+  step: Step,
+) -> Bool {
+  ended = Frame { caller: before.caller(), returned_at: step }
+  now.current == before.caller()
+    and now.frames == before.frames.with_item_at(before.current, ended)
+    and now.object_count() == before.object_count()
+    and has_same_groups(now, before)
+    and every object in 0..before.object_count() {
+      tie = before.tie(object)
+      is_returned = returned is some(value) and before.group(object) == before.group(value)
+      now.tie(object) == if is_returned { min(tie, before.caller()) } else { tie }
+    }
+}
+
 pub fn Collector.leave_call(edit self, returned: Object?, now: Step) {
   require @current != top_level
   proved require if returned is some(object) { @holds(object) }
-  claim @current == old @caller() and @call_count() == old @call_count()
-  claim every call in 0..@call_count() {
-    @returned_at(call)
-      == if call == old @current { some(now) } else { (old self).returned_at(call) }
-  }
-
-  claim @object_count() == old @object_count() and has_same_groups(self, old self)
-
-  // Returning an object ties its group to the caller, unless it has an older call already.
-  claim every object in 0..@object_count() {
-    before = (old self).tie(object)
-    is_returned = returned is some(value) and @group(object) == @group(value)
-    @tie(object) == if is_returned { min(before, @current) } else { before }
-  }
+  claim is_after_return(self, old self, returned, now) and @depth() == old @depth() - 1
 
   caller = @caller()
   if returned is some(object) {
@@ -162,8 +197,7 @@ pub fn Collector.leave_call(edit self, returned: Object?, now: Step) {
 pub fn Collector.freed_at(edit self, object: Object) -> Step? {
   require object < @object_count()
   claim result == @returned_at(@tie(object)) and (result is none) == @holds(object)
-  claim @object_count() == old @object_count() and has_same_calls(self, old self)
-  claim has_same_groups(self, old self) and has_same_ties(self, old self)
+  claim is_unchanged(self, old self)
 
   leader = @groups.find(object)
   @returned_at(@ties[leader])

@@ -1,6 +1,9 @@
 // Runs a trace's statements. It changes the heap, and tells the collector about each allocation,
 // write, call and return.
-import ./collector { Call, Collector, Object, Step, top_level }
+import ./collector {
+  Call, Collector, Object, Step, is_after_allocation, is_after_call, is_after_merge,
+  is_after_return, is_unchanged, top_level,
+}
 import ./heap { Heap, global_object }
 import ./history { History, Lifetime, Link, Site }
 import ./trace { Amount, Argument, Name, Operand, Statement, Write, global }
@@ -43,6 +46,7 @@ pub type Machine {
   }
 
   claim outlasts(@collector, global_object, top_level)
+  claim @stack.size == @collector.depth()
 
 // Says whether the object, if there is one, will be held for as long as the call is running.
 spec fn outlasts(collector: Collector, value: Object?, call: Int) -> Bool {
@@ -98,7 +102,81 @@ pub fn Machine.new() -> Machine {
   Machine { collector, heap: Heap(), allocations }
 }
 
+// Says whether the operand is `null`, `global`, or a variable that the current call has set.
+spec fn Machine.knows(self, operand: Operand) -> Bool {
+  name = operand else return true
+  name == global or @heap.scopes.position(@collector.current, name) is not none
+}
+
+spec fn Machine.value_of(self, operand: Operand) -> Object? {
+  name = try operand
+  if name == global { return global_object }
+  @heap.scopes.variables[try @heap.scopes.position(@collector.current, name)].object
+}
+
+spec fn Machine.is_mistake(self, statement: Statement) -> Bool {
+  match statement {
+    :allocate(_, bytes) => @allocated + bytes > Int.max_value()
+    :assign(_, value) => not @knows(value)
+    :load(_, holder, _) => @value_of(holder) is none
+    :store(write) => @value_of(write.holder) is none or not @knows(write.value)
+    :call(_, arguments, _) => @is_mistaken_call(arguments)
+    :leave(value) => @collector.current == top_level or not @knows(value)
+  }
+}
+
+spec fn Machine.is_mistaken_call(self, arguments: [Argument]) -> Bool {
+  repeats_parameter(arguments) or any argument in arguments { not @knows(argument.value) }
+}
+
+spec fn repeats_parameter(arguments: [Argument]) -> Bool {
+  any later, argument in arguments {
+    any earlier in 0..later { arguments[earlier].parameter == argument.parameter }
+  }
+}
+
+spec fn Machine.merges(self, write: Write) -> Bool {
+  @value_of(write.holder) is some(holder)
+    and @value_of(write.value) is some(target)
+    and @collector.group(holder) != @collector.group(target)
+}
+
+spec fn is_after_write(now: Collector, before: Machine, write: Write) -> Bool {
+  if before.value_of(write.holder) is some(holder)
+      and before.value_of(write.value) is some(target) {
+    is_after_merge(now, before.collector, holder, target)
+  } else {
+    is_unchanged(now, before.collector)
+  }
+}
+
 pub fn Machine.run(edit self, statement: Statement, line: Size) {
+  claim fails == (old self).is_mistake(statement)
+  claim @heap.now == old @heap.now + 1
+
+  // The collector hears of each statement, with the objects that it names.
+  claim if succeeds {
+    (now, before) = (@collector, old @collector)
+    match statement {
+      :allocate(_, _) => is_after_allocation(now, before)
+      :assign(_, _) | :load(_, _, _) => is_unchanged(now, before)
+      :store(write) => is_after_write(now, old self, write)
+      :call(_, _, _) => is_after_call(now, before)
+      :leave(value) => is_after_return(now, before, (old self).value_of(value), @heap.now)
+    }
+  }
+
+  // Only a write that merges two groups becomes a link, so no other can be blamed.
+  claim if succeeds and statement is :store(write) and (old self).merges(write) {
+    @links.last() is some(link)
+      and @links == old @links + [link]
+      and link.line == line
+      and link.holder == (old self).value_of(write.holder)
+      and link.target == (old self).value_of(write.value)
+  } else {
+    @links == old @links
+  }
+
   @heap.begin_step()
   match statement {
     :allocate(variable, bytes) => {
@@ -134,6 +212,8 @@ pub fn Machine.finish(take self) -> History {
 }
 
 fn Machine.evaluate(self, operand: Operand) -> Object? {
+  claim fails == not @knows(operand)
+  claim if succeeds { result == @value_of(operand) }
   claim if succeeds { outlasts(@collector, result, @collector.current) }
 
   name = try operand
@@ -171,10 +251,22 @@ fn Machine.store(edit self, write: Write, line: Size) {
 }
 
 fn Machine.call(edit self, frame: Frame, arguments: [Argument]) {
+  claim fails == (old self).is_mistaken_call(arguments)
+  claim if succeeds { is_after_call(@collector, old @collector) }
+  claim @heap.now == old @heap.now and @links == old @links
+
   values = arguments.map(argument => @evaluate(argument.value))
   @collector.enter_call()
   @stack.push(frame)
+  spec entered = @collector
   for index, argument in arguments {
+    invariant identical(@collector, entered)
+    invariant not repeats_parameter(arguments[..index])
+    invariant every name: Name {
+      (@heap.scopes.position(@collector.current, name) is not none)
+        == any done in 0..index { arguments[done].parameter == name }
+    }
+
     if @heap.scopes.find(@collector.current, argument.parameter) is not none {
       fail RunError.repeated_parameter(argument.parameter)
     }
@@ -184,8 +276,9 @@ fn Machine.call(edit self, frame: Frame, arguments: [Argument]) {
 }
 
 fn Machine.leave(edit self, value: Operand) {
-  frame = @stack.pop() else fail RunError.return_outside_call
+  if @stack.is_empty() { fail RunError.return_outside_call }
   returned = @evaluate(value)
+  frame = @stack.remove(@stack.size - 1)
   @heap.drop_variables(@collector.current)
   @collector.leave_call(returned, @heap.now)
   if returned is some(object) {

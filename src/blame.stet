@@ -127,11 +127,10 @@ spec fn outranks(costs: [Cost], first: Int, second: Int) -> Bool {
 fn stranded_at(life: Lifetime) -> Step { max(life.died, life.orphaned) }
 
 fn sweep_costs(history: History, grouping: Grouping) -> List<Cost> {
-  links_of = Adjacency(history.lifetimes.size, add => {
-    for number, link in history.links {
-      add(link.holder, number)
-      add(link.target, number)
-    }
+  // Each link is listed under both of its ends.
+  links_of = Adjacency(history.lifetimes.size, 2 * history.links.size, end => {
+    link = history.links[end / 2]
+    (if end % 2 == 0 { link.holder } else { link.target }, end / 2)
   })
 
   var strandings = List<(Step, Object)>()

@@ -13,9 +13,7 @@ pub type Fields = Map<(Object, Name), Object>
 // `stamps` has the last step at which each object lost a reference. For an object that a variable
 // still holds, that's the step after the trace's last.
 pub fn spread_stamps(take stamps: List<Step>, fields: Fields) -> List<Step> {
-  targets = Adjacency(stamps.size, add => {
-    for (holder, _), target in fields { add(holder, target) }
-  })
+  targets = Adjacency(stamps.size, fields.size, at => (fields.key_at(at).0, fields.value_at(at)))
 
   // The latest stamps spread first, so that no object's is raised twice.
   var sources = List<(Step, Object)>(), pending = List<Object>()

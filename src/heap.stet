@@ -1,7 +1,7 @@
 // The traced program's variables and fields. Every change to one goes through here, so that the
 // object that loses a reference is stamped with the step. It knows nothing of the collector.
 import ./collector { Call, Object, Step }
-import ./reachability { Fields, spread_stamps }
+import ./reachability { Fields, spread_stamps, stays_below }
 import ./scopes { Scopes }
 import ./trace { Name }
 
@@ -14,6 +14,9 @@ pub type Heap {
   pub readonly now: Step = 0,
   stamps: List<Step>,  // by object, the last step at which it lost a reference
 }
+  claim stays_below(@fields, @stamps.size)
+
+pub spec fn Heap.object_count(self) -> Int { @stamps.size }
 
 pub fn Heap.new() -> Heap { Heap { scopes: Scopes(), stamps: [0] } }
 
@@ -37,6 +40,8 @@ pub fn Heap.drop_variables(edit self, innermost: Call) {
 }
 
 pub fn Heap.set_field(edit self, holder: Object, field: Name, value: Object?) {
+  proved require holder < @object_count() and if value is some(target) { target < @object_count() }
+
   previous = if value is some(target) {
     @fields.put((holder, field), target)
   } else {

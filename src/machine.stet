@@ -46,6 +46,7 @@ pub type Machine {
   }
 
   claim outlasts(@collector, global_object, top_level)
+  claim @heap.object_count() == @collector.object_count()
   claim @stack.size == @collector.depth()
 
 // Says whether the object, if there is one, will be held for as long as the call is running.

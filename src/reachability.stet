@@ -8,25 +8,80 @@ import ./adjacency { Adjacency }
 import ./collector { Object, Step }
 import ./trace { Name }
 
+part proofs/reachability
+
 pub type Fields = Map<(Object, Name), Object>
 
-// `stamps` has the last step at which each object lost a reference. For an object that a variable
-// still holds, that's the step after the trace's last.
-pub fn spread_stamps(take stamps: List<Step>, fields: Fields) -> List<Step> {
-  targets = Adjacency(stamps.size, fields.size, at => (fields.key_at(at).0, fields.value_at(at)))
+spec data Path { names: List<Name> }
 
-  // The latest stamps spread first, so that no object's is raised twice.
-  var sources = List<(Step, Object)>(), pending = List<Object>()
-  for object, stamp in stamps {
-    if not targets.get(object).is_empty() { sources.push((stamp, object)) }
+// Says whether following some fields, one after another, leads from one object to another.
+spec fn leads(fields: Fields, from: Object, path: [Name], to: Object) -> Bool {
+  decreases path.size
+
+  field = path.first() else return from == to
+  fields.get((from, field)) is some(next) and leads(fields, next, path[1..], to)
+}
+
+pub spec fn connects(fields: Fields, from: Object, to: Object) -> Bool {
+  opaque
+
+  any path: Path { leads(fields, from, path.names, to) }
+}
+
+pub spec fn stays_below(fields: Fields, object_count: Int) -> Bool {
+  every (holder, _), target in fields { holder < object_count and target < object_count }
+}
+
+// Gives each object the latest stamp of any object that leads to it.
+pub fn spread_stamps(take stamps: List<Step>, fields: Fields) -> List<Step> {
+  proved require stays_below(fields, stamps.size)
+  claim result.size == (old stamps).size
+  claim every object, stamp in result { stamp >= (old stamps)[object] }
+  claim every (holder, _), target in fields { result[holder] <= result[target] }
+  claim every object, stamp in result {
+    any source, first in old stamps { first == stamp and connects(fields, source, object) }
   }
 
-  sources.sort_by_int(((stamp, _)) => stamp)
-  for (stamp, source) in reverse sources {
+  targets = targets_by_holder(fields, stamps.size)
+  spec first = stamps
+  spec var origins = range_list(0, stamps.size)
+  prove every object in 0..stamps.size { connects(fields, object, object) } by {
+    connects_itself(fields, object)
+  }
+
+  // The latest stamps spread first, so that no object's is raised twice.
+  sources = holders_by_stamp(stamps, targets)
+  var pending = List<Object>()
+  for index, (stamp, source) in reverse sources {
+    invariant pending.is_empty() and came_from(stamps, first, origins, fields)
+    invariant every object in 0..stamps.size {
+      has_spread(stamps, targets, object) or sources[..index].has((stamps[object], object))
+    }
+
     if stamps[source] == stamp { pending.push(source) }
     while pending.pop() is some(holder) {
-      for target in targets.get(holder) {
+      invariant came_from(stamps, first, origins, fields)
+      invariant every object in pending { object < stamps.size and stamps[object] == stamp }
+      invariant every object in 0..stamps.size {
+        has_spread(stamps, targets, object)
+          or sources[..index].has((stamps[object], object))
+          or pending.has(object)
+      }
+
+      for at, target in targets.get(holder) {
+        invariant came_from(stamps, first, origins, fields) and stamps[holder] == stamp
+        invariant every object in pending { object < stamps.size and stamps[object] == stamp }
+        invariant every done in targets.get(holder)[..at] { stamps[done] >= stamp }
+        invariant every object in 0..stamps.size {
+          object == holder
+            or has_spread(stamps, targets, object)
+            or sources[..index].has((stamps[object], object))
+            or pending.has(object)
+        }
+
         if stamps[target] >= stamp { continue }
+        proof connects_to_target(fields, origins[holder], holder, target)
+        spec origins = origins.with_item_at(target, origins[holder])
         stamps[target] = stamp
         pending.push(target)
       }
@@ -34,6 +89,35 @@ pub fn spread_stamps(take stamps: List<Step>, fields: Fields) -> List<Step> {
   }
 
   stamps
+}
+
+fn targets_by_holder(fields: Fields, object_count: Size) -> Adjacency {
+  proved require stays_below(fields, object_count)
+  claim result.key_count() == object_count
+  claim every (holder, _), target in fields { result.get(holder).has(target) }
+  claim every holder in 0..object_count {
+    every target in result.get(holder) {
+      target < object_count and points_at(fields, holder, target)
+    }
+  }
+
+  Adjacency(object_count, fields.size, at => (fields.key_at(at).0, fields.value_at(at)))
+}
+
+// Returns each object that points at another, with its stamp, from the earliest to the latest.
+fn holders_by_stamp(stamps: [Step], targets: Adjacency) -> List<(Step, Object)> {
+  proved require targets.key_count() == stamps.size
+  claim every object, stamp in stamps {
+    targets.get(object).is_empty() or result.has((stamp, object))
+  }
+
+  var holders = List<(Step, Object)>()
+  for object, stamp in stamps {
+    if not targets.get(object).is_empty() { holders.push((stamp, object)) }
+  }
+
+  holders.sort_by_int(((stamp, _)) => stamp)
+  holders
 }
 
 test "a cycle dies with the last object that leads into it" {

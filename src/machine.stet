@@ -215,7 +215,9 @@ pub fn Machine.finish(take self) -> History {
 fn Machine.evaluate(self, operand: Operand) -> Object? {
   claim fails == not @knows(operand)
   claim if succeeds { result == @value_of(operand) }
-  claim if succeeds { outlasts(@collector, result, @collector.current) }
+  claim if succeeds {
+    outlasts(@collector, result, @collector.current) and @heap.is_usable(result)
+  }
 
   name = try operand
   if name == global { return global_object }
@@ -228,7 +230,7 @@ fn Machine.dereference(self, holder: Name) -> Object {
 }
 
 fn Machine.set(edit self, variable: Name, object: Object?) {
-  proved require outlasts(@collector, object, @collector.current)
+  proved require outlasts(@collector, object, @collector.current) and @heap.is_usable(object)
 
   @heap.set_variable(@collector.current, variable, object)
 }

@@ -32,15 +32,20 @@ pub spec fn stays_below(fields: Fields, object_count: Int) -> Bool {
   every (holder, _), target in fields { holder < object_count and target < object_count }
 }
 
-// Gives each object the latest stamp of any object that leads to it.
+// Says whether each object has the latest of the first stamps of the objects that lead to it.
+pub spec fn is_spread(stamps: [Step], first: [Step], fields: Fields) -> Bool {
+  stamps.size == first.size
+    and stays_below(fields, stamps.size)
+    and every object, stamp in stamps { stamp >= first[object] }
+    and every (holder, _), target in fields { stamps[holder] <= stamps[target] }
+    and every object, stamp in stamps {
+      any source in 0..first.size { first[source] == stamp and connects(fields, source, object) }
+    }
+}
+
 pub fn spread_stamps(take stamps: List<Step>, fields: Fields) -> List<Step> {
   proved require stays_below(fields, stamps.size)
-  claim result.size == (old stamps).size
-  claim every object, stamp in result { stamp >= (old stamps)[object] }
-  claim every (holder, _), target in fields { result[holder] <= result[target] }
-  claim every object, stamp in result {
-    any source, first in old stamps { first == stamp and connects(fields, source, object) }
-  }
+  claim is_spread(result, old stamps, fields)
 
   targets = targets_by_holder(fields, stamps.size)
   spec first = stamps

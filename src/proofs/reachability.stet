@@ -37,6 +37,50 @@ pub proof fn connects_within(fields: Fields, from: Object, to: Object, is_in: fn
   }
 }
 
+pub spec fn differ_only_at(before: Fields, after: Fields, holder: Object, field: Name) -> Bool {
+  every key: (Object, Name) { key == (holder, field) or after.get(key) == before.get(key) }
+}
+
+// If a write cuts a path, the end of that path still leads on from what the field held.
+pub proof fn connects_after_write(
+  before: Fields,
+  after: Fields,
+  holder: Object,
+  field: Name,
+  from: Object,
+  to: Object,
+) {
+  require differ_only_at(before, after, holder, field), connects(before, from, to)
+  claim connects(after, from, to)
+    or (before.get((holder, field)) is some(lost) and connects(after, lost, to))
+
+  lost = before.get((holder, field)) else from
+  connects_itself(after, from)
+  connects_itself(after, lost)
+  prove every (object, name), target in before {
+    if connects(after, from, object) or connects(after, lost, object) {
+      connects(after, from, target) or connects(after, lost, target)
+    }
+  } by {
+    if (object, name) != (holder, field) {
+      connects_onward(
+        after,
+        if connects(after, from, object) { from } else { lost },
+        object,
+        name,
+        target,
+      )
+    }
+  }
+
+  connects_within(
+    before,
+    from,
+    to,
+    object => connects(after, from, object) or connects(after, lost, object),
+  )
+}
+
 proof fn path_connects(fields: Fields, from: Object, path: Path, to: Object) {
   require leads(fields, from, path.names, to)
   claim connects(fields, from, to)

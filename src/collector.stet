@@ -75,6 +75,15 @@ pub spec fn Collector.holds(self, object: Int) -> Bool {
   0 <= object < @object_count() and @is_running(@tie(object))
 }
 
+// Says whether the call that the object is tied to had returned by the end of that step.
+pub spec fn Collector.had_freed(self, object: Int, step: Int) -> Bool {
+  @frames.get(@tie(object))?.returned_at is some(returned) and returned <= step
+}
+
+pub spec fn Collector.has_no_return_after(self, step: Int) -> Bool {
+  every frame in @frames { (frame.returned_at else 0) <= step }
+}
+
 spec fn has_same_groups(now: Collector, before: Collector) -> Bool {
   every object in 0..before.object_count() { now.group(object) == before.group(object) }
 }

@@ -14,7 +14,7 @@ part proofs/heap
 pub const global_object: Object = 0
 
 // The heap as it was after some step. Only proofs have these.
-pub spec data Snapshot { object_count: Int, variables: List<Variable>, fields: Fields }
+pub spec data Snapshot { object_count: Size, variables: List<Variable>, fields: Fields }
 
 pub spec fn is_root(variables: [Variable], object: Int) -> Bool {
   object == global_object or any variable in variables { variable.object == object }
@@ -24,7 +24,7 @@ pub spec fn is_root(variables: [Variable], object: Int) -> Bool {
 pub spec fn Snapshot.reaches(self, object: Object) -> Bool {
   opaque
 
-  any root in 0..min(@object_count, 1 << 56) {
+  any root in 0..@object_count {
     is_root(@variables, root) and connects(@fields, root, object)
   }
 }

@@ -4,8 +4,9 @@ import ./collector {
   Call, Collector, Object, Step, is_after_allocation, is_after_call, is_after_merge,
   is_after_return, is_unchanged, top_level,
 }
-import ./heap { Heap, global_object }
+import ./heap { Heap, global_object, is_root }
 import ./history { History, Lifetime, Link, Site }
+import ./reachability { connects, connects_within }
 import ./trace { Amount, Argument, Name, Operand, Statement, Write, global }
 
 pub type RunError =
@@ -32,6 +33,7 @@ pub type Machine {
   links: List<Link> = [],
   sites: Map<Site, ()> = Map(),
   allocated: Amount = 0,
+  past_collectors: ProofOnly<List<Collector>> = proof_only([]),  // by step, like the heap's past
 }
   // These are why nothing reachable is ever freed. A variable's group lasts as long as its call,
   // and a field never leads out of its group.
@@ -47,7 +49,17 @@ pub type Machine {
 
   claim outlasts(@collector, global_object, top_level)
   claim @heap.object_count() == @collector.object_count()
+  claim @allocations.size == @collector.object_count()
   claim @stack.size == @collector.depth()
+
+  // These are why the lifetimes can be worked out at the end.
+  claim @collector.has_no_return_after(@heap.now)
+  claim every allocation in @allocations { allocation.born <= @heap.now }
+  claim @past_collectors.size == @heap.now
+  claim every step, then in @past_collectors {
+    then.object_count() == @heap.past[step].object_count
+      and remembers(@collector, @allocations, step, then)
+  }
 
 // Says whether the object, if there is one, will be held for as long as the call is running.
 spec fn outlasts(collector: Collector, value: Object?, call: Int) -> Bool {
@@ -58,24 +70,33 @@ spec fn outlasts(collector: Collector, value: Object?, call: Int) -> Bool {
   }
 }
 
-// Says whether following some fields, one after another, leads from one object to another.
-spec fn Machine.leads(self, from: Object, path: [Name], to: Object) -> Bool {
-  decreases path.size
+// Says whether the present still tells which objects there were after a step, and which were held.
+spec fn remembers(
+  collector: Collector,
+  allocations: [Allocation],
+  step: Int,
+  then: Collector,
+) -> Bool {
+  then.object_count() <= allocations.size and every object, allocation in allocations {
+    (allocation.born <= step) == (object < then.object_count())
+      and then.holds(object) == (allocation.born <= step and not collector.had_freed(object, step))
+  }
+}
 
-  field = path.first() else return from == to
-  @heap.fields.get((from, field)) is some(next) and @leads(next, path[1..], to)
+// Says whether fields led to the object from a variable or from `global` after that step.
+pub spec fn Machine.was_reachable(self, object: Object, step: Int) -> Bool {
+  snapshot = @heap.past.get(step) else @heap.snapshot()
+  object < snapshot.object_count and snapshot.reaches(object)
+}
+
+// Says whether the collector had allocated the object and not yet freed it after that step.
+pub spec fn Machine.was_held(self, object: Object, step: Int) -> Bool {
+  (@past_collectors.get(step) else @collector).holds(object)
 }
 
 // A group is never freed while any member is reachable from a variable or from `global`.
-pub proof fn reachable_groups_are_held(
-  machine: Machine,
-  root: Object,
-  path: [Name],
-  reached: Object,
-) {
-  require root == global_object
-    or any variable in machine.heap.scopes.variables { variable.object == root }
-  require machine.leads(root, path, reached)
+pub proof fn reachable_groups_are_held(machine: Machine, reached: Object) {
+  require machine.heap.snapshot().reaches(reached)
   claim machine.collector.holds(reached)
   claim every member in 0..machine.collector.object_count() {
     if machine.collector.group(member) == machine.collector.group(reached) {
@@ -83,16 +104,13 @@ pub proof fn reachable_groups_are_held(
     }
   }
 
-  fields_lead_to_held(machine, root, path, reached)
-}
-
-proof fn fields_lead_to_held(machine: Machine, from: Object, path: [Name], to: Object) {
-  require machine.collector.holds(from) and machine.leads(from, path, to)
-  claim machine.collector.holds(to)
-  decreases path.size
-
-  if path.first() is some(field) and machine.heap.fields.get((from, field)) is some(next) {
-    fields_lead_to_held(machine, next, path[1..], to)
+  (collector, snapshot) = (machine.collector, machine.heap.snapshot())
+  prove every root in 0..snapshot.object_count {
+    if is_root(snapshot.variables, root) and connects(snapshot.fields, root, reached) {
+      collector.holds(reached)
+    }
+  } by {
+    connects_within(snapshot.fields, root, reached, object => collector.holds(object))
   }
 }
 
@@ -102,6 +120,8 @@ pub fn Machine.new() -> Machine {
   allocations: List<Allocation> = [Allocation { bytes: 0, born: 0, own_call: top_level }]
   Machine { collector, heap: Heap(), allocations }
 }
+
+spec fn Machine.sizes(self) -> [Amount] { @allocations.map(allocation => allocation.bytes) }
 
 // Says whether the operand is `null`, `global`, or a variable that the current call has set.
 spec fn Machine.knows(self, operand: Operand) -> Bool {
@@ -153,7 +173,19 @@ spec fn is_after_write(now: Collector, before: Machine, write: Write) -> Bool {
 
 pub fn Machine.run(edit self, statement: Statement, line: Size) {
   claim fails == (old self).is_mistake(statement)
+
+  // This is one more step, and the record of the earlier ones is left alone.
   claim @heap.now == old @heap.now + 1
+  claim identical(@heap.past, old @heap.past + [old @heap.snapshot()])
+  claim identical(@past_collectors, old @past_collectors + [old @collector])
+
+  // An object keeps the size that it was allocated with.
+  claim @sizes()
+    == if succeeds and statement is :allocate(_, bytes) {
+      old @sizes() + [bytes]
+    } else {
+      old @sizes()
+    }
 
   // The collector hears of each statement, with the objects that it names.
   claim if succeeds {
@@ -178,6 +210,7 @@ pub fn Machine.run(edit self, statement: Statement, line: Size) {
     @links == old @links
   }
 
+  @past_collectors = proof_only(@past_collectors + [@collector])
   @heap.begin_step()
   match statement {
     :allocate(variable, bytes) => {
@@ -195,11 +228,33 @@ pub fn Machine.run(edit self, statement: Statement, line: Size) {
 
 // Ends the trace. Any calls that haven't returned are taken to be still running.
 pub fn Machine.finish(take self) -> History {
+  claim result.steps == old @heap.now and result.links == old @links
+  claim result.lifetimes.map(life => life.bytes) == old @sizes()
+
+  // Live means truly reachable, and freed means that the collector had let go.
+  claim every object, life in result.lifetimes {
+    every step in 0..=result.steps {
+      (life.born <= step < life.died) == (old self).was_reachable(object, step)
+        and (life.born <= step < life.freed) == (old self).was_held(object, step)
+    }
+  }
+
+  spec ended = self
   Machine { collector: final_collector, heap, allocations, links, sites, .. } = take self
   var collector = final_collector, lifetimes = List<Lifetime>()
   (steps, after_end) = (heap.now, heap.now + 1)
   deaths = heap.death_steps()
   for object, allocation in allocations {
+    invariant is_unchanged(collector, ended.collector) and lifetimes.size == object
+    invariant every done, life in lifetimes {
+      life.bytes == allocations[done].bytes
+        and life.born == allocations[done].born
+        and life.died == deaths[done]
+        and every step in 0..=steps {
+          (life.freed <= step) == ended.collector.had_freed(done, step)
+        }
+    }
+
     lifetimes.push(Lifetime {
       bytes: allocation.bytes,
       born: allocation.born,
@@ -256,7 +311,6 @@ fn Machine.store(edit self, write: Write, line: Size) {
 fn Machine.call(edit self, frame: Frame, arguments: [Argument]) {
   claim fails == (old self).is_mistaken_call(arguments)
   claim if succeeds { is_after_call(@collector, old @collector) }
-  claim @heap.now == old @heap.now and @links == old @links
 
   values = arguments.map(argument => @evaluate(argument.value))
   @collector.enter_call()

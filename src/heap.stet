@@ -110,6 +110,14 @@ pub fn Heap.set_variable(edit self, innermost: Call, name: Name, object: Object?
 pub fn Heap.drop_variables(edit self, innermost: Call) {
   proved require every variable in @scopes.variables { variable.call <= innermost }
 
+  claim every variable in @scopes.variables { variable.call < innermost }
+  claim @scopes.variables.is_prefix_of(old @scopes.variables)
+  claim every call in 0..innermost {
+    every name: Name {
+      @scopes.binding(call, name) == (old @scopes).binding(call, name)
+    }
+  }
+
   while @drop_variable(innermost) {}
 }
 

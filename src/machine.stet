@@ -7,6 +7,7 @@ import ./collector {
 import ./heap { Heap, global_object, is_root }
 import ./history { History, Lifetime, Link, Site }
 import ./reachability { connects, connects_within }
+import ./scopes { Binding }
 import ./trace { Amount, Argument, Name, Operand, Statement, Write, global }
 
 pub type RunError =
@@ -135,6 +136,49 @@ spec fn Machine.value_of(self, operand: Operand) -> Object? {
   @heap.scopes.variables[try @heap.scopes.position(@collector.current, name)].object
 }
 
+// What each statement does to the variables.
+spec fn Machine.binding_after(self, statement: Statement, call: Call, name: Name) -> Binding? {
+  is_current = call == @collector.current
+  match statement {
+    :allocate(variable, _) if is_current and name == variable => Binding {
+      object: @collector.object_count(),
+    }
+    :assign(variable, value) if is_current and name == variable => Binding {
+      object: @value_of(value),
+    }
+    :load(variable, holder, field) if is_current and name == variable => Binding {
+      object: @heap.fields.get((try @value_of(holder), field)),
+    }
+    :call(_, arguments, _) if call == @collector.call_count() => @argument_for(arguments, name)
+    :leave(_) if is_current => none
+    :leave(value) if call == @collector.caller() and @stack.last()?.destination == name => Binding {
+      object: @value_of(value),
+    }
+    else => @heap.scopes.binding(call, name)
+  }
+}
+
+spec fn Machine.argument_for(self, arguments: [Argument], name: Name) -> Binding? {
+  argument = try arguments.first_where(argument => argument.parameter == name)
+  Binding { object: @value_of(argument.value) }
+}
+
+spec fn Machine.field_after(self, statement: Statement, holder: Object, field: Name) -> Object? {
+  if statement is :store(write) and holder == @value_of(write.holder) and field == write.field {
+    @value_of(write.value)
+  } else {
+    @heap.fields.get((holder, field))
+  }
+}
+
+spec fn Machine.stack_after(self, statement: Statement) -> [Frame] {
+  match statement {
+    :call(function, _, destination) => @stack + [Frame { function, destination }]
+    :leave(_) => @stack[..max(@stack.size - 1, 0)]
+    else => @stack
+  }
+}
+
 spec fn Machine.is_mistake(self, statement: Statement) -> Bool {
   match statement {
     :allocate(_, bytes) => @allocated + bytes > Int.max_value()
@@ -186,6 +230,25 @@ pub fn Machine.run(edit self, statement: Statement, line: Size) {
     } else {
       old @sizes()
     }
+
+  // The statement changes just the variables and the field that it should.
+  claim if succeeds {
+    every call: Call {
+      every name: Name {
+        @heap.scopes.binding(call, name) == (old self).binding_after(statement, call, name)
+      }
+    }
+  }
+
+  claim if succeeds {
+    every holder: Object {
+      every field: Name {
+        @heap.fields.get((holder, field)) == (old self).field_after(statement, holder, field)
+      }
+    }
+  }
+
+  claim if succeeds { @stack == (old self).stack_after(statement) }
 
   // The collector hears of each statement, with the objects that it names.
   claim if succeeds {
@@ -312,12 +375,36 @@ fn Machine.call(edit self, frame: Frame, arguments: [Argument]) {
   claim fails == (old self).is_mistaken_call(arguments)
   claim if succeeds { is_after_call(@collector, old @collector) }
 
+  claim if succeeds {
+    every call: Call {
+      every name: Name {
+        @heap.scopes.binding(call, name)
+          == if call == @collector.current {
+            (old self).argument_for(arguments, name)
+          } else {
+            (old @heap).scopes.binding(call, name)
+          }
+      }
+    }
+  }
+
   values = arguments.map(argument => @evaluate(argument.value))
   @collector.enter_call()
   @stack.push(frame)
   spec entered = @collector
   for index, argument in arguments {
     invariant identical(@collector, entered)
+    invariant every call: Call {
+      every name: Name {
+        @heap.scopes.binding(call, name)
+          == if call == @collector.current {
+            (old self).argument_for(arguments[..index], name)
+          } else {
+            (old @heap).scopes.binding(call, name)
+          }
+      }
+    }
+
     invariant not repeats_parameter(arguments[..index])
     invariant every name: Name {
       (@heap.scopes.position(@collector.current, name) is not none)

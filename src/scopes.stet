@@ -10,6 +10,8 @@ pub data Variable {
   shadows: Size?,  // the position of an older call's variable of the same name
 }
 
+pub spec data Binding { object: Object? }
+
 pub type Scopes {
   pub readonly variables: List<Variable> = [],
   newest: List<Size?> = [],  // by name, the position of the newest variable that has it
@@ -53,6 +55,13 @@ pub spec fn Scopes.position(self, call: Int, name: Int) -> Int? {
   @variables.find_where(variable => variable.call == call and variable.name == name)
 }
 
+// What a call's variable holds, or none if the call hasn't set it.
+pub spec fn Scopes.binding(self, call: Int, name: Int) -> Binding? {
+  opaque
+
+  Binding { object: @variables[try @position(call, name)].object }
+}
+
 // Returns the position of the innermost call's variable, if it has one of that name.
 pub fn Scopes.find(self, innermost: Call, name: Name) -> Size? {
   proved require every variable in @variables { variable.call <= innermost }
@@ -81,6 +90,17 @@ pub fn Scopes.set(edit self, innermost: Call, name: Name, object: Object?) -> Ob
     }
   }
 
+  claim every call: Call {
+    every other: Name {
+      @binding(call, other)
+        == if call == innermost and other == name {
+          Binding { object }
+        } else {
+          (old self).binding(call, other)
+        }
+    }
+  }
+
   if @find(innermost, name) is some(position) {
     return replace(edit @variables[position].object, object)
   }
@@ -98,6 +118,10 @@ pub fn Scopes.pop(edit self, innermost: Call) -> Variable? {
     old @variables == @variables + [variable]
   } else {
     @variables == old @variables and every variable in @variables { variable.call < innermost }
+  }
+
+  claim every call in 0..innermost {
+    every name: Name { @binding(call, name) == (old self).binding(call, name) }
   }
 
   if @variables.last()?.call != innermost { return none }

@@ -53,6 +53,7 @@ pub type Machine {
   claim outlasts(@collector, global_object, top_level)
   claim @heap.object_count() == @collector.object_count()
   claim @allocations.size == @collector.object_count()
+  claim @allocated == @sizes().sum()
   claim @stack.size == @collector.depth()
 
   // These are why the lifetimes can be worked out at the end.
@@ -185,10 +186,7 @@ pub fn Machine.run(edit self, statement: Statement, line: Size) {
   @past_collectors = proof_only(@past_collectors + [@collector])
   @heap.begin_step()
   match statement {
-    :allocate(variable, bytes) => {
-      @allocated = @allocated.checked_add(bytes) else fail RunError.too_many_bytes
-      @allocate(variable, bytes)
-    }
+    :allocate(variable, bytes) => @allocate(variable, bytes)
     :assign(variable, value) => @set(variable, @evaluate(value))
     :load(variable, holder, field) =>
       @set(variable, @heap.fields.get((@dereference(holder), field)))
@@ -263,6 +261,7 @@ fn Machine.set(edit self, variable: Name, object: Object?) {
 }
 
 fn Machine.allocate(edit self, variable: Name, bytes: Amount) {
+  @allocated = @allocated.checked_add(bytes) else fail RunError.too_many_bytes
   @allocations.push(Allocation { bytes, born: @heap.now, own_call: @collector.current })
   @heap.allocate()
   object = @collector.allocate()

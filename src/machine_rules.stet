@@ -61,7 +61,7 @@ spec fn Machine.stack_after(self, statement: Statement) -> [Frame] {
 
 spec fn Machine.is_mistake(self, statement: Statement) -> Bool {
   match statement {
-    :allocate(_, bytes) => @allocated + bytes > Int.max_value()
+    :allocate(_, bytes) => @sizes().sum() + bytes > Int.max_value()
     :assign(_, value) => not @knows(value)
     :load(_, holder, _) => @value_of(holder) is none
     :store(write) => @value_of(write.holder) is none or not @knows(write.value)

@@ -27,6 +27,8 @@ Options is cli.Cli { trace as "TRACE", grouping as "--by" }
 
 // The timeline is left empty unless the options ask for it.
 fn read_trace(options: Options) -> (History, Names, Timeline) {
+  claim if succeeds { Replay.add_line never failed }
+
   var replay = Replay(), timeline = Timeline()
   io.reader_or_stdin(options.trace?.path()).each_line(line => {
     is_step = replay.add_line(line)
@@ -48,6 +50,10 @@ fn report_error(exit_code: u8, message: Str) -> u8 {
 }
 
 fn main() -> u8 {
+  // A trace with a mistake gets no report, and never counts as a success.
+  claim before io.with_stdout(_) { read_trace returned _ }
+  claim if read_trace failed { result != 0 }
+
   options = cli.read<Options>("gba") catch error { return cli.report(error) }
   (history, names, timeline) = read_trace(options) catch error {
     return match error {

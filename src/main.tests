@@ -213,6 +213,23 @@ test "a mistake is refused with its line, and gets no report" with scenarios {
   })
 }
 
+test "a late mistake is refused with its line, whatever the options" (seed: u64, length: u8)
+    with scenarios {
+  valid = model.random_run(seed, length).lines.map(line => "{line}\n\n# a comment\n").join("")
+  line = 3 * Int(length) + 1
+  with_tool(() => {
+    for options in ["", "--timeline", "--by site"] {
+      for (mistake, message) in [
+        ("a b", "expected `=`"),
+        ("a = z", "`z` hasn't been set in this call"),
+      ] {
+        expect run_command(options, input: "{valid}{mistake}\na = new 1\nanother mistake\n")
+          == CommandResult { exit_code: 1, stderr: "gba: line {line}: {message}\n" }
+      }
+    }
+  })
+}
+
 test "a missing file or a wrong option exits with 2" with scenarios {
   with_tool(() => {
     expect run_command("x")

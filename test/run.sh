@@ -32,3 +32,9 @@ expect_text err 'no such file or folder'
 
 expect_exit 0 "$PROGRAM" --help
 expect_text out usage
+
+if [ -w /dev/full ]; then
+  printf 'a = new 64\n' > trace
+  expect_exit 3 sh -c '"$PROGRAM" trace > /dev/full'
+  expect_text err 'the output is incomplete'
+fi

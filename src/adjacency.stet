@@ -37,9 +37,7 @@ pub fn Adjacency.new(
 
   spec counts = starts
   for key in 0..key_count {
-    invariant starts.size == key_count + 1 and starts[0] == counts[0]
     invariant every done in 1..=key { starts[done] == starts[done - 1] + counts[done] }
-    invariant every later in key + 1..=key_count { starts[later] == counts[later] }
     invariant every high in 0..=key {
       every low in 0..high { starts[low] <= starts[high] - counts[high] }
     }
@@ -49,11 +47,10 @@ pub fn Adjacency.new(
 
   // Each key's range is filled from its end, which leaves `starts` at its beginning.
   spec ends = starts
-  spec var slots: List<Int> = []
+  spec var slots: List<Int> = []  // by pair, where its value went
   var values = List.filled(starts[key_count], Size(0))
-  spec var origins = values.map(_ => 0)
+  spec var origins = values.map(_ => 0)  // by slot, the pair that filled it
   for at in 0..pair_count {
-    invariant starts.size == key_count + 1 and values.size == ends[key_count]
     invariant slots.size == at and origins.size == values.size
     invariant every key, start in starts { start == ends[key] - keys[..at].count_of(key) }
     invariant every key, start in starts { start >= ends[key] - counts[key] }

@@ -105,7 +105,6 @@ pub fn rank(costs: [Cost]) -> List<Size> {
 
   var ranking = List<Size>()
   for position, cost in costs {
-    invariant every listed in ranking { listed < position }
     invariant every later in 0..ranking.size {
       every earlier in 0..later { ranking[earlier] < ranking[later] }
     }

@@ -127,6 +127,8 @@ fn Heap.drop_variable(edit self, innermost: Call) -> Bool {
 
   spec before = @scopes.variables
   variable = @scopes.pop(innermost) else return false
+
+  // Dropping a variable loses a root, just as overwriting it does.
   prove every step, snapshot in @past {
     recalls(@scopes.variables, @fields, stamped(@stamps, variable.object, @now), step, snapshot)
   } by {
@@ -174,7 +176,6 @@ pub fn Heap.death_steps(take self) -> List<Step> {
   var stamps = last_losses
   stamps[global_object] = now
   for at, variable in scopes.variables {
-    invariant stamps.size == ended.stamps.size
     invariant every object, stamp in stamps {
       stamp == if is_root(scopes.variables[..at], object) { now } else { ended.stamps[object] }
     }

@@ -57,9 +57,6 @@ pub fn balances(history: History) -> List<Balance> {
   for step in 0..entries.size {
     invariant is_balance_after(total, history.lifetimes, step - 1)
     invariant every done in 0..step { is_balance_after(entries[done], history.lifetimes, done) }
-    invariant every later in step..entries.size {
-      is_change_at(entries[later], history.lifetimes, later)
-    }
 
     proof advances(history.lifetimes, step)
     total = total.plus(entries[step])
@@ -94,8 +91,6 @@ pub fn peaks(history: History, balances: [Balance]) -> Peaks {
 
   prove every step, balance in balances {
     held_after(history.lifetimes, step) == balance.live + balance.kept and balance.kept >= 0
-  } by {
-    held_is_live_or_kept(history.lifetimes, step)
   }
 
   Peaks {
@@ -109,7 +104,6 @@ fn first_peak(balances: [Balance], bytes: fn(Balance) -> Int) -> Peak {
   for step, balance in balances {
     invariant best.step < balances.size and best.bytes == bytes(balances[best.step])
     invariant every done in 0..step { bytes(balances[done]) <= best.bytes }
-    invariant every earlier in 0..best.step { bytes(balances[earlier]) < best.bytes }
 
     if bytes(balance) > best.bytes { best = Peak { step, bytes: bytes(balance) } }
   }

@@ -216,14 +216,6 @@ pub fn Machine.finish(take self) -> History {
   deaths = heap.death_steps()
   for object, allocation in allocations {
     invariant is_unchanged(collector, ended.collector) and lifetimes.size == object
-    invariant every done, life in lifetimes {
-      life.bytes == allocations[done].bytes
-        and life.born == allocations[done].born
-        and life.died == deaths[done]
-        and every step in 0..=steps {
-          (life.freed <= step) == ended.collector.had_freed(done, step)
-        }
-    }
 
     lifetimes.push(Lifetime {
       bytes: allocation.bytes,

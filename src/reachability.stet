@@ -49,7 +49,7 @@ pub fn spread_stamps(take stamps: List<Step>, fields: Fields) -> List<Step> {
 
   targets = targets_by_holder(fields, stamps.size)
   spec first = stamps
-  spec var origins = range_list(0, stamps.size)
+  spec var origins = range_list(0, stamps.size)  // by object, whose stamp it has
   prove every object in 0..stamps.size { connects(fields, object, object) } by {
     connects_itself(fields, object)
   }

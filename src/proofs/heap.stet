@@ -82,10 +82,6 @@ proof fn recalls_after_allocation(
   claim recalls(variables, fields, stamps + [now], step, snapshot)
 
   connects_itself(fields, stamps.size)
-  prove is_source(variables, stamps + [now], step, stamps.size)
-  prove every object in 0..stamps.size {
-    is_source(variables, stamps + [now], step, object) == is_source(variables, stamps, step, object)
-  }
 }
 
 // The roots may change in any way, if no garbage becomes one and whatever stops being one is
@@ -111,12 +107,6 @@ proof fn recalls_after_new_roots(
   }
 
   claim recalls(after, fields, stamped(stamps, lost, now), step, snapshot)
-
-  prove every object in 0..stamps.size {
-    if is_source(before, stamps, step, object) {
-      is_source(after, stamped(stamps, lost, now), step, object)
-    }
-  }
 }
 
 proof fn recalls_after_write(
@@ -138,9 +128,6 @@ proof fn recalls_after_write(
 
   lost = before.get((holder, field))
   later = stamped(stamps, lost, now)
-  prove if lost is some(object) {
-    is_source(variables, later, step, object) and not snapshot.is_garbage(object)
-  }
 
   prove every object in 0..stamps.size {
     every source in 0..stamps.size {
@@ -150,7 +137,6 @@ proof fn recalls_after_write(
     }
   } by {
     connects_after_write(before, after, holder, field, source, object)
-    prove is_source(variables, later, step, source)
   }
 }
 

@@ -32,8 +32,3 @@ proof fn advances(lifetimes: [Lifetime], step: Int) {
     == kept_after(lifetimes, step - 1) + died_at(lifetimes, step) - freed_at(lifetimes, step)
   claim freed_after(lifetimes, step) == freed_after(lifetimes, step - 1) + freed_at(lifetimes, step)
 }
-
-proof fn held_is_live_or_kept(lifetimes: [Lifetime], step: Int) {
-  claim held_after(lifetimes, step) == live_after(lifetimes, step) + kept_after(lifetimes, step)
-  claim kept_after(lifetimes, step) >= 0
-}

@@ -20,7 +20,6 @@ pub proof fn connects_onward(
     if leads(fields, from, path.names, holder) { connects(fields, from, to) }
   } by {
     leads_onward(fields, from, path.names, holder, field, to)
-    path_connects(fields, from, Path { names: path.names + [field] }, to)
   }
 }
 
@@ -54,6 +53,7 @@ pub proof fn connects_after_write(
   claim connects(after, from, to)
     or (before.get((holder, field)) is some(lost) and connects(after, lost, to))
 
+  // What the two objects lead to now includes both, and no old field leads out of it.
   lost = before.get((holder, field)) else from
   connects_itself(after, from)
   connects_itself(after, lost)
@@ -100,7 +100,6 @@ proof fn leads_onward(
 
   if path.first() is some(first) and fields.get((from, first)) is some(next) {
     leads_onward(fields, next, path[1..], holder, field, to)
-    prove (path + [field])[1..] == path[1..] + [field]
   }
 }
 

@@ -63,24 +63,38 @@ So in the example, the scratch space is charged to `scratch.output = html` while
 In the ranking, `share` is of all the waiting, `most bytes` is the most that the write held at once, and `steps` is how long it held any.
 
 ## What's proved, and what's tested
-Proved, for every sequence of statements:
-- A group is never freed while any of its members can be reached from a variable or from `global`.
-- When the collector merges two groups, they take the older of their frames. When it's told that an object is returned, that group is tied to the caller or stays with an older call. Neither changes any other group's call, and a group counts as freed exactly when its call has returned.
-- Given the steps at which each object was allocated, died and was freed, the four counts of bytes are exact after every step, and freed, live and needlessly kept bytes add up to the total allocated.
-- The ranking is in order of cost, and has every write that cost anything, before `--top` cuts it.
+Proved, for every sequence of parsed statements:
+- **Statements.** Each one changes just the variables or the field that the table says. It's refused exactly when it reads a variable that isn't set, uses a field of null, repeats a parameter, returns from the top level or allocates more than 2^63 - 1 bytes in all.
+- **Safety.** A group is never freed while any of its members can be reached from a variable or from `global`.
+- **Groups.** A write merges its two objects' groups, which take the older of their frames. `return a` ties `a`'s group to the caller or leaves it with an older call, whether or not the caller uses the result. No statement changes any other group's call.
+- **Freed.** An object is counted as freed from the very step at which its group's call returned.
+- **Live.** An object is counted as live after just those steps at which fields led to it from a variable or from `global`.
+- **Bytes.** The freed, live, needlessly kept and allocated bytes are exact after every step, and the first three add up to the last.
+- **Peaks.** The exact peak is the most bytes that were live at once, and the contaminated peak is the most that were allocated and not yet freed. Each has the first step that reached it.
+- **Waits.** The two kinds of waiting add up to every step that each byte was needlessly kept, and a share of that total is right to the nearest 0.1%. Only a write that merged two groups is recorded as one that could be blamed.
+- **Ranking.** Every write that was charged anything is listed exactly once, dearest first, before `--top` cuts the list. Of two that tie, the one that was recorded first comes first.
+- **Mistakes.** A line that's refused stops the replay with that line's number. The program then writes no report, and doesn't exit with 0.
+
+The proofs start from parsed statements and end at numbers, and they're about runs that finish: they don't rule out a panic or a hang.
 
 Checked at run time, where a failure stops the program:
-- No object was freed before the step at which it was found to be unreachable.
+- No object was freed before it died, or before its own call returned.
 - In the report, the writes' costs add up to all the time that stranded objects waited.
 
-Only tested: that each statement does what the table says, the step at which each object dies, and which write is charged. Those are compared on random traces with a slow model that marks the heap after every step. The parser's messages and the report's layout are tested by examples, and test/large.sh runs traces of a million steps or more.
+Only tested:
+- When an object's own call returned, which divides its wait between the two kinds, and which write or site is charged, with its `most bytes` and `steps`.
+- That each line's statement is run once, that each number is printed in its place, the ratio of the peaks, and the cut by `--top`.
+- The parser, the messages, the spacing of columns and the exact exit codes.
+
+For the first two, the whole report and the timeline are compared on random traces with those of a slow model, which marks the heap after every step. The rest is tested by examples, and test/large.sh runs traces of a million steps or more.
 
 ## The code
 | In src/ | |
 |-|-|
 | collector, disjoint_sets | The collector itself: union-find, and one call for each group. It never marks. |
-| trace, scopes, machine, replay | Parse the statements and run them. |
-| reachability | Finds each object's exact death, from time stamps and one walk of the final heap. |
-| history, ledger | Each object's lifetime, and the bytes after each step. |
+| trace, scopes, machine, replay | Parse the statements and run them. machine_rules says what each means, for the proofs. |
+| heap, reachability | Keep the variables and fields, and find each object's exact death, from time stamps and one walk of the final heap. |
+| history, ledger | Each object's lifetime, the bytes after each step, and their peaks. |
 | blame, skew_heaps, adjacency | Charge the waits to writes, in one sorted pass. |
-| report, timeline, main | The command and its output. |
+| report, shares, timeline, main | The command and its output. |
+| proofs/ | Lemmas, which are never compiled. |

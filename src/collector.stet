@@ -50,7 +50,16 @@ pub fn Collector.object_count(self) -> Size { @ties.size }
 // The top level counts as a call.
 pub fn Collector.call_count(self) -> Size { @frames.size }
 
-pub fn Collector.caller(self) -> Call { @frames[@current].caller }
+pub fn Collector.caller(self) -> Call {
+  // It's the newest of the other calls that are running.
+  claim if @current != top_level {
+    result < @current
+      and @is_running(result)
+      and every call in result + 1..@current { not @is_running(call) }
+  }
+
+  @frames[@current].caller
+}
 
 pub fn Collector.returned_at(self, call: Call) -> Step? { @frames[call].returned_at }
 

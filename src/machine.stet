@@ -119,6 +119,10 @@ pub proof fn reachable_groups_are_held(machine: Machine, reached: Object) {
 }
 
 pub fn Machine.new() -> Machine {
+  claim result.heap.now == 0 and result.collector.current == top_level and result.sizes() == [0]
+  claim result.heap.scopes.variables.is_empty() and result.heap.fields.is_empty()
+  claim result.links.is_empty()
+
   var collector = Collector()
   _ = collector.allocate()  // `global_object` belongs to the top level.
   allocations: List<Allocation> = [Allocation { bytes: 0, born: 0, own_call: top_level }]

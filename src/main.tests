@@ -213,6 +213,18 @@ test "a mistake is refused with its line, and gets no report" with scenarios {
   })
 }
 
+test "a comment doesn't hide the statements after a carriage return" with scenarios {
+  (input, line) = each(
+    (example.utf8_lossy().replace("\n", "\r"), 1),
+    ("a = new 5\nb = new 6  # why\rc = new 7\n", 2),
+  )
+
+  with_tool(() => {
+    stderr = "gba: line {line}: expected a line feed after the carriage return\n"
+    expect run_command("", input: input) == CommandResult { exit_code: 1, stderr }
+  })
+}
+
 test "a late mistake is refused with its line, whatever the options" (seed: u64, length: u8)
     with scenarios {
   valid = model.random_run(seed, length).lines.map(line => "{line}\n\n# a comment\n").join("")

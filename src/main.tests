@@ -118,11 +118,15 @@ test "--timeline lists the bytes after each statement" with scenarios {
   })
 }
 
-// Returns the lines that a run prints, without blank ones or the spaces that line up its columns.
+// Returns the lines of an output, without blank ones or the spaces that line up its columns.
+fn rows_of(stdout: Str) -> List<Text> {
+  stdout.lines().filter(row => row != "").map(row => row.words().list().join(" "))
+}
+
 fn printed_rows(arguments: Str, run: model.Model) -> List<Text> {
   result = run_command(arguments, input: run.lines.join("\n"))
   expect result.exit_code == 0 and result.stderr == ""
-  result.stdout.lines().filter(row => row != "").map(row => row.words().list().join(" "))
+  rows_of(result.stdout)
 }
 
 test "the timeline matches the model's count at every step" (seed: u64, length: u8) with scenarios {
@@ -138,6 +142,45 @@ test "every number in the report matches the model's" (seed: u64, length: u8) wi
     expect printed_rows("", run) == model_report.report(run, by_site: false, top: 10)
     expect printed_rows("--top 2", run) == model_report.report(run, by_site: false, top: 2)
     expect printed_rows("--by site", run) == model_report.report(run, by_site: true, top: 10)
+  })
+}
+
+table Ending | text: Str {
+  lf         | "\n"
+  crlf       | "\r\n"
+  cr         | "\r"
+}
+
+// How someone might type a line, and whether it has a statement.
+data Layout { is_indented: Bool, has_statement: Bool, comment: Text?, ending: Ending }
+
+// Puts the statements on the lines that have one. The line endings that aren't allowed become LF.
+fn typed(statements: [Text], layouts: [Layout], allowed: [Ending]) -> Text {
+  var text = "", next = 0
+  for layout in layouts {
+    if layout.is_indented { text.add(" \t") }
+    if layout.has_statement {
+      text.add(statements[next])
+      next += 1
+    }
+
+    if layout.comment is some(words) { text.add("#" + words.replace("\r", "").replace("\n", "")) }
+    text.add(if allowed.has(layout.ending) { layout.ending.text } else { "\n" })
+  }
+
+  text
+}
+
+test "however a trace is typed, no statement is lost" (seed: u64, layouts: List<Layout>)
+    with scenarios {
+  run = model.random_run(seed, layouts.count(layout => layout.has_statement))
+  with_tool(() => {
+    usual = run_command("--timeline", input: typed(run.lines, layouts, [:lf, :crlf]))
+    expect usual.exit_code == 0 and rows_of(usual.stdout) == model_report.timeline(run)
+
+    // Other line endings may be refused, but they never change the answer.
+    odd = run_command("--timeline", input: typed(run.lines, layouts, Ending.all))
+    expect odd == usual or (odd.exit_code == 1 and odd.stdout == "")
   })
 }
 

@@ -30,6 +30,7 @@ pub table SyntaxError | message: Str {
   bad_size            | "expected a size in bytes, from 0 to 9223372036854775807"
   sets_global         | "`global` can't be set or be a parameter, but its fields can be written"
   extra_text          | "expected the end of the line"
+  carriage_return     | "expected a line feed after the carriage return"
 }
 
 pub type Names { numbers: Map<List<u8>, ()> }
@@ -75,6 +76,9 @@ fn Scanner.word(edit self) -> [u8] {
 
 // Returns none for a line that's blank or only a comment.
 pub fn parse(line: [u8], edit names: Names) -> Statement? {
+  // An editor may show this as a line break, so a comment mustn't run on past it.
+  if line.has('\r') { fail SyntaxError.carriage_return }
+
   var scanner = Scanner { rest: line }
   scanner.skip(0)
   if scanner.is_done() { return none }

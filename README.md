@@ -73,7 +73,8 @@ Proved, for every sequence of parsed statements:
 - **Peaks.** The exact peak is the most bytes that were live at once, and the contaminated peak is the most that were allocated and not yet freed. Each has the first step that reached it.
 - **Waits.** The two kinds of waiting add up to every step that each byte was needlessly kept, and a share of that total is right to the nearest 0.1%. Only a write that merged two groups is recorded as one that could be blamed.
 - **Ranking.** Every write that was charged anything is listed exactly once, dearest first, before `--top` cuts the list. Of two that tie, the one that was recorded first comes first.
-- **Mistakes.** A line that's refused stops the replay with that line's number. The program then writes no report, and doesn't exit with 0.
+- **Mistakes.** A line is refused only if it can't be parsed or its statement is refused. That stops the replay with the count of lines that it was given. The program then writes no report, and doesn't exit with 0.
+- **Success.** Once a trace has been replayed, the program exits with 0 exactly when none of its output was lost.
 
 The proofs start from parsed statements and end at numbers, and they're about runs that finish: they don't rule out a panic or a hang.
 
@@ -83,7 +84,7 @@ Checked at run time, where a failure stops the program:
 
 Only tested:
 - When an object's own call returned, which divides its wait between the two kinds, and which write or site is charged, with its `most bytes` and `steps`.
-- That each line's statement is run once, that each number is printed in its place, the ratio of the peaks, and the cut by `--top`.
+- That every line reaches the replay and its statement is run once, that each number is printed in its place, the ratio of the peaks, and the cut by `--top`.
 - The parser, the messages, the spacing of columns and the exact exit codes.
 
 For the first two, the whole report and the timeline are compared on random traces with those of a slow model, which marks the heap after every step. The rest is tested by examples, and test/large.sh runs traces of a million steps or more.

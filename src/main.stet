@@ -28,6 +28,7 @@ Options is cli.Cli { trace as "TRACE", grouping as "--by" }
 // The timeline is left empty unless the options ask for it.
 fn read_trace(options: Options) -> (History, Names, Timeline) {
   claim if succeeds { Replay.add_line never failed }
+  claim if fails Mistake(mistake) { mistake.line == Replay.add_line.calls.size }
 
   var replay = Replay(), timeline = Timeline()
   io.reader_or_stdin(options.trace?.path()).each_line(line => {
@@ -53,6 +54,11 @@ fn main() -> u8 {
   // A trace with a mistake gets no report, and never counts as a success.
   claim before io.with_stdout(_) { read_trace returned _ }
   claim if read_trace failed { result != 0 }
+  claim never uses Stdout except [io.with_stdout, cli.read, cli.report]
+
+  // Any other trace gets its output, and is a success unless some of that was lost.
+  claim read_trace never returned _ or io.with_stdout called
+  claim if cli.read returned _ { (result == 0) == io.with_stdout returned _ }
 
   options = cli.read<Options>("gba") catch error { return cli.report(error) }
   (history, names, timeline) = read_trace(options) catch error {

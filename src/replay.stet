@@ -7,13 +7,17 @@ pub data Mistake { line: Size, message: Text }
 
 pub type Replay { names: Names, machine: Machine, line: Size = 0 }
 
-pub fn Replay.new() -> Replay { Replay { names: Names(), machine: Machine() } }
+pub fn Replay.new() -> Replay {
+  claim result.line == 0
+
+  Replay { names: Names(), machine: Machine() }
+}
 
 // Returns whether the line was a step. After a mistake, the replay can't go on.
 pub fn Replay.add_line(edit self, line: [u8]) -> Bool {
   claim @line == old @line + 1
   claim if fails Mistake(mistake) { mistake.line == @line }
-  claim if succeeds { trace.parse never failed and Machine.run never failed }
+  claim succeeds == (trace.parse never failed and Machine.run never failed)
 
   @line += 1
   parsed = trace.parse(line, edit @names) catch error {

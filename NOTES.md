@@ -6,7 +6,9 @@ SPEC.md leaves these open. Each says what the program does for now.
 - **What does a trace look like?** It's a list of statements over each call's variables, and not a list of addresses. That gives reachability its roots, and no trace can touch an object that it has lost.
 - **How long is a wait?** Time is counted in steps, one for each statement. A wait costs its bytes times its steps.
 - **Which write is to blame when several hold the same garbage?** The earliest one that links it to an object with a reason to stay. Nothing is charged twice, so taking out the top write may only move its cost to the next one.
-- **Is a write to blame for garbage whose own call is still running?** No. It would wait without any write, so that's reported apart.
+- **Is a write to blame for garbage whose own call is still running?** No. It would wait even if writes merged nothing, so that's reported apart.
+- **Does returning a cached object excuse the write that cached it?** Yes, for as long as that caller runs, since a return ties the object too. So if a getter returns cached objects to the top level, their eviction gives "No write kept any bytes waiting". The alternative is to go on blaming the write once the object has outlived its own call.
+- **Should the report say that calls were still running at the end?** It doesn't, so a trace that was cut short looks like a whole one.
 
 ## Rules that always hold
 1. A group is never freed while any of its members is reachable.

@@ -56,7 +56,7 @@ A call sees only its own variables, and `global`, whose fields are your global v
 ## Who gets the blame
 A wait is measured in *byte-steps*: 100 bytes that are needlessly kept for 3 steps cost 300.
 
-An object's *own call* is the one that allocated it, or a caller that it was returned to. Garbage would wait for that call with no writes at all, so that part is reported apart. After that it's *stranded*, and only writes are holding it. Stranded objects that were merged with each other are charged together, to the earliest merging write that ties them to an object that's live or whose own call is running.
+An object's *own call* is the one that allocated it, or a caller that it was returned to. Garbage would wait for that call even if writes merged nothing, so that part is reported apart. That includes an object that was read from a cache and returned. After that it's *stranded*, and only writes are holding it. Stranded objects that were merged with each other are charged together, to the earliest merging write that ties them to an object that's live or whose own call is running.
 
 So in the example, the scratch space is charged to `scratch.output = html` while the page is in use. Once the page is garbage too, both are charged to the write that put the page in the cache.
 

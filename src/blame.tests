@@ -59,6 +59,22 @@ test "a write within one call is charged when a return drags its garbage along" 
     == [(5, 200)]
 }
 
+test "an object that's read back and returned waits for its new caller, and not for the write" {
+  (last_return, cost) = each(("return", 200), ("return item", 0))
+  expect charges("""
+    call put
+      item = new 100
+      global.cached = item
+    return
+    call get
+      item = global.cached
+    {last_return}
+    global.cached = null
+    a = null
+    """)
+    == [(3, cost)]
+}
+
 test "of two writes that hold the same garbage, the earlier pays while its object stays" {
   expect charges("""
     call outer

@@ -8,7 +8,7 @@ pub data Lifetime {
   born: Step,
   died: Step,  // the step that made it unreachable
   // When the call that allocated it, and each call that it was returned to, had all returned. It
-  // would be held until then even if there were no writes.
+  // would be held until then even if writes merged nothing.
   orphaned: Step,
   freed: Step,
 } where born <= died <= freed, orphaned <= freed

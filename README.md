@@ -35,7 +35,7 @@ Writes that kept the most bytes waiting longest
 | `--by site` | Adds up all the lines on which one function makes the same write. Use it on a long trace. |
 | `--timeline` | In place of the report, lists the freed, live, kept and allocated bytes after every step. |
 
-With no file, or with `-`, it reads standard input. It exits with 1 for a mistake in the trace, 2 for a wrong option or a file that can't be read, and 3 if output was lost. A trace of ten million steps and three million objects took about 2 seconds and 600 MB.
+With no file, or with `-`, it reads standard input. It exits with 1 for a mistake in the trace, 2 for a wrong option or a file that can't be read, 3 if the report or the timeline couldn't be written, and 141 if its reader went away, as with `| head`. A trace of ten million steps and three million objects took about 2 seconds and 600 MB.
 
 ## Traces
 Each line has one statement, which is one *step*. Lines end with LF or CR LF, and a CR anywhere else is a mistake. Indentation is ignored, and `#` starts a comment. Names are made of ASCII letters, digits and `_`.

@@ -59,8 +59,8 @@ test "a write within one call is charged when a return drags its garbage along" 
     == [(5, 200)]
 }
 
-test "an object that's read back and returned waits for its new caller, and not for the write" {
-  (last_return, cost) = each(("return", 200), ("return item", 0))
+test "an object that's read back and returned is still charged to the write that cached it" {
+  last_return = each("return", "return item")
   expect charges("""
     call put
       item = new 100
@@ -72,7 +72,7 @@ test "an object that's read back and returned waits for its new caller, and not 
     global.cached = null
     a = null
     """)
-    == [(3, cost)]
+    == [(3, 200)]
 }
 
 test "of two writes that hold the same garbage, the earlier pays while its object stays" {

@@ -229,6 +229,130 @@ test "a peak leaves out what was freed, and a share is of all the waiting" with 
   })
 }
 
+test "a getter doesn't hide the write that cached its object" with scenarios {
+  input = """
+    call put
+      item = new 100
+      global.cached = item
+    return
+    x = call get
+      item = global.cached
+    return item
+    x = null
+    global.cached = null
+    x = null
+    """
+  stdout = """
+    10 steps, 1 object
+
+    Bytes at the end
+      freed              0    0.0%
+      live               0    0.0%
+      needlessly kept  100  100.0%
+      allocated        100  100.0%
+
+    Most bytes held at once
+      exact collection  100  after step 2
+      contaminated      100  after step 2  1.00x as much
+
+    Garbage waited, in byte-steps
+      for its own call to return    0    0.0%
+      because of writes           200  100.0%
+
+    Writes that kept the most bytes waiting longest
+      byte-steps   share  most bytes  steps  line  in   write
+             200  100.0%         100      2     3  put  global.cached = item
+
+    """
+  with_tool(() => {
+    expect run_command("", input: input) == CommandResult { stdout }
+  })
+}
+
+test "the return that moves a group gives its object to the caller, and no other member"
+    with scenarios {
+  input = """
+    call outer
+      r = call first
+        box = call make
+          box = new 16
+          item = new 100
+          box.item = item
+        return box
+        item = box.item
+      return item   # This return is what moves the group.
+      r = null
+      r = null
+    return
+    """
+  stdout = """
+    12 steps, 2 objects
+
+    Bytes at the end
+      freed            116  100.0%
+      live               0    0.0%
+      needlessly kept    0    0.0%
+      allocated        116  100.0%
+
+    Most bytes held at once
+      exact collection  116  after step 5
+      contaminated      116  after step 5  1.00x as much
+
+    Garbage waited, in byte-steps
+      for its own call to return  200  80.6%
+      because of writes            48  19.4%
+
+    Writes that kept the most bytes waiting longest
+      byte-steps  share  most bytes  steps  line  in    write
+              48  19.4%          16      3     6  make  box.item = item
+
+    """
+  with_tool(() => {
+    expect run_command("", input: input) == CommandResult { stdout }
+  })
+}
+
+test "an object that its own call returns goes to the caller, though its group is older"
+    with scenarios {
+  input = """
+    call handle
+      page = call render
+        html = new 300
+        html.settings = global
+      return html   # Its own call returns it, though its group is older.
+      page = null
+      page = null
+    return
+    x = null
+    x = null
+    """
+  stdout = """
+    10 steps, 1 object
+
+    Bytes at the end
+      freed              0    0.0%
+      live               0    0.0%
+      needlessly kept  300  100.0%
+      allocated        300  100.0%
+
+    Most bytes held at once
+      exact collection  300  after step 3
+      contaminated      300  after step 3  1.00x as much
+
+    Garbage waited, in byte-steps
+      for its own call to return  600  40.0%
+      because of writes           900  60.0%
+
+    Writes that kept the most bytes waiting longest
+      byte-steps  share  most bytes  steps  line  in      write
+             900  60.0%         300      3     4  render  html.settings = global
+
+    """
+  with_tool(() => {
+    expect run_command("", input: input) == CommandResult { stdout }
+  })
+}
+
 test "an empty trace has nothing to report" with scenarios {
   with_tool(() => {
     result = run_command("", input: "# nothing\n")

@@ -113,6 +113,24 @@ test "each site costs what the model says" (seed: u64, length: u8) {
     == expected.sites().map(links => cost_of(links))
 }
 
+// The tests against the model can only judge the returns that its traces reach.
+test "every kind of return is followed by a drop in at least a fifth of the model's traces" {
+  runs = List.filled_by(200, seed => model.random_run(u64(seed), 100))
+  kinds: List<(model.OwnCall, Bool)> = [
+    (:returning, true),
+    (:returning, false),
+    (:ended, true),
+    (:ended, false),
+    (:older, false),
+  ]
+  for kind in kinds {
+    reached = runs.count(
+      run => run.dropped_returns.any(dropped => (dropped.own_call, dropped.moves_group) == kind)
+    )
+    expect reached >= runs.size / 5
+  }
+}
+
 test "the dearest comes first, ties stay in order, and what cost nothing is left out" {
   expect rank([5, 0, 9, 5, 1].map(byte_steps => Cost { byte_steps })) == [2, 0, 3, 4]
   expect rank([]).is_empty()

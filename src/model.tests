@@ -25,7 +25,26 @@ pub data Balance { freed: Int, live: Int, kept: Int, allocated: Int }
 
 pub data Cost { byte_steps: Int, most_bytes: Int, steps: Int }
 
-data Frame { function: Text, variables: Map<Text, Int?>, destination: Text? = none }
+// Which call an object's own call was when it was returned, and whether that moved its group.
+pub type OwnCall = returning | older | ended
+pub data Return { object: Int, own_call: OwnCall, moves_group: Bool }
+
+data Frame {
+  function: Text,
+  variables: Map<Text, Int?>,
+  destination: Text? = none,
+  received: List<Return> = [],
+}
+
+data Value { object: Int? }
+
+type Statement =
+  | allocate(variable: Text)
+  | assign(variable: Text, value: Text)
+  | load(variable: Text, holder: Text, field: Text)
+  | store(holder: Text, field: Text, value: Text)
+  | call(destination: Text?, a: Text, b: Text)
+  | leave(value: Text)
 
 pub type Model {
   pub lines: List<Text> = [],
@@ -33,7 +52,10 @@ pub type Model {
   pub links: List<Link> = [],
   pub balances: List<Balance> = [Balance { freed: 0, live: 0, kept: 0, allocated: 0 }],  // by step
   pub own_call_waits: Int = 0,
+  // The returns whose objects then died while the caller was still running.
+  pub dropped_returns: List<Return> = [],
   frames: List<Frame>,
+  planned: List<Statement> = [],
   rng: random.Rng,
 }
 
@@ -44,10 +66,13 @@ pub fn random_run(seed: u64, length: Int) -> Model {
     rng: random.new(seed),
   }
 
+  idiom_percent = 15 * model.rng.below(3)
   while model.lines.size < length {
-    if model.act() is some(line) {
+    statement = model.next_statement(idiom_percent)
+    if model.act(statement) is some(line) {
       model.lines.push(line)
       model.mark()
+      model.note_drops()
       model.charge()
       model.count_bytes()
     }
@@ -82,54 +107,115 @@ fn Model.pick(edit self, names: [Str]) -> Text { names[@rng.below(names.size)] }
 
 fn Model.set(edit self, name: Str, object: Int?) { @frames[@depth()].variables[name] = object }
 
-// Returns the spelling and the value of an operand. Most are variables.
-fn Model.operand(edit self) -> (Text, Int?) {
-  variables = @frames[@depth()].variables.entry_list()
-  if @rng.below(20) == 0 { return ("global", 0) }
-  if variables.is_empty() or @rng.below(10) == 0 { return ("null", none) }
-  chosen = variables[@rng.below(variables.size)]
-  (chosen.key, chosen.value)
+// Returns the spelling of an operand. Most are variables.
+fn Model.operand(edit self) -> Text {
+  variables = @frames[@depth()].variables.keys()
+  if @rng.below(20) == 0 { return "global" }
+  if variables.is_empty() or @rng.below(10) == 0 { return "null" }
+  variables[@rng.below(variables.size)]
 }
 
-// Carries out a random statement and returns it, or returns none if it would be a mistake.
-fn Model.act(edit self) -> Text? {
+fn Model.random_statement(edit self) -> Statement {
   variable = @pick(["a", "b", "c", "d"])
   field = @pick(["x", "y"])
-  (first_name, first) = @operand()
-  (second_name, second) = @operand()
+  (first, second) = (@operand(), @operand())
   match @rng.below(16) {
-    0..=4 => {
+    0..=4 => :allocate(variable)
+    5 => :assign(variable, first)
+    6 => :load(variable, first, field)
+    7..=11 => :store(first, field, second)
+    12..=13 => :call(if @rng.below(2) == 0 { some(variable) } else { none }, first, second)
+    else => :leave(first)
+  }
+}
+
+// Returns statements that real programs run together, and that chance seldom puts in a row.
+fn Model.random_idiom(edit self) -> List<Statement> {
+  (cache, field) = (@operand(), @pick(["x", "y"]))
+  put: List<Statement> = [
+    :call(none, cache, "null"),
+    :allocate("b"),
+    :store("a", field, "b"),
+    :leave("null"),
+  ]
+  put_and_return = put[..3] + [Statement.leave("b")]
+  get: List<Statement> = [:call("c", cache, "null"), :load("b", "a", field), :leave("b")]
+  nested_get: List<Statement> = [
+    :call("c", cache, "null"),
+    :call("c", "a", "null"),
+    :load("b", "a", field),
+    :leave("b"),
+    :leave("c"),
+  ]
+  unbox: List<Statement> = [
+    :call("c", "null", "null"),
+    :call("c", "null", "null"),
+    :allocate("c"),
+    :allocate("b"),
+    :store("c", field, "b"),
+    :leave("c"),
+    :load("b", "c", field),
+    :leave("b"),
+  ]
+  evict: List<Statement> = [:assign("c", "null"), :store(cache, field, "null")]
+  match @rng.below(6) {
+    0 => put
+    1 => get + evict
+    2 => put + get + evict
+    3 => put + nested_get + evict
+    4 => put_and_return + evict
+    else => unbox + evict
+  }
+}
+
+// Chance may interrupt an idiom. A run whose `idiom_percent` is 0 is all chance.
+fn Model.next_statement(edit self, idiom_percent: Int) -> Statement {
+  if @planned.is_empty() and @rng.below(100) < idiom_percent { @planned = @random_idiom() }
+  if @planned.is_empty() or @rng.below(10) == 0 { @random_statement() } else { @planned.remove(0) }
+}
+
+// Returns what an operand holds, or none if it hasn't been set.
+fn Model.read(self, operand: Str) -> Value? {
+  if operand == "null" { return Value { object: none } }
+  if operand == "global" { return Value { object: 0 } }
+  Value { object: try @frames[@depth()].variables.get(operand) }
+}
+
+// Carries out a statement and returns its line, or returns none if it would be a mistake.
+fn Model.act(edit self, statement: Statement) -> Text? {
+  match statement {
+    :allocate(variable) => {
       bytes = @rng.below(100)
       @objects.push(Object { bytes, group: @objects.size, depth: @depth(), own_depth: @depth() })
       @set(variable, @objects.size - 1)
       "{variable} = new {bytes}"
     }
-    5 => {
-      @set(variable, first)
-      "{variable} = {first_name}"
+    :assign(variable, value) => {
+      @set(variable, (try @read(value)).object)
+      "{variable} = {value}"
     }
-    6 => {
-      @set(variable, @objects[try first].fields.get(field) else none)
-      "{variable} = {first_name}.{field}"
+    :load(variable, holder, field) => {
+      @set(variable, @objects[try @read(holder)?.object].fields.get(field) else none)
+      "{variable} = {holder}.{field}"
     }
-    7..=11 => {
-      holder = try first
-      @objects[holder].fields[field] = second
-      if second is some(target) { @merge(holder, target) }
-      "{first_name}.{field} = {second_name}"
+    :store(holder, field, value) => {
+      (from, to) = (try @read(holder)?.object, (try @read(value)).object)
+      @objects[from].fields[field] = to
+      if to is some(target) { @merge(from, target) }
+      "{holder}.{field} = {value}"
     }
-    12..=13 => {
-      destination = if @rng.below(2) == 0 { some(variable) } else { none }
+    :call(destination, first, second) => {
+      (a, b) = (try @read(first), try @read(second))
       function = @pick(["f", "g"])
-      variables: Map<Text, Int?> = Map.of_pairs([("a", first), ("b", second)])
+      variables: Map<Text, Int?> = Map.of_pairs([("a", a.object), ("b", b.object)])
       @frames.push(Frame { function, variables, destination })
       prefix = if destination is some(name) { "{name} = " } else { "" }
-      "{prefix}call {function} a={first_name} b={second_name}"
+      "{prefix}call {function} a={first} b={second}"
     }
-    else => {
+    :leave(value) => {
       if @depth() == 0 { return none }
-      @leave(first)
-      "return {first_name}"
+      @leave((try @read(value)).object)
+      "return {value}"
     }
   }
 }
@@ -148,6 +234,7 @@ fn Model.merge(edit self, holder: Int, target: Int) {
 
 fn Model.leave(edit self, value: Int?) {
   (depth, step) = (@depth(), @step())
+  if value is some(index) { @note_return(index) }
   returned_group = value.map(object => @objects[object].group)
   for edit object in @objects {
     if object.freed is not none or object.depth < depth { continue }
@@ -179,6 +266,28 @@ fn Model.mark(edit self) {
   step = @lines.size
   for index, edit object in @objects {
     if object.died is none and not marked.has(index) { object.died = step }
+  }
+}
+
+fn Model.note_return(edit self, index: Int) {
+  (object, depth) = (@objects[index], @depth())
+  own_call: OwnCall = if object.orphaned is not none {
+    :ended
+  } else if object.own_depth == depth {
+    :returning
+  } else {
+    :older
+  }
+
+  received = Return { object: index, own_call, moves_group: object.depth == depth }
+  @frames[depth - 1].received.push(received)
+}
+
+fn Model.note_drops(edit self) {
+  for frame in @frames {
+    for received in frame.received {
+      if @objects[received.object].died == @lines.size { @dropped_returns.push(received) }
+    }
   }
 }
 

@@ -113,6 +113,30 @@ test "each site costs what the model says" (seed: u64, length: u8) {
     == expected.sites().map(links => cost_of(links))
 }
 
+// Rewrites each `a = b.field` to go through that many nested getters, or else to idle for as long.
+fn with_slow_reads(lines: [Text], depth: Int, uses_getters: Bool) -> List<Text> {
+  lines.flat_map(line => {
+    (variable, some(value)) = line.cut_text(" = ") else return [line]
+    (holder, some(field)) = value.cut('.') else return [line]
+    if not uses_getters { return List<Text>.filled(2 * depth, "idle = null") + [line] }
+
+    var steps: List<Text> = ["{variable} = call get from={holder}"]
+    steps.grow_by(depth - 1, "item = call get from")
+    steps.push("item = from.{field}")
+    steps.grow_by(depth, "return item")
+    steps
+  })
+}
+
+// This doesn't rely on the model's rule for own calls, or on the program's.
+test "reading a field through getters moves no blame" (seed: u64, length: u8) {
+  (lines, depth) = (model.random_run(seed, length).lines, each(1, 3))
+  direct = history_of(with_slow_reads(lines, depth, uses_getters: false))
+  indirect = history_of(with_slow_reads(lines, depth, uses_getters: true))
+  expect assign(indirect, :line) == assign(direct, :line)
+  expect assign(indirect, :site) == assign(direct, :site)
+}
+
 // The tests against the model can only judge the returns that its traces reach.
 test "every kind of return is followed by a drop in at least a fifth of the model's traces" {
   runs = List.filled_by(200, seed => model.random_run(u64(seed), 100))

@@ -176,6 +176,23 @@ pub fn Machine.run(edit self, statement: Statement, line: Size) {
     }
   }
 
+  claim if succeeds {
+    every object, allocation in @allocations {
+      allocation.own_call == (old self).own_call_after(statement, object)
+    }
+  }
+
+  // Once an object's own call has ended, only a move of its group can excuse the writes that hold
+  // it.
+  claim if succeeds {
+    every object, before in old @allocations {
+      if not (old @collector).is_running(before.own_call)
+          and @collector.tie(object) == (old @collector).tie(object) {
+        @allocations[object].own_call == before.own_call
+      }
+    }
+  }
+
   // Only a write that merges two groups becomes a link, so no other can be blamed.
   claim if succeeds and statement is :store(write) and (old self).merges(write) {
     @links.last() is some(link)
@@ -211,6 +228,12 @@ pub fn Machine.finish(take self) -> History {
       (life.born <= step < life.died) == (old self).was_reachable(object, step)
         and (life.born <= step < life.freed) == (old self).was_held(object, step)
     }
+  }
+
+  // An object is orphaned from the very step at which its last own call returned.
+  claim every object, life in result.lifetimes {
+    own_call = (old @allocations)[object].own_call
+    life.orphaned == ((old @collector).returned_at(own_call) else result.steps + 1)
   }
 
   spec ended = self

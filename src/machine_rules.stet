@@ -51,6 +51,19 @@ spec fn Machine.field_after(self, statement: Statement, holder: Object, field: N
   }
 }
 
+// An own call starts as the allocator. It passes to the caller only with the returned object, and
+// only if the returning call was its own call or had its group.
+spec fn Machine.own_call_after(self, statement: Statement, object: Object) -> Call {
+  current = @collector.current
+  own_call = @allocations.get(object)?.own_call else return current
+  is_returned = statement is :leave(value) and @value_of(value) == object
+  if is_returned and (own_call == current or @collector.tie(object) == current) {
+    @collector.caller()
+  } else {
+    own_call
+  }
+}
+
 spec fn Machine.stack_after(self, statement: Statement) -> [Frame] {
   match statement {
     :call(function, _, destination) => @stack + [Frame { function, destination }]

@@ -7,7 +7,7 @@ pub data Object {
   fields: Map<Text, Int?> = Map(),
   group: Int,
   depth: Int,      // of the frame that its group is tied to
-  own_depth: Int,  // of the frame that it would be tied to if there were no writes
+  own_depth: Int,  // of its own call, until that returns and it's orphaned
   orphaned: Int? = none,
   died: Int? = none,
   freed: Int? = none,
@@ -236,15 +236,17 @@ fn Model.leave(edit self, value: Int?) {
   (depth, step) = (@depth(), @step())
   if value is some(index) { @note_return(index) }
   returned_group = value.map(object => @objects[object].group)
+  moves_group = value.map(object => @objects[object].depth) == depth
   for edit object in @objects {
     if object.freed is not none or object.depth < depth { continue }
     if object.group == returned_group { object.depth -= 1 } else { object.freed = step }
   }
 
   for index, edit object in @objects {
-    if index == value and (object.orphaned is not none or object.own_depth == depth) {
+    is_own_call = object.orphaned is none and object.own_depth == depth
+    if index == value and (is_own_call or moves_group) {
       (object.own_depth, object.orphaned) = (depth - 1, none)
-    } else if object.orphaned is none and object.own_depth == depth {
+    } else if is_own_call {
       object.orphaned = step
     }
   }

@@ -7,7 +7,6 @@ SPEC.md leaves these open. Each says what the program does for now.
 - **How long is a wait?** Time is counted in steps, one for each statement. A wait costs its bytes times its steps.
 - **Which write is to blame when several hold the same garbage?** The earliest one that links it to an object with a reason to stay. Nothing is charged twice, so taking out the top write may only move its cost to the next one.
 - **Is a write to blame for garbage whose own call is still running?** No. It would wait even if writes merged nothing, so that's reported apart.
-- **Does returning a cached object excuse the write that cached it?** Yes, for as long as that caller runs, since a return ties the object too. So if a getter returns cached objects to the top level, their eviction gives "No write kept any bytes waiting". The alternative is to go on blaming the write once the object has outlived its own call.
 - **Should the report say that calls were still running at the end?** It doesn't, so a trace that was cut short looks like a whole one.
 
 ## Rules that always hold
@@ -16,8 +15,9 @@ SPEC.md leaves these open. Each says what the program does for now.
 3. A merged group takes the older of its two frames, and is freed exactly when that call returns.
 4. After every step, freed, live and needlessly kept bytes add up to the total allocated.
 5. "Live" means truly reachable, whatever the collector thinks.
-6. Each byte's wait is charged exactly once, and never to a write that merged nothing.
+6. Each byte's wait is charged exactly once, to its own call or to a write that merged two groups.
 7. A trace with a mistake is refused with its line number, and gets no report.
+8. A return that moves no group, of an object whose own call has ended, never takes blame away from a write.
 
 ## Other rules
 - A trace may end with calls still running. Their variables stay live, and waits are counted up to the last step.

@@ -56,7 +56,13 @@ A call sees only its own variables, and `global`, whose fields are your global v
 ## Who gets the blame
 A wait is measured in *byte-steps*: 100 bytes that are needlessly kept for 3 steps cost 300.
 
-An object's *own call* is the one that allocated it, or a caller that it was returned to. Garbage would wait for that call even if writes merged nothing, so that part is reported apart. That includes an object that was read from a cache and returned. After that it's *stranded*, and only writes are holding it. Stranded objects that were merged with each other are charged together, to the earliest merging write that ties them to an object that's live or whose own call is running.
+An object's *own call* starts as the call that allocated it. `return a` makes the caller the own call of `a`'s object in just two cases:
+- The returning call is that object's own call, wherever its group is tied.
+- The object's group was tied to the returning call, so that this return is what moves the group.
+
+Any other return leaves the own call as it was, even if that call has ended, and no return changes the own call of any object but the one returned. So a getter that returns a cached object doesn't excuse the write that cached it.
+
+While garbage's own call is running, no write is blamed, and that wait is reported apart. After that it's *stranded*, and only writes are holding it. Stranded objects that were merged with each other are charged together, to the earliest merging write that ties them to an object that's live or whose own call is running.
 
 So in the example, the scratch space is charged to `scratch.output = html` while the page is in use. Once the page is garbage too, both are charged to the write that put the page in the cache.
 
@@ -67,6 +73,7 @@ Proved, for every sequence of parsed statements:
 - **Statements.** Each one changes just the variables or the field that the table says. It's refused exactly when it reads a variable that isn't set, uses a field of null, repeats a parameter, returns from the top level or allocates more than 2^63 - 1 bytes in all.
 - **Safety.** A group is never freed while any of its members can be reached from a variable or from `global`.
 - **Groups.** A write merges its two objects' groups, which take the older of their frames. `return a` ties `a`'s group to the caller or leaves it with an older call, whether or not the caller uses the result. No statement changes any other group's call.
+- **Own calls.** An object's own call starts as the one that allocated it, and changes in just the two cases above. Once it has ended, nothing changes it unless the object's group moves. A byte's wait counts as the writes' from the very step at which it's both garbage and its own call has returned.
 - **Freed.** An object is counted as freed from the very step at which its group's call returned.
 - **Live.** An object is counted as live after just those steps at which fields led to it from a variable or from `global`.
 - **Bytes.** The freed, live, needlessly kept and allocated bytes are exact after every step, and the first three add up to the last.
@@ -83,11 +90,11 @@ Checked at run time, where a failure stops the program:
 - In the report, the writes' costs add up to all the time that stranded objects waited.
 
 Only tested:
-- When an object's own call returned, which divides its wait between the two kinds, and which write or site is charged, with its `most bytes` and `steps`.
+- Which write or site is charged, with its `most bytes` and `steps`.
 - That every line reaches the replay and its statement is run once, that each number is printed in its place, the ratio of the peaks, and the cut by `--top`.
 - The parser, the messages, the spacing of columns and the exact exit codes.
 
-For the first two, the whole report and the timeline are compared on random traces with those of a slow model, which marks the heap after every step. The rest is tested by examples, and test/large.sh runs traces of a million steps or more.
+For the first two, the whole report and the timeline are compared on random traces with those of a slow model, which marks the heap after every step. Those traces mix in caches and getters, and a test checks that they reach every kind of return. Another sends every read of a field through getters, and checks that no blame moves. The rest is tested by examples, and test/large.sh runs traces of a million steps or more.
 
 ## The code
 | In src/ | |

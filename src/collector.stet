@@ -196,19 +196,24 @@ pub spec fn is_after_return(
     }
 }
 
-pub fn Collector.leave_call(edit self, returned: Object?, now: Step) {
+// Returns whether that moved the returned object's group to the caller.
+pub fn Collector.leave_call(edit self, returned: Object?, now: Step) -> Bool {
   require @current != top_level
   proved require if returned is some(object) { @holds(object) }
   claim is_after_return(self, old self, returned, now) and @depth() == old @depth() - 1
+  claim result == (returned is some(object) and (old self).tie(object) == old @current)
 
   caller = @caller()
+  var moves_group = false
   if returned is some(object) {
     leader = @groups.find(object)
+    moves_group = @ties[leader] == @current
     @ties[leader] = min(@ties[leader], caller)
   }
 
   @frames[@current].returned_at = now
   @current = caller
+  moves_group
 }
 
 // Returns the step that freed the object, or none if it hasn't been freed.

@@ -5,7 +5,7 @@ test "a return frees what its call allocated, and nothing older" {
   inner = collector.allocate()
   expect collector.freed_at(inner) is none
 
-  collector.leave_call(none, 4)
+  _ = collector.leave_call(none, 4)
   expect collector.freed_at(inner) == 4 and collector.freed_at(outer) is none
 }
 
@@ -19,10 +19,10 @@ test "a merged group takes the older frame, whichever way the write points" {
   expect collector.merge(first, second)
   expect not collector.merge(second, first)
 
-  collector.leave_call(none, 7)
+  _ = collector.leave_call(none, 7)
   expect collector.freed_at(newer) is none
 
-  collector.leave_call(none, 8)
+  _ = collector.leave_call(none, 8)
   expect collector.freed_at(newer) == 8 and collector.freed_at(older) == 8
 }
 
@@ -34,8 +34,8 @@ test "returning an object ties its whole group to the caller" {
   linked = collector.allocate()
   apart = collector.allocate()
   _ = collector.merge(linked, answer)
-  collector.leave_call(answer, 7)
-  collector.leave_call(none, 8)
+  expect collector.leave_call(answer, 7)
+  _ = collector.leave_call(none, 8)
   expect collector.freed_at(apart) == 7
   expect collector.freed_at(answer) == 8 and collector.freed_at(linked) == 8
 }
@@ -45,8 +45,8 @@ test "returning an older call's object doesn't bring its end forward" {
   oldest = collector.allocate()
   collector.enter_call()
   collector.enter_call()
-  collector.leave_call(oldest, 4)
-  collector.leave_call(none, 5)
+  expect not collector.leave_call(oldest, 4)
+  _ = collector.leave_call(none, 5)
   expect collector.freed_at(oldest) is none
 }
 
@@ -54,7 +54,7 @@ test "a later call at the same depth doesn't bring a freed group back" {
   var collector = Collector()
   collector.enter_call()
   object = collector.allocate()
-  collector.leave_call(none, 3)
+  _ = collector.leave_call(none, 3)
   collector.enter_call()
   expect collector.freed_at(object) == 3
 }

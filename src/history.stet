@@ -6,10 +6,8 @@ import ./trace { Amount, Name, Write }
 pub data Lifetime {
   bytes: Amount,
   born: Step,
-  died: Step,  // the step that made it unreachable
-  // When the call that allocated it, and each call that it was returned to, had all returned. It
-  // would be held until then even if writes merged nothing.
-  orphaned: Step,
+  died: Step,      // the step that made it unreachable
+  orphaned: Step,  // the step at which its own call returned. No write is blamed until then.
   freed: Step,
 } where born <= died <= freed, orphaned <= freed
 

@@ -22,7 +22,7 @@ pub type RunError =
 data Allocation {
   bytes: Amount,
   born: Step,
-  own_call: Call,  // the last to return of its allocator and the calls that it was returned to
+  own_call: Call,  // the call that it waits for through no write's fault, which may have ended
 }
 
 // A call that's running. What it returns goes into its caller's variable `destination`.
@@ -350,11 +350,12 @@ fn Machine.leave(edit self, value: Operand) {
   if @stack.is_empty() { fail RunError.return_outside_call }
   returned = @evaluate(value)
   frame = @stack.remove(@stack.size - 1)
-  @heap.drop_variables(@collector.current)
-  @collector.leave_call(returned, @heap.now)
+  returning = @collector.current
+  @heap.drop_variables(returning)
+  moved_group = @collector.leave_call(returned, @heap.now)
   if returned is some(object) {
     edit own_call = @allocations[object].own_call
-    if @collector.returned_at(own_call) is not none { own_call = @collector.current }
+    if own_call == returning or moved_group { own_call = @collector.current }
   }
 
   if frame.destination is some(variable) { @set(variable, returned) }

@@ -353,6 +353,99 @@ test "an object that its own call returns goes to the caller, though its group i
   })
 }
 
+test "a ratio of exactly 1.015 goes up to the even hundredth" with scenarios {
+  input = """
+    a = new 200
+    a = null
+    b = new 3
+    """
+  stdout = """
+    3 steps, 2 objects
+
+    Bytes at the end
+      freed              0    0.0%
+      live               3    1.5%
+      needlessly kept  200   98.5%
+      allocated        203  100.0%
+
+    Most bytes held at once
+      exact collection  200  after step 1
+      contaminated      203  after step 3  1.02x as much
+
+    Garbage waited, in byte-steps
+      for its own call to return  400  100.0%
+      because of writes             0    0.0%
+
+    No write kept any bytes waiting.
+
+    """
+  with_tool(() => {
+    expect run_command("", input: input) == CommandResult { stdout }
+  })
+}
+
+test "a ratio of exactly 1.125 goes down to the even hundredth" with scenarios {
+  input = """
+    a = new 8
+    a = null
+    b = new 1
+    """
+  stdout = """
+    3 steps, 2 objects
+
+    Bytes at the end
+      freed            0    0.0%
+      live             1   11.1%
+      needlessly kept  8   88.9%
+      allocated        9  100.0%
+
+    Most bytes held at once
+      exact collection  8  after step 1
+      contaminated      9  after step 3  1.12x as much
+
+    Garbage waited, in byte-steps
+      for its own call to return  16  100.0%
+      because of writes            0    0.0%
+
+    No write kept any bytes waiting.
+
+    """
+  with_tool(() => {
+    expect run_command("", input: input) == CommandResult { stdout }
+  })
+}
+
+test "a ratio that's a hair over 1.125 is no tie" with scenarios {
+  input = """
+    a = new 8000000000000000000
+    a = null
+    b = new 1000000000000000001
+    """
+  stdout = """
+    3 steps, 2 objects
+
+    Bytes at the end
+      freed                                    0    0.0%
+      live             1,000,000,000,000,000,001   11.1%
+      needlessly kept  8,000,000,000,000,000,000   88.9%
+      allocated        9,000,000,000,000,000,001  100.0%
+
+    Most bytes held at once
+      exact collection  8,000,000,000,000,000,000  after step 1
+      contaminated      9,000,000,000,000,000,001  after step 3  1.13x as much
+
+    Garbage waited, in byte-steps
+      for its own call to return  16,000,000,000,000,000,000  100.0%
+      because of writes                                    0    0.0%
+
+    No write kept any bytes waiting.
+
+    """
+  with_tool(() => {
+    expect run_command("", input: input) == CommandResult { stdout }
+  })
+}
+
 test "an empty trace has nothing to report" with scenarios {
   with_tool(() => {
     result = run_command("", input: "# nothing\n")

@@ -446,6 +446,29 @@ test "a ratio that's a hair over 1.125 is no tie" with scenarios {
   })
 }
 
+// Returns a trace with these peaks. It drops each object before it allocates the next.
+fn trace_with_peaks(exact: Int, contaminated: Int) -> Text {
+  "a = new {exact}\na = null\n".repeat(contaminated / exact) + "a = new {contaminated % exact}\n"
+}
+
+type Hundredths = Int where 100 <= it <= 20_000
+
+test "a ratio is rounded exactly on both sides of a tie, for peaks of any size" (
+  below: Hundredths,
+  size: u64,
+) with scenarios {
+  // Peaks of 200 units and of 2 * below + 1 units are halfway from `below` to the next hundredth.
+  largest_unit = Int.max_value() / (2 * below + 2)
+  unit = each(1 + Int(size % u64(largest_unit)), largest_unit)
+  with_tool(() => {
+    for (extra_bytes, nearest) in [(-1, below), (0, below + below % 2), (1, below + 1)] {
+      input = trace_with_peaks(200 * unit, (2 * below + 1) * unit + extra_bytes)
+      expect run_command("", input: input).stdout
+        .contains("  {nearest / 100}.{(nearest % 100).zero_pad(2)}x as much\n")
+    }
+  })
+}
+
 test "an empty trace has nothing to report" with scenarios {
   with_tool(() => {
     result = run_command("", input: "# nothing\n")

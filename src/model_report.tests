@@ -16,7 +16,7 @@ pub fn report(run: Model, by_site: Bool, top: Int) -> List<Text> {
   end = run.balances[run.lines.size]
   (exact, exact_step) = peak(run.balances.map(balance => balance.live))
   (held, held_step) = peak(run.balances.map(balance => balance.allocated - balance.freed))
-  ratio = if exact == 0 { "" } else { " {(F64(held) / F64(exact)).to_fixed(2)}x as much" }
+  ratio = if exact == 0 { "" } else { " {ratio_of(held, exact)}x as much" }
   waiting = run.balances.sum(balance => balance.kept)
   rows: List<Text> = [
     "{run.lines.size.with_noun("step")}, {(run.objects.size - 1).with_noun("object")}",
@@ -74,4 +74,12 @@ fn part_of(amount: Int, whole: Int) -> Text {
       .min_by(tenth => ((tenth * whole - 1000 * amount).abs(), tenth % 2))
     else panic("there are tenths")
   "{amount.with_commas()} {tenths / 10}.{tenths % 10}%"
+}
+
+// Spells a ratio, to the nearest hundredth. A tie goes to the even hundredth.
+fn ratio_of(amount: Int, base: Int) -> Text {
+  below = 100 * amount / base
+  hundredths = [below, below + 1].min_by(near => ((near * base - 100 * amount).abs(), near % 2))
+    else panic("there are two")
+  "{hundredths / 100}.{(hundredths % 100).zero_pad(2)}"
 }

@@ -29,5 +29,5 @@ SPEC.md leaves these open. Each says what the program does for now.
 - These are mistakes: reading a variable that this call hasn't set, using a field of null, giving a parameter twice, returning from the top level, setting `global`, and allocating more than 2^63 - 1 bytes in all.
 - `call`, `return`, `new` and `null` can't name a variable, but can name a field or a function.
 - Writes of equal cost are ranked in the trace's order, and sites in the order of their first merge.
-- A percentage that's halfway between two tenths goes to the even one. It's left blank if the whole is 0, and so is the ratio of the peaks if no byte was ever live.
+- A percentage that's halfway between two tenths goes to the even one, and so does a ratio of the peaks that's exactly halfway between two hundredths. A percentage is left blank if the whole is 0, and so is the ratio if no byte was ever live.
 - `--top` and `--by` have no effect with `--timeline`.

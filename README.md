@@ -77,7 +77,7 @@ Proved, for every sequence of parsed statements:
 - **Freed.** An object is counted as freed from the very step at which its group's call returned.
 - **Live.** An object is counted as live after just those steps at which fields led to it from a variable or from `global`.
 - **Bytes.** The freed, live, needlessly kept and allocated bytes are exact after every step, and the first three add up to the last.
-- **Peaks.** The exact peak is the most bytes that were live at once, and the contaminated peak is the most that were allocated and not yet freed. Each has the first step that reached it.
+- **Peaks.** The exact peak is the most bytes that were live at once, and the contaminated peak is the most that were allocated and not yet freed. Each has the first step that reached it. Their ratio is rounded to the nearest hundredth, with a tie going to the even one.
 - **Waits.** The two kinds of waiting add up to every step that each byte was needlessly kept, and a share of that total is right to the nearest 0.1%. Only a write that merged two groups is recorded as one that could be blamed.
 - **Ranking.** Every write that was charged anything is listed exactly once, dearest first, before `--top` cuts the list. Of two that tie, the one that was recorded first comes first.
 - **Mistakes.** A line is refused only if it can't be parsed or its statement is refused. That stops the replay with the count of lines that it was given. The program then writes no report, and doesn't exit with 0.
@@ -91,7 +91,7 @@ Checked at run time, where a failure stops the program:
 
 Only tested:
 - Which write or site is charged, with its `most bytes` and `steps`.
-- That every line reaches the replay and its statement is run once, that each number is printed in its place, the ratio of the peaks, and the cut by `--top`.
+- That every line reaches the replay and its statement is run once, that each number is printed in its place, that the ratio is given the right two peaks, and the cut by `--top`.
 - The parser, the messages, the spacing of columns and the exact exit codes.
 
 For the first two, the whole report and the timeline are compared on random traces with those of a slow model, which marks the heap after every step. Those traces mix in caches and getters, and a test checks that they reach every kind of return. Another sends every read of a field through getters, and checks that no blame moves. The rest is tested by examples, and test/large.sh runs traces of a million steps or more.

@@ -32,12 +32,7 @@ fn final_bytes(balance: Balance) -> Text {
 
 fn peak_bytes(peaks: Peaks) -> Text {
   Peaks { exact, contaminated } = peaks
-  ratio = if exact.bytes == 0 {
-    ""
-  } else {
-    "{(F64(contaminated.bytes) / F64(exact.bytes)).to_fixed(2)}x as much"
-  }
-
+  ratio = times_as_much(shares.ratio_in_hundredths(contaminated.bytes, exact.bytes))
   rows = [peak_row("exact collection", exact), peak_row("contaminated", contaminated) + [ratio]]
   section("Most bytes held at once", rows, [:left, :right])
 }
@@ -115,6 +110,13 @@ fn percent(share: i128?) -> Text {
   tenths = share else return ""
   "{tenths / 10}.{tenths % 10}%"
 }
+
+fn times_as_much(ratio: i128?) -> Text {
+  hundredths = ratio else return ""
+  "{hundredths / 100}.{Int(hundredths % 100).zero_pad(2)}x as much"
+}
+
+expect times_as_much(150_005) == "1500.05x as much"
 
 fn cells(take texts: List<Text>) -> List<Text> { texts }
 

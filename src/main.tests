@@ -469,6 +469,115 @@ test "a ratio is rounded exactly on both sides of a tie, for peaks of any size" 
   })
 }
 
+test "the first line says how many calls were still running" with scenarios {
+  input = """
+    call main
+      call work
+        a = new 50
+        a = null
+        call inner
+        return
+    """
+  stdout = """
+    6 steps, 1 object, 2 calls still running
+
+    Bytes at the end
+      freed             0    0.0%
+      live              0    0.0%
+      needlessly kept  50  100.0%
+      allocated        50  100.0%
+
+    Most bytes held at once
+      exact collection  50  after step 3
+      contaminated      50  after step 3  1.00x as much
+
+    Garbage waited, in byte-steps
+      for its own call to return  150  100.0%
+      because of writes             0    0.0%
+
+    No write kept any bytes waiting.
+
+    """
+  with_tool(() => {
+    expect run_command("", input: input) == CommandResult { stdout }
+  })
+}
+
+test "a loop that's cut short, and reads its cache through two getters" with scenarios {
+  input = """
+    call main
+      cache = new 64
+      call refresh cache
+        page = new 4000
+        cache.latest = page
+      return
+      p = call fetch cache
+        r = call get cache
+          page = cache.latest
+        return page
+      return r
+      p = null
+      call refresh cache
+        page = new 4000
+        cache.latest = page
+      return
+      p = call fetch cache
+        r = call get cache
+          page = cache.latest
+        return page
+      return r
+      p = null
+      call refresh cache
+        page = new 4000
+        cache.latest = page
+      return
+      p = call fetch cache
+        r = call get cache
+          page = cache.latest
+        return page
+      return r
+      p = null
+    """
+  stdout = """
+    32 steps, 4 objects, 1 call still running
+
+    Bytes at the end
+      freed                 0    0.0%
+      live              4,064   33.7%
+      needlessly kept   8,000   66.3%
+      allocated        12,064  100.0%
+
+    Most bytes held at once
+      exact collection   8,064  after step 14
+      contaminated      12,064  after step 24  1.50x as much
+
+    Garbage waited, in byte-steps
+      for its own call to return        0    0.0%
+      because of writes           104,000  100.0%
+
+    Writes that kept the most bytes waiting longest
+      byte-steps   share  most bytes  steps  merges  in       write
+         104,000  100.0%       8,000     18       3  refresh  cache.latest = page
+
+    """
+  with_tool(() => {
+    expect run_command("--by site", input: input) == CommandResult { stdout }
+  })
+}
+
+test "calls that are still running are counted like steps and objects" with scenarios {
+  (calls, returns, heading) = each(
+    (1, 0, "1 step, 0 objects, 1 call still running"),
+    (1201, 1, "1,202 steps, 0 objects, 1,200 calls still running"),
+    (2, 2, "4 steps, 0 objects"),
+  )
+
+  with_tool(() => {
+    result = run_command("", input: "call f\n".repeat(calls) + "return\n".repeat(returns))
+    expect result.exit_code == 0 and result.stdout.lines()[0] == heading
+  })
+}
+
 test "an empty trace has nothing to report" with scenarios {
   with_tool(() => {
     result = run_command("", input: "# nothing\n")

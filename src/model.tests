@@ -99,7 +99,7 @@ pub fn cost_of(links: [Link]) -> Cost {
   }
 }
 
-fn Model.depth(self) -> Int { @frames.size - 1 }
+pub fn Model.depth(self) -> Int { @frames.size - 1 }
 
 fn Model.step(self) -> Int { @lines.size + 1 }
 

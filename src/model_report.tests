@@ -19,7 +19,7 @@ pub fn report(run: Model, by_site: Bool, top: Int) -> List<Text> {
   ratio = if exact == 0 { "" } else { " {ratio_of(held, exact)}x as much" }
   waiting = run.balances.sum(balance => balance.kept)
   rows: List<Text> = [
-    "{run.lines.size.with_noun("step")}, {(run.objects.size - 1).with_noun("object")}",
+    heading(run),
     "Bytes at the end",
     "freed {part_of(end.freed, end.allocated)}",
     "live {part_of(end.live, end.allocated)}",
@@ -34,6 +34,11 @@ pub fn report(run: Model, by_site: Bool, top: Int) -> List<Text> {
   ]
 
   rows + ranking(run, by_site, top, waiting)
+}
+
+fn heading(run: Model) -> Text {
+  counts = "{run.lines.size.with_noun("step")}, {(run.objects.size - 1).with_noun("object")}"
+  if run.depth() == 0 { counts } else { "{counts}, {run.depth().with_noun("call")} still running" }
 }
 
 fn ranking(run: Model, by_site: Bool, top: Int, waiting: Int) -> List<Text> {

@@ -7,7 +7,6 @@ SPEC.md leaves these open. Each says what the program does for now.
 - **How long is a wait?** Time is counted in steps, one for each statement. A wait costs its bytes times its steps.
 - **Which write is to blame when several hold the same garbage?** The earliest one that links it to an object with a reason to stay. Nothing is charged twice, so taking out the top write may only move its cost to the next one.
 - **Is a write to blame for garbage whose own call is still running?** No. It would wait even if writes merged nothing, so that's reported apart.
-- **Should the report say that calls were still running at the end?** It doesn't, so a trace that was cut short looks like a whole one.
 
 ## Rules that always hold
 1. A group is never freed while any of its members is reachable.

@@ -6,7 +6,7 @@ Could your runtime do without tracing? `gba` replays a trace of calls, returns, 
     out/gba examples/server.trace
 
 ```
-19 steps, 6 objects
+19 steps, 6 objects, 1 call still running
 
 Bytes at the end
   freed             2,000   15.5%
@@ -28,6 +28,8 @@ Writes that kept the most bytes waiting longest
       16,600  17.2%       8,300      2    13  handle  cache.latest = page
       16,000  16.6%       2,000      8     7  handle  request.cache = cache
 ```
+
+The first line counts any calls that are still running after the last step, apart from the top level. Here that's `serve`. It's no mistake, but bytes that their returns would free are still counted as live or needlessly kept at the end.
 
 | Option | What it does |
 |-|-|
@@ -76,6 +78,7 @@ Proved, for every sequence of parsed statements:
 - **Own calls.** An object's own call starts as the one that allocated it, and changes in just the two cases above. Once it has ended, nothing changes it unless the object's group moves. A byte's wait counts as the writes' from the very step at which it's both garbage and its own call has returned.
 - **Freed.** An object is counted as freed from the very step at which its group's call returned.
 - **Live.** An object is counted as live after just those steps at which fields led to it from a variable or from `global`.
+- **Running calls.** The count at the end is of just the calls that haven't returned, apart from the top level.
 - **Bytes.** The freed, live, needlessly kept and allocated bytes are exact after every step, and the first three add up to the last.
 - **Peaks.** The exact peak is the most bytes that were live at once, and the contaminated peak is the most that were allocated and not yet freed. Each has the first step that reached it. Their ratio is rounded to the nearest hundredth, with a tie going to the even one.
 - **Waits.** The two kinds of waiting add up to every step that each byte was needlessly kept, and a share of that total is right to the nearest 0.1%. Only a write that merged two groups is recorded as one that could be blamed.

@@ -27,4 +27,5 @@ pub data History {
   lifetimes: List<Lifetime>,  // by object. The first is the one behind `global`.
   links: List<Link> = [],     // in the trace's order
   sites: List<Site> = [],
+  running_calls: Size = 0,  // after the last step, apart from the top level
 }

@@ -221,6 +221,7 @@ pub fn Machine.run(edit self, statement: Statement, line: Size) {
 pub fn Machine.finish(take self) -> History {
   claim result.steps == old @heap.now and result.links == old @links
   claim result.lifetimes.map(life => life.bytes) == old @sizes()
+  claim result.running_calls == old @collector.depth()
 
   // Live means truly reachable, and freed means that the collector had let go.
   claim every object, life in result.lifetimes {
@@ -237,7 +238,7 @@ pub fn Machine.finish(take self) -> History {
   }
 
   spec ended = self
-  Machine { collector: final_collector, heap, allocations, links, sites, .. } = take self
+  Machine { collector: final_collector, heap, stack, allocations, links, sites, .. } = take self
   var collector = final_collector, lifetimes = List<Lifetime>()
   (steps, after_end) = (heap.now, heap.now + 1)
   deaths = heap.death_steps()
@@ -253,7 +254,7 @@ pub fn Machine.finish(take self) -> History {
     })
   }
 
-  History { steps, lifetimes, links, sites: sites.keys() }
+  History { steps, lifetimes, links, sites: sites.keys(), running_calls: stack.size }
 }
 
 fn Machine.evaluate(self, operand: Operand) -> Object? {

@@ -21,7 +21,7 @@ fn with_tool(scene: fn()) {
 
 test "the report on a small trace, from a file or from standard input" with scenarios {
   stdout = """
-    9 steps, 3 objects
+    9 steps, 3 objects, 1 call still running
 
     Bytes at the end
       freed              500   31.2%

@@ -10,10 +10,18 @@ import ./trace { Names }
 pub fn summary(history: History, balances: [Balance]) -> Text {
   proved require ledger.is_ledger_of(balances, history)
 
-  object_count = history.lifetimes.size - 1  // The trace didn't allocate the one behind `global`.
-  heading = "{history.steps.with_noun("step")}, {object_count.with_noun("object")}\n"
   peaks = ledger.peaks(history, balances)
-  [heading, final_bytes(balances[history.steps]), peak_bytes(peaks)].join("\n")
+  [first_line(history), final_bytes(balances[history.steps]), peak_bytes(peaks)].join("\n")
+}
+
+fn first_line(history: History) -> Text {
+  object_count = history.lifetimes.size - 1  // The trace didn't allocate the one behind `global`.
+  var line = "{history.steps.with_noun("step")}, {object_count.with_noun("object")}"
+  if history.running_calls > 0 {
+    line.add(", {history.running_calls.with_noun("call")} still running")
+  }
+
+  line + "\n"
 }
 
 fn final_bytes(balance: Balance) -> Text {

@@ -1,12 +1,7 @@
 # Notes
 
 ## Open questions
-SPEC.md leaves these open. Each says what the program does for now.
-
-- **What does a trace look like?** It's a list of statements over each call's variables, and not a list of addresses. That gives reachability its roots, and no trace can touch an object that it has lost.
-- **How long is a wait?** Time is counted in steps, one for each statement. A wait costs its bytes times its steps.
-- **Which write is to blame when several hold the same garbage?** The earliest one that links it to an object with a reason to stay. Nothing is charged twice, so taking out the top write may only move its cost to the next one.
-- **Is a write to blame for garbage whose own call is still running?** No. It would wait even if writes merged nothing, so that's reported apart.
+None.
 
 ## Rules that always hold
 1. A group is never freed while any of its members is reachable.
@@ -19,6 +14,11 @@ SPEC.md leaves these open. Each says what the program does for now.
 8. A return that moves no group, of an object whose own call has ended, never takes blame away from a write.
 
 ## Other rules
+- A trace is a list of statements over each call's variables, and not a list of addresses. That gives reachability its roots, and no trace can touch an object that it has lost.
+- Time is counted in steps, one for each statement. A wait costs its bytes times its steps.
+- When several writes hold the same garbage, the blame goes to the earliest one that links it to an object with a reason to stay.
+- No write is blamed for garbage whose own call is still running. That wait is reported apart.
+- A write that merged nothing isn't listed, even if it would have merged had an earlier one been removed.
 - A trace may end with calls still running. Their variables stay live, and waits are counted up to the last step.
 - The top level never returns, so garbage that's tied to it is kept to the end.
 - A write that points at `global`, or at an older call's object, merges like any other.

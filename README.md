@@ -70,6 +70,8 @@ So in the example, the scratch space is charged to `scratch.output = html` while
 
 In the ranking, `share` is of all the waiting, `most bytes` is the most that the write held at once, and `steps` is how long it held any.
 
+**Removing the top write may only move its cost to another.** Nothing is charged twice, and a write that merged nothing isn't listed. After `a.x = global` and `a.y = global`, the first gets all the blame, but without it the second would keep just as much. So replay the trace after each change.
+
 ## What's proved, and what's tested
 Proved, for every sequence of parsed statements:
 - **Statements.** Each one changes just the variables or the field that the table says. It's refused exactly when it reads a variable that isn't set, uses a field of null, repeats a parameter, returns from the top level or allocates more than 2^63 - 1 bytes in all.

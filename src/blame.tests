@@ -90,6 +90,11 @@ test "of two writes that hold the same garbage, the earlier pays while its objec
     == [(5, 200), (6, 101)]
 }
 
+test "a write that merged nothing isn't charged, though it would be without the one before it" {
+  expect charges("call f\na = new 10\na.x = global\na.y = global\nreturn") == [(3, 10)]
+  expect charges("call f\na = new 10\n# removed\na.y = global\nreturn") == [(4, 10)]
+}
+
 test "a cost can pass what an Int holds" {
   expect charges("call f\na = new {Int.max_value()}\na.x = global\nreturn\na = null\na = null")
     == [(3, i128(Int.max_value()) * 3)]

@@ -49,6 +49,20 @@ awk -v n=$n 'BEGIN {
 replay --top 1
 expect_text "because of writes $((100 * (n + 1))) 100.0%"
 
+# An event loop that's cut short. Each round evicts the last one's page on its third step, and then
+# reads the new one through a getter. So the page of round i waits 8 * (n - i) - 2 steps.
+awk -v n=$n 'BEGIN {
+  print "call serve"
+  for (i = 0; i < n; i++) {
+    print "call put\npage = new 1\nglobal.page = page\nreturn"
+    print "x = call get\npage = global.page\nreturn page\nx = null"
+  }
+}' > trace
+replay --by site
+expect_text "$((8 * n + 1)) steps $n objects 1 call still running"
+expect_text " $((n / 2)).00x as much"
+expect_text " $(((4 * n - 2) * (n - 1))) 100.0% $((n - 1)) $((8 * n - 10)) $n put global.page"
+
 # One call with a variable for every object, and a row for each in the timeline.
 awk -v n=$n 'BEGIN {
   print "call wide"

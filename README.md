@@ -64,7 +64,7 @@ An object's *own call* starts as the call that allocated it. `return a` makes th
 
 Any other return leaves the own call as it was, even if that call has ended, and no return changes the own call of any object but the one returned. So a getter that returns a cached object doesn't excuse the write that cached it.
 
-While garbage's own call is running, no write is blamed, and that wait is reported apart. After that it's *stranded*, and only writes are holding it. Stranded objects that were merged with each other are charged together, to the earliest merging write that ties them to an object that's live or whose own call is running.
+No write is blamed for garbage whose own call is still running, and that wait is reported apart. Once that call has returned, the garbage is *stranded*, and only writes are holding it. Stranded objects that were merged with each other are charged together, to the earliest merging write that ties them to an object that's live or whose own call is running.
 
 So in the example, the scratch space is charged to `scratch.output = html` while the page is in use. Once the page is garbage too, both are charged to the write that put the page in the cache.
 
@@ -77,7 +77,7 @@ Proved, for every sequence of parsed statements:
 - **Statements.** Each one changes just the variables or the field that the table says. It's refused exactly when it reads a variable that isn't set, uses a field of null, repeats a parameter, returns from the top level or allocates more than 2^63 - 1 bytes in all.
 - **Safety.** A group is never freed while any of its members can be reached from a variable or from `global`.
 - **Groups.** A write merges its two objects' groups, which take the older of their frames. `return a` ties `a`'s group to the caller or leaves it with an older call, whether or not the caller uses the result. No statement changes any other group's call.
-- **Own calls.** An object's own call starts as the one that allocated it, and changes in just the two cases above. Once it has ended, nothing changes it unless the object's group moves. A byte's wait counts as the writes' from the very step at which it's both garbage and its own call has returned.
+- **Own calls.** An object's own call starts as the one that allocated it, and changes in just the two cases above. Once it has ended, nothing changes it unless the object's group moves. Garbage's wait is put down to writes from the very step at which its own call returned, or from its death if that came later.
 - **Freed.** An object is counted as freed from the very step at which its group's call returned.
 - **Live.** An object is counted as live after just those steps at which fields led to it from a variable or from `global`.
 - **Running calls.** The count at the end is of just the calls that haven't returned, apart from the top level.

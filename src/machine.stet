@@ -176,14 +176,14 @@ pub fn Machine.run(edit self, statement: Statement, line: Size) {
     }
   }
 
+  // The statement changes just the own call that it should.
   claim if succeeds {
     every object, allocation in @allocations {
       allocation.own_call == (old self).own_call_after(statement, object)
     }
   }
 
-  // Once an object's own call has ended, only a move of its group can excuse the writes that hold
-  // it.
+  // Once an object's own call has ended, only a move of its group can take blame from a write.
   claim if succeeds {
     every object, before in old @allocations {
       if not (old @collector).is_running(before.own_call)

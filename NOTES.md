@@ -6,12 +6,17 @@ None.
 ## Rules that always hold
 1. A group is never freed while any of its members is reachable.
 2. Returning an object ties its group to the caller, unless it's tied to an older call already.
-3. A merged group takes the older of its two frames, and is freed exactly when that call returns.
+3. A merged group takes the older of its two frames, and is freed exactly when that call returns. With `--heap`, that return frees what collections have left of it.
 4. After every step, freed, live and needlessly kept bytes add up to the total allocated.
 5. "Live" means truly reachable, whatever the collector thinks.
 6. Each byte's wait is charged exactly once, to its own call or to a write that merged two groups.
 7. A trace with a mistake is refused with its line number, and gets no report.
 8. A return that moves no group, of an object whose own call has ended, never takes blame away from a write.
+9. With `--heap`, the bytes held fit in the heap after every step, and a collection runs only when they otherwise wouldn't.
+10. Memory runs out exactly when the exact peak is more than the heap's size. The trace then gets no report or timeline, and a mistake anywhere in it comes first.
+11. A collection frees every needlessly kept object and nothing reachable, and no byte is freed twice. It changes no group, tie or own call.
+12. Until it's freed, each byte is charged just as it would be without `--heap`.
+13. Contaminated collection never needs more collections than tracing alone.
 
 ## Other rules
 - A trace is a list of statements over each call's variables, and not a list of addresses. That gives reachability its roots, and no trace can touch an object that it has lost.
@@ -30,3 +35,7 @@ None.
 - Writes of equal cost are ranked in the trace's order, and sites in the order of their first merge.
 - A percentage that's halfway between two tenths goes to the even one, and so does a ratio of the peaks that's exactly halfway between two hundredths. A percentage is left blank if the whole is 0, and so is the ratio if no byte was ever live.
 - `--top` and `--by` have no effect with `--timeline`.
+- A heap's size is digits and then at most a capital `K` or `M`, so `1k`, `1KB`, `1.5M`, `+1` and `1,024` are refused.
+- An object that was collected while its own call was running still counts, for its neighbors' blame, as having a reason to stay until that call returns.
+- The section on marking says `1 byte` for a size of 1. If nothing was ever held, it says that no marking is needed in a heap of 0 bytes, though `--heap 0` is refused.
+- Counts in the report and in the out-of-memory message have commas. Line numbers and the timeline have none.

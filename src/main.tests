@@ -105,6 +105,21 @@ test "--by site adds up a function's repeats of a write" with scenarios {
   })
 }
 
+test "a count of merges has commas, and a line number has none" with scenarios {
+  leak_of_nothing = "call f\na = new 0\na.up = global\nreturn\n"
+  input = leak_of_nothing.repeat(1199) + leak_of_nothing.replace("0", "7")
+  with_tool(() => {
+    expect ranking("--by site", input) == [
+      "  byte-steps   share  most bytes  steps  merges  in  write",
+      "           7  100.0%           7      1   1,200  f   a.up = global",
+    ]
+    expect ranking("--by line", input) == [
+      "  byte-steps   share  most bytes  steps  line  in  write",
+      "           7  100.0%           7      1  4799  f   a.up = global",
+    ]
+  })
+}
+
 test "--timeline lists the bytes after each statement" with scenarios {
   input = "call f\n\n  a = new 10  # \u{1b}\n  a = new 5\nreturn\n"
   with_tool(() => {

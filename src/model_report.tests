@@ -54,7 +54,7 @@ fn ranking(run: Model, by_site: Bool, top: Int, waiting: Int) -> List<Text> {
     (_, dearest) = peak(left.map(links => cost_of(links).byte_steps))
     links = left.remove(dearest)
     (cost, first) = (cost_of(links), links[0])
-    number = if by_site { links.size } else { first.line }
+    number = if by_site { links.size.with_commas() } else { "{first.line}" }
     rows.push(
       "{part_of(cost.byte_steps, waiting)} {cost.most_bytes.with_commas()} {cost.steps} {number} "
         + "{first.function} {run.lines[first.line - 1]}"

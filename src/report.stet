@@ -87,7 +87,10 @@ fn ranked_writes(history: History, names: Names, blame: Blame, top: Int) -> Text
       percent(blame.share(cost.byte_steps)),
       cost.most_bytes.with_commas(),
       cost.steps.with_commas(),
-      "{numbers[position]}",
+      match blame.grouping {
+        :line => "{numbers[position]}"
+        :site => numbers[position].with_commas()
+      },
       if site.function is some(name) { names.text(name) } else { "(top level)" },
       names.write_text(site.write),
     ])

@@ -11,6 +11,8 @@ pub data Object {
   orphaned: Int? = none,
   died: Int? = none,
   freed: Int? = none,
+  is_collected: Bool = false,
+  is_freed_by_tracing_alone: Bool = false,
 }
 
 pub data Link {
@@ -22,6 +24,8 @@ pub data Link {
 }
 
 pub data Balance { freed: Int, live: Int, kept: Int, allocated: Int }
+
+pub data Collection { step: Int, marked: Int, collected: Int }
 
 pub data Cost { byte_steps: Int, most_bytes: Int, steps: Int }
 
@@ -54,13 +58,18 @@ pub type Model {
   pub own_call_waits: Int = 0,
   // The returns whose objects then died while the caller was still running.
   pub dropped_returns: List<Return> = [],
+  pub heap_size: Int?,
+  pub collections: List<Collection> = [],
+  pub tracing_alone: List<Collection> = [],
   frames: List<Frame>,
   planned: List<Statement> = [],
   rng: random.Rng,
 }
 
-pub fn random_run(seed: u64, length: Int) -> Model {
+// The trace is the same for any heap. If memory runs out, the run goes on regardless.
+pub fn random_run(seed: u64, length: Int, heap_size: Int? = none) -> Model {
   var model = Model {
+    heap_size,
     objects: [Object { bytes: 0, group: 0, depth: 0, own_depth: 0 }],
     frames: [Frame { function: "(top level)", variables: Map() }],
     rng: random.new(seed),
@@ -72,6 +81,11 @@ pub fn random_run(seed: u64, length: Int) -> Model {
     if model.act(statement) is some(line) {
       model.lines.push(line)
       model.mark()
+      if heap_size is some(size) {
+        model.collect_if_over(size)
+        model.trace_alone_if_over(size)
+      }
+
       model.note_drops()
       model.charge()
       model.count_bytes()
@@ -79,6 +93,15 @@ pub fn random_run(seed: u64, length: Int) -> Model {
   }
 
   model
+}
+
+// Runs a trace in a heap that has this many bytes more than the smallest that it fits in.
+pub fn tight_run(seed: u64, length: Int, spare: Int) -> Model {
+  random_run(seed, length, max(random_run(seed, length).exact_peak(), 1) + spare)
+}
+
+pub fn Model.exact_peak(self) -> Int {
+  @balances.map(balance => balance.live).max() else panic("there's a balance before step 1")
 }
 
 // Returns the links of each write that one function repeats, in the order of their first.
@@ -271,6 +294,39 @@ fn Model.mark(edit self) {
   }
 }
 
+fn Model.bytes_where(self, counts: fn(Object) -> Bool) -> Int {
+  @objects.filter(counts).sum(object => object.bytes)
+}
+
+fn Model.collect_if_over(edit self, size: Int) {
+  if @bytes_where(object => object.freed is none) <= size { return }
+  var step = @lines.size, collected = 0
+  for edit object in @objects {
+    if object.died is not none and object.freed is none {
+      (object.freed, object.is_collected) = (step, true)
+      collected += object.bytes
+    }
+  }
+
+  marked = @bytes_where(object => object.died is none)
+  @collections.push(Collection { step, marked, collected })
+}
+
+// A second runtime, in which no return frees anything.
+fn Model.trace_alone_if_over(edit self, size: Int) {
+  if @bytes_where(object => not object.is_freed_by_tracing_alone) <= size { return }
+  var collected = 0
+  for edit object in @objects {
+    if object.died is not none and not object.is_freed_by_tracing_alone {
+      object.is_freed_by_tracing_alone = true
+      collected += object.bytes
+    }
+  }
+
+  marked = @bytes_where(object => object.died is none)
+  @tracing_alone.push(Collection { step: @lines.size, marked, collected })
+}
+
 fn Model.note_return(edit self, index: Int) {
   (object, depth) = (@objects[index], @depth())
   own_call: OwnCall = if object.orphaned is not none {
@@ -318,7 +374,10 @@ fn Model.charge(edit self) {
 
     clump = @clump_of(index)
     charged.add_all(clump)
-    bytes = clump.keys().sum(member => @objects[member].bytes)
+
+    // An object that was collected is still in its clump, but no longer waits.
+    waiting = clump.keys().filter(member => not @objects[member].is_collected)
+    bytes = waiting.sum(member => @objects[member].bytes)
     earliest = @links.find_where(link => clump.has(link.holder) != clump.has(link.target))
       else panic("something holds an object that isn't freed")
     @links[earliest].kept.get_or_insert(@lines.size, 0) += bytes

@@ -5,6 +5,9 @@
 // clump. At each step, a clump's bytes are charged to the earliest link that ties it to an object
 // with a reason to stay. A clump with no such link is a whole group, and has been freed.
 //
+// A collection takes an object's bytes away and changes nothing else. The object is stranded when
+// it would have been, and stays in its clump.
+//
 // Objects are only ever added to clumps, so one pass over them in the order that they were stranded
 // does it all, with union-find for the clumps and a heap of each one's links.
 import ./adjacency { Adjacency }
@@ -74,16 +77,19 @@ pub fn assign(history: History, grouping: Grouping) -> Blame {
     == history.lifetimes.sum(life => life.bytes * (life.freed - life.died))
 
   // No write is blamed for the time before an object's own call returned.
-  claim result.writes
-    == history.lifetimes.sum(life => life.bytes * (life.freed - max(life.died, life.orphaned)))
+  claim result.writes == history.lifetimes.sum(
+    life => life.bytes * max(life.freed - max(life.died, life.orphaned), 0)
+  )
 
   var own_calls: i128 = 0, writes: i128 = 0
   for life in history.lifetimes {
-    own_calls += i128(life.bytes) * (stranded_at(life) - life.died)
-    writes += i128(life.bytes) * (life.freed - stranded_at(life))
+    // A collection may free an object before it's stranded.
+    blamed_from = min(stranded_at(life), life.freed)
+    own_calls += i128(life.bytes) * (blamed_from - life.died)
+    writes += i128(life.bytes) * (life.freed - blamed_from)
   }
 
-  // The sweep never reads when anything was freed, so this checks it against the collector.
+  // The sweep never reads when a return freed anything, so this checks it against the collector.
   costs = sweep_costs(history, grouping)
   if costs.sum(cost => cost.byte_steps) != writes { panic("a wait wasn't charged exactly once") }
 
@@ -132,15 +138,24 @@ fn sweep_costs(history: History, grouping: Grouping) -> List<Cost> {
     (if end % 2 == 0 { link.holder } else { link.target }, end / 2)
   })
 
-  var strandings = List<(Step, Object)>()
+  // An object's first event strands it. If it was collected, a second takes its bytes away, at once
+  // if they had already gone.
+  var events = List<(Step, Object)>()
   for object, life in history.lifetimes {
-    if not links_of.get(object).is_empty() { strandings.push((stranded_at(life), object)) }
+    if links_of.get(object).is_empty() { continue }
+    events.push((stranded_at(life), object))
+    if life.is_collected { events.push((max(stranded_at(life), life.freed), object)) }
   }
 
-  strandings.sort_by_int(((step, _)) => step)
+  events.sort_by_int(((step, _)) => step)
   var sweep = Sweep(history, grouping)
-  for (step, object) in strandings {
-    sweep.strand(object, history.lifetimes[object].bytes, links_of.get(object), step)
+  for (step, object) in events {
+    bytes = history.lifetimes[object].bytes
+    if sweep.is_stranded[object] {
+      sweep.collect(object, bytes, step)
+    } else {
+      sweep.strand(object, bytes, links_of.get(object), step)
+    }
   }
 
   sweep.meters.map(meter => meter.cost)
@@ -194,6 +209,13 @@ fn Sweep.strand(edit self, object: Object, bytes: Int, own_links: [Size], now: S
 
   @charge(clump.earliest_link, clump.bytes, now)
   @clumps[leader] = clump
+}
+
+// Stops charging for a stranded object's bytes.
+fn Sweep.collect(edit self, object: Object, bytes: Int, now: Step) {
+  leader = @members.find(object)
+  @clumps[leader].bytes -= bytes
+  @charge(@clumps[leader].earliest_link, -bytes, now)
 }
 
 fn Sweep.is_inside_clump(self, link: Link) -> Bool {

@@ -1,3 +1,4 @@
+import ./marking
 import ./model
 import ./replay { Replay }
 
@@ -7,9 +8,15 @@ fn history_of(lines: [Text]) -> History {
   replay.finish().0
 }
 
+fn history_in_heap(lines: [Text], heap_size: Int?) -> History {
+  var history = history_of(lines)
+  if heap_size is some(size) { _ = marking.fit(edit history, size) }
+  history
+}
+
 // Returns the line and the byte-steps of each link.
-fn charges(text: Str) -> List<(Int, i128)> {
-  history = history_of(text.lines().map(line => "{line}"))
+fn charges(text: Str, heap_size: Int? = none) -> List<(Int, i128)> {
+  history = history_in_heap(text.lines().map(line => "{line}"), heap_size)
   costs = assign(history, :line).costs
   List.filled_by(costs.size, number => (Int(history.links[number].line), costs[number].byte_steps))
 }
@@ -100,6 +107,27 @@ test "a cost can pass what an Int holds" {
     == [(3, i128(Int.max_value()) * 3)]
 }
 
+test "an object that was collected is a reason to stay until its own call returns" {
+  text = """
+    call outer
+      near = new 50
+      call inner near
+        item = new 10
+        item.near = near
+        global.item = item
+      return
+      item = global.item
+      item.near = null
+      near = null
+      item = new 45       # A heap of 100 bytes collects `near` here.
+      global.item = null
+      item = null
+    return
+    """
+  expect charges(text) == [(5, 20), (6, 60)]
+  expect charges(text, heap_size: 100) == [(5, 20), (6, 10)]
+}
+
 fn cost_of(links: [model.Link]) -> Cost {
   model.Cost { byte_steps, most_bytes, steps } = model.cost_of(links)
   Cost { byte_steps, most_bytes, steps }
@@ -116,6 +144,15 @@ test "each site costs what the model says" (seed: u64, length: u8) {
   expected = model.random_run(seed, length)
   expect assign(history_of(expected.lines), :site).costs
     == expected.sites().map(links => cost_of(links))
+}
+
+test "in a heap, each write and site costs what the model says" (seed: u64, length: u8, spare: u8) {
+  expected = model.tight_run(seed, length, spare)
+  history = history_in_heap(expected.lines, expected.heap_size)
+  blame = assign(history, :line)
+  expect blame.own_calls == expected.own_call_waits
+  expect blame.costs == expected.links.map(link => cost_of([link]))
+  expect assign(history, :site).costs == expected.sites().map(links => cost_of(links))
 }
 
 // Rewrites each `a = b.field` to go through that many nested getters, or else to idle for as long.

@@ -9,7 +9,8 @@ pub data Lifetime {
   died: Step,      // the step that made it unreachable
   orphaned: Step,  // the step at which its own call returned. No write is blamed until then.
   freed: Step,
-} where born <= died <= freed, orphaned <= freed
+  is_collected: Bool = false,  // whether a collection freed it, and not its group's return
+} where born <= died <= freed, orphaned <= freed or is_collected
 
 // A write as it would be in the traced program's source. At the top level it has no function.
 pub data Site { function: Name?, write: Write }

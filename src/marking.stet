@@ -12,8 +12,41 @@ pub data Collection {
   collected: Int,  // the bytes that it freed
 }
 
+pub data Marking {
+  heap_size: Int,
+  contaminated: List<Collection>,
+  tracing_alone: List<Collection>,
+  peak_without_marking: Int,
+}
+
+// More bytes were live after this step than the heap holds.
+pub data OutOfMemory { step: Step, live: Int, exact_peak: Int }
+
 // Whether returns free groups, or only collections free anything.
 type Runtime = contaminated | tracing_alone
+
+// Changes the history to what it would have been in a heap of this size.
+pub fn fit(edit history: History, heap_size: Int) -> Marking {
+  balances = ledger.balances(history)
+  peaks = ledger.peaks(history, balances)
+  if balances.find_where(balance => balance.live > heap_size) is some(step) {
+    fail OutOfMemory { step, live: balances[step].live, exact_peak: peaks.exact.bytes }
+  }
+
+  contaminated = collections(history, balances, :contaminated, heap_size)
+  tracing_alone = collections(history, balances, :tracing_alone, heap_size)
+  for edit life in history.lifetimes { life = after_collections(life, contaminated) }
+
+  Marking { heap_size, contaminated, tracing_alone, peak_without_marking: peaks.contaminated.bytes }
+}
+
+// The first collection to find an object dead frees it, unless a return already has.
+fn after_collections(life: Lifetime, found: [Collection]) -> Lifetime {
+  first =
+    found.get(found.partition_point(collection => collection.step < life.died)) else return life
+  if first.step >= life.freed { return life }
+  Lifetime { ..life, freed: first.step, is_collected: true }
+}
 
 // Returns the collections that a runtime needs. The live bytes have to fit after every step.
 fn collections(

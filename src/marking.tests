@@ -43,3 +43,44 @@ test "both runtimes collect when the model does" (seed: u64, length: u8, spare: 
   expect collections_of(run.lines, :tracing_alone, heap_size)
     == run.tracing_alone.map(each => (each.step, each.marked, each.collected))
 }
+
+test "each object is freed when the model frees it" (seed: u64, length: u8, spare: u8) {
+  run = model.tight_run(seed, length, spare)
+  var history = history_of(run.lines)
+  _ = fit(edit history, run.heap_size else panic("a tight run has a heap"))
+  expect history.lifetimes.map(life => (Int(life.freed), life.is_collected))
+    == run.objects.map(object => (object.freed else history.steps + 1, object.is_collected))
+}
+
+test "memory runs out at the first step that leaves too much live" {
+  var history = history_of(["a = new 6", "a = new 6", "b = new 5", "c = new 50", "c = null"])
+  expect fit(edit history, 10) fails OutOfMemory { step: 3, live: 11, exact_peak: 61 }
+  expect fit(edit history, 60) fails OutOfMemory { step: 4, live: 61, exact_peak: 61 }
+  expect fit(edit history, 61).contaminated == [Collection { step: 4, marked: 61, collected: 6 }]
+}
+
+// What else was true of a linked object that a collection freed.
+type Circumstance = own_call_running | stranded | live_neighbor | group_freed_later
+
+fn was_collected(object: model.Object, neighbor: model.Object, circumstance: Circumstance) -> Bool {
+  freed = object.freed else return false
+  object.is_collected and match circumstance {
+    :own_call_running => object.orphaned is some(step) and step > freed
+    :stranded => object.orphaned is some(step) and step < freed
+    :live_neighbor => neighbor.died is some(step) and step > freed
+    :group_freed_later => not neighbor.is_collected and neighbor.freed is not none
+  }
+}
+
+// The tests against the model can only judge the collections that its traces reach.
+test "every kind of collected object is in at least a fifth of the model's tight runs" {
+  runs = List.filled_by(100, seed => model.tight_run(u64(seed), 100, spare: 20))
+  for circumstance in Circumstance.all {
+    reached = runs.count(run => run.links.any(link => {
+      (holder, target) = (run.objects[link.holder], run.objects[link.target])
+      was_collected(holder, target, circumstance) or was_collected(target, holder, circumstance)
+    }))
+
+    expect reached >= runs.size / 5
+  }
+}

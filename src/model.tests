@@ -67,7 +67,12 @@ pub type Model {
 }
 
 // The trace is the same for any heap. If memory runs out, the run goes on regardless.
-pub fn random_run(seed: u64, length: Int, heap_size: Int? = none) -> Model {
+pub fn random_run(
+  seed: u64,
+  length: Int,
+  has_buffers: Bool = false,
+  heap_size: Int? = none,
+) -> Model {
   var model = Model {
     heap_size,
     objects: [Object { bytes: 0, group: 0, depth: 0, own_depth: 0 }],
@@ -77,7 +82,8 @@ pub fn random_run(seed: u64, length: Int, heap_size: Int? = none) -> Model {
 
   idiom_percent = 15 * model.rng.below(3)
   while model.lines.size < length {
-    statement = model.next_statement(idiom_percent)
+    buffer = if has_buffers { model.buffer_statement() } else { none }
+    statement = buffer else model.next_statement(idiom_percent)
     if model.act(statement) is some(line) {
       model.lines.push(line)
       model.mark()
@@ -97,7 +103,9 @@ pub fn random_run(seed: u64, length: Int, heap_size: Int? = none) -> Model {
 
 // Runs a trace in a heap that has this many bytes more than the smallest that it fits in.
 pub fn tight_run(seed: u64, length: Int, spare: Int) -> Model {
-  random_run(seed, length, max(random_run(seed, length).exact_peak(), 1) + spare)
+  has_buffers = seed % 4 != 0
+  smallest = max(random_run(seed, length, has_buffers).exact_peak(), 1)
+  random_run(seed, length, has_buffers, smallest + spare)
 }
 
 pub fn Model.exact_peak(self) -> Int {
@@ -197,6 +205,27 @@ fn Model.next_statement(edit self, idiom_percent: Int) -> Statement {
   if @planned.is_empty() or @rng.below(10) == 0 { @random_statement() } else { @planned.remove(0) }
 }
 
+// Now and then, allocates a large buffer and drops it at once. Without those, a trace's live bytes
+// peak late, and even the smallest heap seldom collects before then.
+fn Model.buffer_statement(edit self) -> Statement? {
+  if @read("buffer")?.object is not none { return :assign("buffer", "null") }
+  if @planned.is_empty() and @rng.below(30) == 0 {
+    // The second buffer forces a collection, which takes half of a group before its call returns.
+    @planned = [
+      :call(none, "null", "null"),
+      :allocate("a"),
+      :allocate("b"),
+      :store("b", "x", "a"),
+      :assign("b", "null"),
+      :allocate("buffer"),
+      :allocate("buffer"),
+      :leave("null"),
+    ]
+  }
+
+  if @rng.below(15) == 0 { :allocate("buffer") } else { none }
+}
+
 // Returns what an operand holds, or none if it hasn't been set.
 fn Model.read(self, operand: Str) -> Value? {
   if operand == "null" { return Value { object: none } }
@@ -208,7 +237,7 @@ fn Model.read(self, operand: Str) -> Value? {
 fn Model.act(edit self, statement: Statement) -> Text? {
   match statement {
     :allocate(variable) => {
-      bytes = @rng.below(100)
+      bytes = @rng.below(100) + if variable == "buffer" { 2000 } else { 0 }
       @objects.push(Object { bytes, group: @objects.size, depth: @depth(), own_depth: @depth() })
       @set(variable, @objects.size - 1)
       "{variable} = new {bytes}"

@@ -1,12 +1,14 @@
-// gba [--top N] [--by line|site] [--timeline] [TRACE]
+// gba [--top N] [--by line|site] [--timeline] [--heap SIZE] [TRACE]
 //
 // Replays a trace under contaminated collection, and reports what that kept needlessly.
 import cli
 import io
 import system
 import ./blame
+import ./heap_size { HeapSize }
 import ./history { History }
 import ./ledger
+import ./marking { Marking, OutOfMemory }
 import ./replay { Mistake, Replay }
 import ./report
 import ./timeline { Timeline }
@@ -19,25 +21,28 @@ data Options {
   top: Top = 10,                     // how many writes to list
   grouping: blame.Grouping = :line,  // rank each line, or add up a function's repeats of a write
   timeline: Bool,                    // in place of the report, list the bytes after every step
+  heap: HeapSize?,                   // mark whenever more than SIZE bytes are held, such as 64K
 }
 
 type Top = Int where it >= 1
 
-Options is cli.Cli { trace as "TRACE", grouping as "--by" }
+Options is cli.Cli { trace as "TRACE", grouping as "--by", heap as "--heap SIZE" }
 
-// The timeline is left empty unless the options ask for it.
-fn read_trace(options: Options) -> (History, Names, Timeline) {
+// Also returns each step's line, starting with step 1. Those lines and the timeline are left empty
+// unless the options need them.
+fn read_trace(options: Options) -> (History, Names, Timeline, List<Size>) {
   claim if succeeds { Replay.add_line never failed }
   claim if fails Mistake(mistake) { mistake.line == Replay.add_line.calls.size }
 
-  var replay = Replay(), timeline = Timeline()
+  var replay = Replay(), timeline = Timeline(), step_lines = List<Size>()
   io.reader_or_stdin(options.trace?.path()).each_line(line => {
     is_step = replay.add_line(line)
     if is_step and options.timeline { timeline.add_step(line) }
+    if is_step and options.heap is not none { step_lines.push(replay.line) }
   })
 
   (history, names) = replay.finish()
-  (history, names, timeline)
+  (history, names, timeline, step_lines)
 }
 
 fn print_report(history: History, names: Names, options: Options, add: fn([u8]) fails io.Error) {
@@ -50,27 +55,43 @@ fn report_error(exit_code: u8, message: Str) -> u8 {
   io.report(exit_code, "gba: {system.unquoted_line(message)}")
 }
 
+fn out_of_memory(error: OutOfMemory, step_lines: [Size]) -> Text {
+  "line {step_lines[error.step - 1]}: out of memory: {error.live.with_commas()} bytes are live, "
+    + "and the trace needs a heap of {error.exact_peak.with_commas()}"
+}
+
 fn main() -> u8 {
   // A trace with a mistake gets no report, and never counts as a success.
   claim before io.with_stdout(_) { read_trace returned _ }
   claim if read_trace failed { result != 0 }
   claim never uses Stdout except [io.with_stdout, cli.read, cli.report]
 
+  // Nor does one that runs out of memory, and only that exits with 4.
+  claim before io.with_stdout(_) { marking.fit never failed }
+  claim if cli.read returned _ { (result == 4) == marking.fit failed }
+
   // Any other trace gets its output, and is a success unless some of that was lost.
-  claim read_trace never returned _ or io.with_stdout called
+  claim read_trace never returned _ or marking.fit failed or io.with_stdout called
   claim if cli.read returned _ { (result == 0) == io.with_stdout returned _ }
 
   options = cli.read<Options>("gba") catch error { return cli.report(error) }
-  (history, names, timeline) = read_trace(options) catch error {
+  (replayed, names, timeline, step_lines) = read_trace(options) catch error {
     return match error {
       Mistake(mistake) => report_error(1, "line {mistake.line}: {mistake.message}")
       io.Error(reason) => report_error(2, "{reason}")
     }
   }
 
+  var history = replayed, marked: Marking? = none
+  if options.heap is some(heap) {
+    marked = marking.fit(edit history, heap.bytes) catch error {
+      return report_error(4, out_of_memory(error, step_lines))
+    }
+  }
+
   io.with_stdout(add => {
     if options.timeline {
-      timeline.write(ledger.balances(history), add)
+      timeline.write(ledger.balances(history), marked, add)
     } else {
       print_report(history, names, options, add)
     }

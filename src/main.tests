@@ -144,6 +144,10 @@ fn printed_rows(arguments: Str, run: model.Model) -> List<Text> {
   rows_of(result.stdout)
 }
 
+fn heap_option(run: model.Model) -> Text {
+  "--heap {run.heap_size else panic("the run has a heap")}"
+}
+
 test "the timeline matches the model's count at every step" (seed: u64, length: u8) with scenarios {
   run = model.random_run(seed, length)
   with_tool(() => {
@@ -593,6 +597,100 @@ test "calls that are still running are counted like steps and objects" with scen
   })
 }
 
+test "with --heap, the timeline shows what each collection freed" with scenarios {
+  input = """
+    call f
+      a = new 10
+      b = new 60
+      a.x = b
+      a.x = null
+      b = null
+      c = new 30
+      # The old c is garbage in the same step.
+      c = new 90
+    return
+    d = new 100
+    """
+  stdout = """
+         step      freed       live       kept  allocated  collected  statement
+            1          0          0          0          0          0  call f
+            2          0         10          0         10          0    a = new 10
+            3          0         70          0         70          0    b = new 60
+            4          0         70          0         70          0    a.x = b
+            5          0         70          0         70          0    a.x = null
+            6          0         10         60         70          0    b = null
+            7          0         40         60        100          0    c = new 30
+            8         90        100          0        190         90    c = new 90
+            9        190          0          0        190          0  return
+           10        190        100          0        290          0  d = new 100
+
+    """
+  with_tool(() => {
+    expect run_command("--timeline --heap 100", input: input) == CommandResult { stdout }
+  })
+}
+
+test "in a heap, the timeline matches the model's" (seed: u64, length: u8, spare: u8)
+    with scenarios {
+  run = model.tight_run(seed, length, spare)
+  with_tool(() => {
+    expect printed_rows("--timeline {heap_option(run)}", run) == model_report.timeline(run)
+  })
+}
+
+test "running out of memory names the first such line, and the heap that's needed" with scenarios {
+  input = """
+    # The heap is 1,024 bytes.
+    a = new 600
+    a = new 600
+
+    call f
+      # This one is too much.
+      b = new 500
+      c = new 5000
+    return
+    """
+  stderr = "gba: line 7: out of memory: 1,100 bytes are live, and the trace needs a heap of 6,100\n"
+  with_tool(() => {
+    for options in ["--heap 1K --timeline", "--heap 1K"] {
+      expect run_command(options, input: input) == CommandResult { exit_code: 4, stderr }
+      expect run_command(options, input: "\n".repeat(1000) + input).stderr
+        == stderr.replace("line 7", "line 1007")
+    }
+  })
+}
+
+test "any heap below the model's exact peak runs out" (seed: u64, length: u8, size: u16)
+    with scenarios {
+  run = model.random_run(seed, length)
+  input = run.lines.map(line => "# a comment\n{line}\n\n").join("")
+  peak = run.exact_peak()
+  if peak < 2 { return }  // No heap is smaller.
+  with_tool(() => {
+    for heap in [1 + Int(size) % (peak - 1), peak - 1] {
+      step = run.balances.find_where(balance => balance.live > heap) else panic("the peak is more")
+      stderr = "gba: line {3 * step - 1}: out of memory: {run.balances[step].live.with_commas()} "
+        + "bytes are live, and the trace needs a heap of {peak.with_commas()}\n"
+      expect run_command("--heap {heap}", input: input) == CommandResult { exit_code: 4, stderr }
+    }
+  })
+}
+
+test "a mistake comes before running out of memory, even on a later line" with scenarios {
+  with_tool(() => {
+    expect run_command("--heap 10", input: "a = new 11\na = null\nb = a.next\n")
+      == CommandResult { exit_code: 1, stderr: "gba: line 3: `a` is null, so it has no fields\n" }
+  })
+}
+
+test "a heap's size that isn't allowed exits with 2" with scenarios {
+  size = each("8796093022208M", "0", "-1", "1k", "")
+  with_tool(() => {
+    result = run_command("--heap {size}", input: "a = new 1\n")
+    expect result.exit_code == 2 and result.stdout == "" and result.stderr.contains("--heap")
+  })
+}
+
 test "an empty trace has nothing to report" with scenarios {
   with_tool(() => {
     result = run_command("", input: "# nothing\n")
@@ -637,7 +735,7 @@ test "a late mistake is refused with its line, whatever the options" (seed: u64,
   valid = model.random_run(seed, length).lines.map(line => "{line}\n\n# a comment\n").join("")
   line = 3 * Int(length) + 1
   with_tool(() => {
-    for options in ["", "--timeline", "--by site"] {
+    for options in ["", "--timeline", "--by site", "--heap 1", "--heap 1M --timeline"] {
       for (mistake, message) in [
         ("a b", "expected `=`"),
         ("a = z", "`z` hasn't been set in this call"),
@@ -668,7 +766,7 @@ test "a damaged trace is replayed or refused" (position: u16, new_byte: u8?) {
   }
 
   (history, names) = replay.finish()
-  print_report(history, names, Options { trace: none, timeline: false }, _ => {})
+  print_report(history, names, Options { trace: none, timeline: false, heap: none }, _ => {})
 }
 
 test "a reader that goes away ends the tool with 141" with scenarios {

@@ -3,10 +3,15 @@
 import ./model { Balance, Link, Model, cost_of }
 
 pub fn timeline(run: Model) -> List<Text> {
-  var rows: List<Text> = ["step freed live kept allocated statement"]
+  has_heap = run.heap_size is not none
+  var rows: List<Text> = [
+    "step freed live kept allocated {if has_heap { "collected " } else { "" }}statement",
+  ]
   for index, line in run.lines {
     Balance { freed, live, kept, allocated } = run.balances[index + 1]
-    rows.push("{index + 1} {freed} {live} {kept} {allocated} {line}")
+    collected = run.collections.first_where(each => each.step == index + 1)?.collected else 0
+    column = if has_heap { "{collected} " } else { "" }
+    rows.push("{index + 1} {freed} {live} {kept} {allocated} {column}{line}")
   }
 
   rows

@@ -5,7 +5,7 @@ import ./trace { Names, SyntaxError }
 
 pub data Mistake { line: Size, message: Text }
 
-pub type Replay { names: Names, machine: Machine, line: Size = 0 }
+pub type Replay { names: Names, machine: Machine, pub readonly line: Size = 0 }
 
 pub fn Replay.new() -> Replay {
   claim result.line == 0

@@ -1,5 +1,6 @@
 // Lists every step of a trace beside the balance after it.
 import ./ledger { Balance }
+import ./marking { Marking }
 
 pub type Timeline { statements: List<u8> = [] }  // Each ends with a line feed.
 
@@ -13,18 +14,29 @@ pub fn Timeline.add_step(edit self, line: [u8]) {
 
 // Writes a row at a time, since there may be millions. The numbers have no commas, so that other
 // programs can read them.
-pub fn Timeline.write<E>(self, balances: [Balance], add: fn([u8]) fails E) {
+pub fn Timeline.write<E>(self, balances: [Balance], marked: Marking?, add: fn([u8]) fails E) {
   last_step = balances.size - 1
   width = max("allocated".size, "{max(last_step, balances[last_step].allocated)}".size)
   for heading in ["step", "freed", "live", "kept", "allocated"] {
     add("{heading.pad_start(width)}  ")
   }
 
+  if marked is not none { add("{"collected".pad_start(width)}  ") }
   add("statement\n")
-  var rest = @statements[..]
+  var rest = @statements[..], next_collection = 0
   for step in 1..balances.size {
     Balance { freed, live, kept, allocated } = balances[step]
     for number in [step, freed, live, kept, allocated] { add("{"{number}".pad_start(width)}  ") }
+
+    if marked is some(heap) {
+      var collected = 0
+      if heap.contaminated.get(next_collection) is some(collection) and collection.step == step {
+        collected = collection.collected
+        next_collection += 1
+      }
+
+      add("{"{collected}".pad_start(width)}  ")
+    }
 
     end = rest.find_or_end('\n') + 1
     add(rest[..end])

@@ -45,9 +45,16 @@ fn read_trace(options: Options) -> (History, Names, Timeline, List<Size>) {
   (history, names, timeline, step_lines)
 }
 
-fn print_report(history: History, names: Names, options: Options, add: fn([u8]) fails io.Error) {
+fn print_report(
+  history: History,
+  names: Names,
+  marked: Marking?,
+  options: Options,
+  add: fn([u8]) fails io.Error,
+) {
   add(report.summary(history, ledger.balances(history)))
   add("\n")
+  if marked is some(heap) { add(report.marking_needed(heap) + "\n") }
   add(report.culprits(history, names, blame.assign(history, options.grouping), options.top))
 }
 
@@ -93,7 +100,7 @@ fn main() -> u8 {
     if options.timeline {
       timeline.write(ledger.balances(history), marked, add)
     } else {
-      print_report(history, names, options, add)
+      print_report(history, names, marked, options, add)
     }
   }) catch error {
     return report_error(3, "the output is incomplete: {error}")

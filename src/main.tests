@@ -597,6 +597,237 @@ test "calls that are still running are counted like steps and objects" with scen
   })
 }
 
+test "with --heap, the report compares the marking with that of tracing alone" with scenarios {
+  input = """
+    cfg = new 24
+    call handle
+      req = new 400
+      req.cfg = global
+      call work
+        tmp = new 300
+      return
+    return
+    call handle
+      req = new 400
+      req.cfg = global
+      call work
+        tmp = new 300
+      return
+    return
+    call handle
+      req = new 400
+      req.cfg = global
+      call work
+        tmp = new 300
+      return
+    return
+    call handle
+      req = new 400
+      req.cfg = global
+      call work
+        tmp = new 300
+      return
+    return
+    """
+  stdout = """
+    29 steps, 9 objects
+
+    Bytes at the end
+      freed            2,400   85.0%
+      live                24    0.8%
+      needlessly kept    400   14.2%
+      allocated        2,824  100.0%
+
+    Most bytes held at once
+      exact collection  724  after step 6
+      contaminated      824  after step 10  1.14x as much
+
+    Marking in a heap of 1,024 bytes
+                     collections  marked  most marked  collected  shortest gap
+      contaminated             3   2,172          724      1,200             7
+      tracing alone            3   1,272          424      2,100             7
+      No marking is needed in a heap of 1,924 bytes or more.
+
+    Garbage waited, in byte-steps
+      for its own call to return      0    0.0%
+      because of writes           6,400  100.0%
+
+    Writes that kept the most bytes waiting longest
+      byte-steps   share  most bytes  steps  merges  in      write
+           6,400  100.0%         400     16       4  handle  req.cfg = global
+
+    """
+  with_tool(() => {
+    expect run_command("--heap 1K --by site", input: input) == CommandResult { stdout }
+  })
+}
+
+test "a heap that's exactly full needs no collection" with scenarios {
+  input = """
+    keep = new 100
+    call f
+      a = new 200
+    return
+    call f
+      a = new 200
+    return
+    """
+  stdout = """
+    7 steps, 3 objects
+
+    Bytes at the end
+      freed            400   80.0%
+      live             100   20.0%
+      needlessly kept    0    0.0%
+      allocated        500  100.0%
+
+    Most bytes held at once
+      exact collection  300  after step 3
+      contaminated      300  after step 3  1.00x as much
+
+    Marking in a heap of 300 bytes
+                     collections  marked  most marked  collected  shortest gap
+      contaminated             0       0            0          0
+      tracing alone            1     300          300        200
+      No marking is needed in a heap of 300 bytes or more.
+
+    Garbage waited, in byte-steps
+      for its own call to return  0
+      because of writes           0
+
+    No write kept any bytes waiting.
+
+    """
+  with_tool(() => {
+    expect run_command("--heap 300", input: input) == CommandResult { stdout }
+  })
+}
+
+test "an object that was collected still links its neighbors for blame" with scenarios {
+  input = """
+    call f
+      a = new 20
+      m = new 100
+      b = new 30
+      global.a = a
+      a.m = m
+      m.b = b
+      global.b = b
+      a.m = null
+      m = null
+      t = new 60
+    return
+    global.b = null
+    global.a = null
+    x = null
+    """
+  stdout = """
+    15 steps, 4 objects
+
+    Bytes at the end
+      freed            160   76.2%
+      live               0    0.0%
+      needlessly kept   50   23.8%
+      allocated        210  100.0%
+
+    Most bytes held at once
+      exact collection  150  after step 4
+      contaminated      150  after step 4  1.00x as much
+
+    Marking in a heap of 200 bytes
+                     collections  marked  most marked  collected  shortest gap
+      contaminated             1     110          110        100
+      tracing alone            1     110          110        100
+      No marking is needed in a heap of 210 bytes or more.
+
+    Garbage waited, in byte-steps
+      for its own call to return  100  43.5%
+      because of writes           130  56.5%
+
+    Writes that kept the most bytes waiting longest
+      byte-steps  share  most bytes  steps  line  in  write
+             100  43.5%          50      2     5  f   global.a = a
+              30  13.0%          30      1     6  f   a.m = m
+
+    """
+  with_tool(() => {
+    expect run_command("--heap 200", input: input) == CommandResult { stdout }
+  })
+}
+
+test "the bytes marked can pass what an Int holds" with scenarios {
+  input = """
+    a = new 4611686018427387903
+    b = new 1
+    b = new 1
+    b = new 1
+    b = new 1
+    b = new 1
+    """
+  stdout = """
+    6 steps, 6 objects
+
+    Bytes at the end
+      freed                                    4    0.0%
+      live             4,611,686,018,427,387,904  100.0%
+      needlessly kept                          0    0.0%
+      allocated        4,611,686,018,427,387,908  100.0%
+
+    Most bytes held at once
+      exact collection  4,611,686,018,427,387,904  after step 2
+      contaminated      4,611,686,018,427,387,904  after step 2  1.00x as much
+
+    Marking in a heap of 4,611,686,018,427,387,904 bytes
+                     collections                      marked                most marked  collected  shortest gap
+      contaminated             4  18,446,744,073,709,551,616  4,611,686,018,427,387,904          4             1
+      tracing alone            4  18,446,744,073,709,551,616  4,611,686,018,427,387,904          4             1
+      No marking is needed in a heap of 4,611,686,018,427,387,908 bytes or more.
+
+    Garbage waited, in byte-steps
+      for its own call to return  0
+      because of writes           0
+
+    No write kept any bytes waiting.
+
+    """
+  with_tool(() => {
+    expect run_command("--heap 4398046511104M --top 1", input: input) == CommandResult { stdout }
+  })
+}
+
+test "the section on marking, with the smallest numbers and with ones that need commas"
+    with scenarios {
+  with_tool(() => {
+    expect rows_of(run_command("--heap 1", input: "").stdout)[9..14] == [
+      "Marking in a heap of 1 byte",
+      "collections marked most marked collected shortest gap",
+      "contaminated 0 0 0 0",
+      "tracing alone 0 0 0 0",
+      "No marking is needed in a heap of 0 bytes or more.",
+    ]
+
+    input = "call f\na = new 1\nreturn\n".repeat(2001) + "a = new 400\n".repeat(1002)
+    expect rows_of(run_command("--heap 799", input: input).stdout)[11..14] == [
+      "contaminated 1,001 400,400 400 400,400 1",
+      "tracing alone 1,004 400,802 400 402,401 1",
+      "No marking is needed in a heap of 400,800 bytes or more.",
+    ]
+    expect rows_of(run_command("--heap 799", input: input.replace("400", "0")).stdout)[12]
+      == "tracing alone 2 2 1 1,598 2,397"
+  })
+}
+
+test "in a heap, every number in the report matches the model's" (seed: u64, length: u8, spare: u8)
+    with scenarios {
+  run = model.tight_run(seed, length, spare)
+  heap = heap_option(run)
+  with_tool(() => {
+    expect printed_rows(heap, run) == model_report.report(run, by_site: false, top: 10)
+    expect printed_rows("--by site --top 2 {heap}", run)
+      == model_report.report(run, by_site: true, top: 2)
+  })
+}
+
 test "with --heap, the timeline shows what each collection freed" with scenarios {
   input = """
     call f
@@ -766,7 +997,7 @@ test "a damaged trace is replayed or refused" (position: u16, new_byte: u8?) {
   }
 
   (history, names) = replay.finish()
-  print_report(history, names, Options { trace: none, timeline: false, heap: none }, _ => {})
+  print_report(history, names, none, Options { trace: none, timeline: false, heap: none }, _ => {})
 }
 
 test "a reader that goes away ends the tool with 141" with scenarios {

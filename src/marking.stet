@@ -19,6 +19,15 @@ pub data Marking {
   peak_without_marking: Int,
 }
 
+// What one runtime's collections came to.
+pub data Totals {
+  collections: Size,
+  marked: i128 = 0,
+  most_marked: Int = 0,
+  collected: Int = 0,
+  shortest_gap: Int? = none,  // in steps
+}
+
 // More bytes were live after this step than the heap holds.
 pub data OutOfMemory { step: Step, live: Int, exact_peak: Int }
 
@@ -38,6 +47,21 @@ pub fn fit(edit history: History, heap_size: Int) -> Marking {
   for edit life in history.lifetimes { life = after_collections(life, contaminated) }
 
   Marking { heap_size, contaminated, tracing_alone, peak_without_marking: peaks.contaminated.bytes }
+}
+
+pub fn totals(found: [Collection]) -> Totals {
+  var sums = Totals { collections: found.size }
+  for index, collection in found {
+    sums.marked += collection.marked
+    sums.most_marked = max(sums.most_marked, collection.marked)
+    sums.collected += collection.collected
+    if index > 0 {
+      gap = collection.step - found[index - 1].step
+      sums.shortest_gap = min(sums.shortest_gap else gap, gap)
+    }
+  }
+
+  sums
 }
 
 // The first collection to find an object dead frees it, unless a return already has.

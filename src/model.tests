@@ -58,6 +58,8 @@ pub type Model {
   pub own_call_waits: Int = 0,
   // The returns whose objects then died while the caller was still running.
   pub dropped_returns: List<Return> = [],
+  seed: u64,
+  has_buffers: Bool,
   pub heap_size: Int?,
   pub collections: List<Collection> = [],
   pub tracing_alone: List<Collection> = [],
@@ -74,6 +76,8 @@ pub fn random_run(
   heap_size: Int? = none,
 ) -> Model {
   var model = Model {
+    seed,
+    has_buffers,
     heap_size,
     objects: [Object { bytes: 0, group: 0, depth: 0, own_depth: 0 }],
     frames: [Frame { function: "(top level)", variables: Map() }],
@@ -107,6 +111,8 @@ pub fn tight_run(seed: u64, length: Int, spare: Int) -> Model {
   smallest = max(random_run(seed, length, has_buffers).exact_peak(), 1)
   random_run(seed, length, has_buffers, smallest + spare)
 }
+
+pub fn Model.without_heap(self) -> Model { random_run(@seed, @lines.size, @has_buffers) }
 
 pub fn Model.exact_peak(self) -> Int {
   @balances.map(balance => balance.live).max() else panic("there's a balance before step 1")

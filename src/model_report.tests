@@ -1,6 +1,6 @@
 // What the program should print for one of the model's runs, with one space between columns. Like
 // the model, this calls nothing of the program's.
-import ./model { Balance, Link, Model, cost_of }
+import ./model { Balance, Collection, Link, Model, cost_of }
 
 pub fn timeline(run: Model) -> List<Text> {
   has_heap = run.heap_size is not none
@@ -33,12 +33,37 @@ pub fn report(run: Model, by_site: Bool, top: Int) -> List<Text> {
     "Most bytes held at once",
     "exact collection {exact.with_commas()} after step {exact_step}",
     "contaminated {held.with_commas()} after step {held_step}{ratio}",
+  ]
+  waits: List<Text> = [
     "Garbage waited, in byte-steps",
     "for its own call to return {part_of(run.own_call_waits, waiting)}",
     "because of writes {part_of(cost_of(run.links).byte_steps, waiting)}",
   ]
 
-  rows + ranking(run, by_site, top, waiting)
+  rows + marking(run) + waits + ranking(run, by_site, top, waiting)
+}
+
+fn marking(run: Model) -> List<Text> {
+  size = run.heap_size else return []
+  (enough, _) = peak(run.without_heap().balances.map(balance => balance.allocated - balance.freed))
+  [
+    "Marking in a heap of {size.with_noun("byte")}",
+    "collections marked most marked collected shortest gap",
+    "contaminated {totals(run.collections)}",
+    "tracing alone {totals(run.tracing_alone)}",
+    "No marking is needed in a heap of {enough.with_noun("byte")} or more.",
+  ]
+}
+
+fn totals(collections: [Collection]) -> Text {
+  marked = collections.map(each => each.marked)
+  collected = collections.sum(each => each.collected)
+  var numbers: List<Int> = [collections.size, marked.sum(), marked.max() else 0, collected]
+  gaps = collections.flat_map(
+    first => collections.map(second => second.step - first.step).filter(gap => gap > 0)
+  )
+  if gaps.min() is some(gap) { numbers.push(gap) }
+  numbers.map(number => number.with_commas()).join(" ")
 }
 
 fn heading(run: Model) -> Text {

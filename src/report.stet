@@ -3,6 +3,7 @@ import unicode
 import ./blame { Blame, rank }
 import ./history { History }
 import ./ledger { Balance, Peak, Peaks }
+import ./marking { Marking, Totals }
 import ./shares
 import ./trace { Names }
 
@@ -47,6 +48,30 @@ fn peak_bytes(peaks: Peaks) -> Text {
 
 fn peak_row(label: Str, peak: Peak) -> List<Text> {
   [label, peak.bytes.with_commas(), "after step {peak.step.with_commas()}"]
+}
+
+// Compares the marking that a heap needs with groups and without them.
+pub fn marking_needed(marked: Marking) -> Text {
+  rows = [
+    cells(["", "collections", "marked", "most marked", "collected", "shortest gap"]),
+    marking_row("contaminated", marking.totals(marked.contaminated)),
+    marking_row("tracing alone", marking.totals(marked.tracing_alone)),
+  ]
+
+  title = "Marking in a heap of {marked.heap_size.with_noun("byte")}"
+  section(title, rows, [:left, :right, :right, :right, :right, :right])
+    + "  No marking is needed in a heap of {marked.peak_without_marking.with_noun("byte")} or more.\n"
+}
+
+fn marking_row(label: Str, totals: Totals) -> List<Text> {
+  [
+    label,
+    totals.collections.with_commas(),
+    with_commas(totals.marked),
+    totals.most_marked.with_commas(),
+    totals.collected.with_commas(),
+    if totals.shortest_gap is some(gap) { gap.with_commas() } else { "" },
+  ]
 }
 
 // Says what the garbage waited for, and lists up to `top` of the writes that cost the most.

@@ -142,9 +142,13 @@ fn sweep_costs(history: History, grouping: Grouping) -> List<Cost> {
   // if they had already gone.
   var events = List<(Step, Object)>()
   for object, life in history.lifetimes {
+    if not links_of.get(object).is_empty() { events.push((stranded_at(life), object)) }
+  }
+
+  for object in history.collected {
     if links_of.get(object).is_empty() { continue }
-    events.push((stranded_at(life), object))
-    if life.is_collected { events.push((max(stranded_at(life), life.freed), object)) }
+    life = history.lifetimes[object]
+    events.push((max(stranded_at(life), life.freed), object))
   }
 
   events.sort_by_int(((step, _)) => step)

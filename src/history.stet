@@ -8,9 +8,8 @@ pub data Lifetime {
   born: Step,
   died: Step,      // the step that made it unreachable
   orphaned: Step,  // the step at which its own call returned. No write is blamed until then.
-  freed: Step,
-  is_collected: Bool = false,  // whether a collection freed it, and not its group's return
-} where born <= died <= freed, orphaned <= freed or is_collected
+  freed: Step,     // by its group's return, or by a collection, which may be before it's orphaned
+} where born <= died <= freed
 
 // A write as it would be in the traced program's source. At the top level it has no function.
 pub data Site { function: Name?, write: Write }
@@ -28,5 +27,6 @@ pub data History {
   lifetimes: List<Lifetime>,  // by object. The first is the one behind `global`.
   links: List<Link> = [],     // in the trace's order
   sites: List<Site> = [],
-  running_calls: Size = 0,  // after the last step, apart from the top level
+  running_calls: Size = 0,       // after the last step, apart from the top level
+  collected: List<Object> = [],  // the objects that collections freed
 }

@@ -245,13 +245,16 @@ pub fn Machine.finish(take self) -> History {
   for object, allocation in allocations {
     invariant is_unchanged(collector, ended.collector) and lifetimes.size == object
 
-    lifetimes.push(Lifetime {
+    life = Lifetime {
       bytes: allocation.bytes,
       born: allocation.born,
       died: deaths[object],
       orphaned: collector.returned_at(allocation.own_call) else after_end,
       freed: collector.freed_at(object) else after_end,
-    })
+    }
+
+    if life.freed < life.orphaned { panic("an object was freed before its own call returned") }
+    lifetimes.push(life)
   }
 
   History { steps, lifetimes, links, sites: sites.keys(), running_calls: stack.size }

@@ -44,7 +44,10 @@ pub fn fit(edit history: History, heap_size: Int) -> Marking {
 
   contaminated = collections(history, balances, :contaminated, heap_size)
   tracing_alone = collections(history, balances, :tracing_alone, heap_size)
-  for edit life in history.lifetimes { life = after_collections(life, contaminated) }
+  for object, edit life in history.lifetimes {
+    life.freed = collected_at(life, contaminated) else continue
+    history.collected.push(object)
+  }
 
   Marking { heap_size, contaminated, tracing_alone, peak_without_marking: peaks.contaminated.bytes }
 }
@@ -65,11 +68,9 @@ pub fn totals(found: [Collection]) -> Totals {
 }
 
 // The first collection to find an object dead frees it, unless a return already has.
-fn after_collections(life: Lifetime, found: [Collection]) -> Lifetime {
-  first =
-    found.get(found.partition_point(collection => collection.step < life.died)) else return life
-  if first.step >= life.freed { return life }
-  Lifetime { ..life, freed: first.step, is_collected: true }
+fn collected_at(life: Lifetime, found: [Collection]) -> Step? {
+  first = try found.get(found.partition_point(collection => collection.step < life.died))
+  if first.step < life.freed { first.step } else { none }
 }
 
 // Returns the collections that a runtime needs. The live bytes have to fit after every step.

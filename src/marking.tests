@@ -48,8 +48,10 @@ test "each object is freed when the model frees it" (seed: u64, length: u8, spar
   run = model.tight_run(seed, length, spare)
   var history = history_of(run.lines)
   _ = fit(edit history, run.heap_size else panic("a tight run has a heap"))
-  expect history.lifetimes.map(life => (Int(life.freed), life.is_collected))
-    == run.objects.map(object => (object.freed else history.steps + 1, object.is_collected))
+  expect history.lifetimes.map(life => Int(life.freed))
+    == run.objects.map(object => object.freed else history.steps + 1)
+  expect history.collected
+    == List.filled_by(run.objects.size, at => Size(at)).filter(at => run.objects[at].is_collected)
 }
 
 test "memory runs out at the first step that leaves too much live" {

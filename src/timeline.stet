@@ -17,26 +17,22 @@ pub fn Timeline.add_step(edit self, line: [u8]) {
 pub fn Timeline.write<E>(self, balances: [Balance], marked: Marking?, add: fn([u8]) fails E) {
   last_step = balances.size - 1
   width = max("allocated".size, "{max(last_step, balances[last_step].allocated)}".size)
-  for heading in ["step", "freed", "live", "kept", "allocated"] {
-    add("{heading.pad_start(width)}  ")
-  }
+  headings = ["step", "freed", "live", "kept", "allocated", "collected"]
+  (columns, collections) = if marked is some(heap) { (6, heap.contaminated[..]) } else { (5, []) }
+  for heading in headings[..columns] { add("{heading.pad_start(width)}  ") }
 
-  if marked is not none { add("{"collected".pad_start(width)}  ") }
   add("statement\n")
   var rest = @statements[..], next_collection = 0
   for step in 1..balances.size {
-    Balance { freed, live, kept, allocated } = balances[step]
-    for number in [step, freed, live, kept, allocated] { add("{"{number}".pad_start(width)}  ") }
-
-    if marked is some(heap) {
-      var collected = 0
-      if heap.contaminated.get(next_collection) is some(collection) and collection.step == step {
-        collected = collection.collected
-        next_collection += 1
-      }
-
-      add("{"{collected}".pad_start(width)}  ")
+    var collected = 0
+    if collections.get(next_collection) is some(collection) and collection.step == step {
+      collected = collection.collected
+      next_collection += 1
     }
+
+    Balance { freed, live, kept, allocated } = balances[step]
+    numbers = [step, freed, live, kept, allocated, collected]
+    for number in numbers[..columns] { add("{"{number}".pad_start(width)}  ") }
 
     end = rest.find_or_end('\n') + 1
     add(rest[..end])

@@ -72,3 +72,36 @@ awk -v n=$n 'BEGIN {
 replay --timeline
 expect_text " $((2 * n + 2)) $((6 * n)) 0 0 $((6 * n)) return"
 awk 'NR > 1 && $2 + $3 + $4 != $5 { print "does not add up: " $0; exit 1 }' out
+
+# Ten million steps in a heap with room for a million live objects and one more. Each request is
+# tied to the list and outlives its call, so every allocation after the first needs a collection.
+live=1000000
+requests=1750000
+awk -v live=$live -v requests=$requests 'BEGIN {
+  print "head = null"
+  for (i = 0; i < live; i++) print "node = new 8\nnode.next = head\nhead = node"
+  for (i = 0; i < requests; i++) print "call handle head\nr = new 8\nr.list = head\nreturn"
+}' > trace
+heap=$((8 * live + 8))
+count=$((requests - 1))
+replay --heap $heap --by site
+expect_text "contaminated $count $((count * heap)) $heap $((8 * count)) 4"
+expect_text "tracing alone $count $((count * heap)) $heap $((8 * count)) 4"
+expect_text "No marking is needed in a heap of $((8 * (live + requests))) bytes or more."
+expect_text " $((16 * count + 8)) 100.0% 8 $((2 * count + 1)) $requests handle r.list = head"
+
+# With a byte less, the first request doesn't fit.
+code=0
+"$PROGRAM" --heap $((heap - 1)) trace > report 2> out || code=$?
+[ $code = 4 ] && [ ! -s report ] || { echo "expected exit code 4 and no report"; exit 1; }
+expect_text "line $((3 * live + 3)): out of memory: 8,000,008 bytes are live"
+
+# A collection at every step but the first two, in a call that then frees what's left.
+awk -v n=$n 'BEGIN {
+  print "call churn"
+  for (i = 0; i < 2 * n; i++) print "a = new 3"
+  print "return"
+}' > trace
+replay --heap 5 --timeline
+expect_text " $((2 * n + 1)) $((6 * n - 3)) 3 0 $((6 * n)) 3 a = new 3"
+expect_text " $((2 * n + 2)) $((6 * n)) 0 0 $((6 * n)) 0 return"

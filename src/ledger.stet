@@ -12,11 +12,11 @@ pub data Peak { step: Step, bytes: Int }
 // The most bytes that each kind of collection holds at once.
 pub data Peaks { exact: Peak, contaminated: Peak }
 
-spec fn allocated_after(lifetimes: [Lifetime], step: Int) -> Int {
+pub spec fn allocated_after(lifetimes: [Lifetime], step: Int) -> Int {
   lifetimes.sum(life => if life.born <= step { life.bytes } else { 0 })
 }
 
-spec fn live_after(lifetimes: [Lifetime], step: Int) -> Int {
+pub spec fn live_after(lifetimes: [Lifetime], step: Int) -> Int {
   lifetimes.sum(life => if life.born <= step < life.died { life.bytes } else { 0 })
 }
 

@@ -20,7 +20,7 @@ pub spec fn live_after(lifetimes: [Lifetime], step: Int) -> Int {
   lifetimes.sum(life => if life.born <= step < life.died { life.bytes } else { 0 })
 }
 
-spec fn kept_after(lifetimes: [Lifetime], step: Int) -> Int {
+pub spec fn kept_after(lifetimes: [Lifetime], step: Int) -> Int {
   lifetimes.sum(life => if life.died <= step < life.freed { life.bytes } else { 0 })
 }
 
@@ -69,12 +69,12 @@ pub fn balances(history: History) -> List<Balance> {
 }
 
 // The bytes that have been allocated and not yet freed.
-spec fn held_after(lifetimes: [Lifetime], step: Int) -> Int {
+pub spec fn held_after(lifetimes: [Lifetime], step: Int) -> Int {
   allocated_after(lifetimes, step) - freed_after(lifetimes, step)
 }
 
 // Says whether the peak has the most bytes of any step, and is the first step that has them.
-spec fn is_peak(peak: Peak, last_step: Int, bytes_after: fn(Int) -> Int) -> Bool {
+pub spec fn is_peak(peak: Peak, last_step: Int, bytes_after: fn(Int) -> Int) -> Bool {
   peak.step <= last_step
     and bytes_after(peak.step) == peak.bytes
     and every step in 0..=last_step { bytes_after(step) <= peak.bytes }

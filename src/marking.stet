@@ -4,7 +4,7 @@
 // group, so the objects that it leaves are freed by the same returns as ever.
 import ./collector { Step }
 import ./history { History, Lifetime }
-import ./ledger { Balance, allocated_after, is_ledger_of, live_after }
+import ./ledger { Balance, allocated_after, held_after, is_ledger_of, kept_after, live_after }
 
 part proofs/marking
 
@@ -78,8 +78,65 @@ spec fn is_schedule(
     }
 }
 
+// Says whether the object is now freed by the first collection that found it needlessly kept, if
+// any did, and is otherwise as it was.
+spec fn is_after(now: Lifetime, before: Lifetime, found: [Collection]) -> Bool {
+  (now.bytes, now.born, now.died, now.orphaned)
+      == (before.bytes, before.born, before.died, before.orphaned)
+    and now.freed <= before.freed
+    and (now.freed == before.freed or any collection in found { collection.step == now.freed })
+    and every collection in found { not (now.died <= collection.step < now.freed) }
+}
+
+spec fn are_after(now: [Lifetime], before: [Lifetime], found: [Collection]) -> Bool {
+  now.size == before.size and every object, life in now { is_after(life, before[object], found) }
+}
+
+// Says whether this is the most bytes after any step.
+spec fn is_most(bytes: Int, last_step: Int, bytes_after: fn(Int) -> Int) -> Bool {
+  (any step in 0..=last_step { bytes_after(step) == bytes })
+    and every step in 0..=last_step { bytes_after(step) <= bytes }
+}
+
 // Changes the history to what it would have been in a heap of this size.
 pub fn fit(edit history: History, heap_size: Int) -> Marking {
+  spec before = old history.lifetimes
+  spec steps = old history.steps
+
+  // Memory runs out exactly when the live bytes don't fit, and the first such step is named.
+  claim fails == any step in 0..=steps { live_after(before, step) > heap_size }
+  claim if fails OutOfMemory(error) {
+    error.live == live_after(before, error.step)
+      and error.live > heap_size
+      and is_most(error.exact_peak, steps, step => live_after(before, step))
+      and every step in 0..error.step { live_after(before, step) <= heap_size }
+  }
+
+  claim if succeeds {
+    result.heap_size == heap_size
+      and is_most(result.peak_without_marking, steps, step => held_after(before, step))
+      and is_schedule(result.contaminated, before, :contaminated, heap_size, steps + 1)
+      and is_schedule(result.tracing_alone, before, :tracing_alone, heap_size, steps + 1)
+  }
+
+  // Collections change when garbage is freed, and nothing else.
+  claim if succeeds { are_after(history.lifetimes, before, result.contaminated) }
+  claim identical(history, History {
+    ..old history,
+    lifetimes: history.lifetimes,
+    collected: history.collected,
+  })
+
+  // The heap never overflows, and nothing that's reachable is freed.
+  claim if succeeds {
+    every step in 0..=steps { held_after(history.lifetimes, step) <= heap_size }
+  }
+
+  claim every object, life in history.lifetimes { life.freed >= before[object].died }
+
+  // Groups never cost an extra collection.
+  claim if succeeds { result.contaminated.size <= result.tracing_alone.size }
+
   balances = ledger.balances(history)
   peaks = ledger.peaks(history, balances)
   if balances.find_where(balance => balance.live > heap_size) is some(step) {
@@ -89,14 +146,45 @@ pub fn fit(edit history: History, heap_size: Int) -> Marking {
   contaminated = collections(history, balances, :contaminated, heap_size)
   tracing_alone = collections(history, balances, :tracing_alone, heap_size)
   for object, edit life in history.lifetimes {
+    invariant history.lifetimes.size == before.size
+    invariant every done in 0..object {
+      is_after(history.lifetimes[done], before[done], contaminated)
+    }
+
+    invariant every left in object..before.size { history.lifetimes[left] == before[left] }
+
     life.freed = collected_at(life, contaminated) else continue
     history.collected.push(object)
   }
 
+  prove every step in 0..=steps { held_after(history.lifetimes, step) <= heap_size } by {
+    fits_after(history.lifetimes, before, contaminated, heap_size, steps + 1, step)
+  }
+
+  proof groups_collect_later(
+    before,
+    contaminated,
+    tracing_alone,
+    heap_size,
+    steps + 1,
+    contaminated.size,
+  )
   Marking { heap_size, contaminated, tracing_alone, peak_without_marking: peaks.contaminated.bytes }
 }
 
 pub fn totals(found: [Collection]) -> Totals {
+  claim result.collections == found.size
+  claim result.marked == found.sum(collection => collection.marked)
+  claim result.collected == found.sum(collection => collection.collected)
+  claim every collection in found { collection.marked <= result.most_marked }
+  claim result.most_marked == 0
+    or any collection in found { collection.marked == result.most_marked }
+  claim (result.shortest_gap is none) == (found.size < 2)
+  claim if result.shortest_gap is some(gap) {
+    (any later in 1..found.size { found[later].step - found[later - 1].step == gap })
+      and every later in 1..found.size { found[later].step - found[later - 1].step >= gap }
+  }
+
   var sums = Totals { collections: found.size }
   for index, collection in found {
     sums.marked += collection.marked
@@ -113,6 +201,15 @@ pub fn totals(found: [Collection]) -> Totals {
 
 // The first collection to find an object dead frees it, unless a return already has.
 fn collected_at(life: Lifetime, found: [Collection]) -> Step? {
+  proved require is_in_order(found)
+  claim if result is some(step) {
+    life.died <= step < life.freed and any collection in found { collection.step == step }
+  }
+
+  claim every collection in found {
+    not (life.died <= collection.step < (result else life.freed))
+  }
+
   first = try found.get(found.partition_point(collection => collection.step < life.died))
   if first.step < life.freed { first.step } else { none }
 }

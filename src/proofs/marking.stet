@@ -52,3 +52,69 @@ proof fn collection_leaves_the_live(lifetimes: [Lifetime], released: [Lifetime],
   claim dead_after(lifetimes, step)
     == allocated_after(lifetimes, step) - live_after(lifetimes, step)
 }
+
+// The number of collections that have run by the end of a step.
+spec fn count_through(found: [Collection], step: Int) -> Int {
+  claim 0 <= result <= found.size and step_before(found, result) <= max(step, -1)
+  claim result == found.size or found[result].step > step
+
+  last = found.last() else return 0
+  if last.step <= step { found.size } else { count_through(found[..found.size - 1], step) }
+}
+
+proof fn holds_what_was_left(
+  now: [Lifetime],
+  before: [Lifetime],
+  found: [Collection],
+  count: Int,
+  step: Int,
+) {
+  require are_after(now, before, found), 0 <= count <= found.size, step_before(found, count) <= step
+  require is_in_order(found), count == found.size or found[count].step > step
+  claim held_after(now, step) == held_since(before, :contaminated, step_before(found, count), step)
+  decreases now.size
+
+  if now.size > 0 {
+    holds_what_was_left(now[..now.size - 1], before[..now.size - 1], found, count, step)
+  }
+}
+
+proof fn fits_after(
+  now: [Lifetime],
+  before: [Lifetime],
+  found: [Collection],
+  heap_size: Int,
+  end: Int,
+  step: Int,
+) {
+  require are_after(now, before, found), is_schedule(found, before, :contaminated, heap_size, end)
+  require 0 <= step < end, live_after(before, step) <= heap_size
+  claim held_after(now, step) <= heap_size
+
+  holds_what_was_left(now, before, found, count_through(found, step), step)
+  prove held_since(before, :contaminated, step, step) == live_after(before, step)
+}
+
+// By induction, each of the first `count` collections with groups is no earlier than its
+// counterpart without them: a runtime that collected later, and also frees groups, holds no more.
+proof fn groups_collect_later(
+  lifetimes: [Lifetime],
+  grouped: [Collection],
+  traced: [Collection],
+  heap_size: Int,
+  end: Int,
+  count: Int,
+) {
+  require is_schedule(grouped, lifetimes, :contaminated, heap_size, end)
+  require is_schedule(traced, lifetimes, :tracing_alone, heap_size, end)
+  require 0 <= count <= grouped.size
+  claim count <= traced.size and step_before(traced, count) <= step_before(grouped, count)
+  decreases count
+
+  if count > 0 {
+    groups_collect_later(lifetimes, grouped, traced, heap_size, end, count - 1)
+    step = grouped[count - 1].step
+    prove held_since(lifetimes, :contaminated, step_before(grouped, count - 1), step)
+      <= held_since(lifetimes, :tracing_alone, step_before(traced, count - 1), step)
+  }
+}

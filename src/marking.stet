@@ -146,13 +146,6 @@ pub fn fit(edit history: History, heap_size: Int) -> Marking {
   contaminated = collections(history, balances, :contaminated, heap_size)
   tracing_alone = collections(history, balances, :tracing_alone, heap_size)
   for object, edit life in history.lifetimes {
-    invariant history.lifetimes.size == before.size
-    invariant every done in 0..object {
-      is_after(history.lifetimes[done], before[done], contaminated)
-    }
-
-    invariant every left in object..before.size { history.lifetimes[left] == before[left] }
-
     life.freed = collected_at(life, contaminated) else continue
     history.collected.push(object)
   }
@@ -230,15 +223,11 @@ fn collections(
   for step, balance in balances {
     invariant is_schedule(found, history.lifetimes, runtime, heap_size, step)
     invariant collected_through == step_before(found, found.size) and collected_through < step
-    invariant 0 <= next_release <= releases.size
-    invariant every done in 0..next_release { releases[done].freed < step }
     invariant freed
       == dead_after(history.lifetimes, collected_through)
         + left_by(releases[..next_release], collected_through)
 
     while releases.get(next_release) is some(life) and life.freed <= step {
-      invariant 0 <= next_release <= releases.size
-      invariant every done in 0..next_release { releases[done].freed <= step }
       invariant freed
         == dead_after(history.lifetimes, collected_through)
           + left_by(releases[..next_release], collected_through)

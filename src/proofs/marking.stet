@@ -41,7 +41,6 @@ proof fn held_is_the_rest(
   if runtime is :contaminated {
     prove returned_since(releases[count..], last, step) == 0
     prove returned_since(releases[..count], last, step) == left_by(releases[..count], last)
-    prove returned_since(releases, last, step) == left_by(releases[..count], last)
     prove returned_since(releases, last, step) == returned_since(history.lifetimes, last, step)
   }
 }
@@ -92,7 +91,6 @@ proof fn fits_after(
   claim held_after(now, step) <= heap_size
 
   holds_what_was_left(now, before, found, count_through(found, step), step)
-  prove held_since(before, :contaminated, step, step) == live_after(before, step)
 }
 
 // By induction, each of the first `count` collections with groups is no earlier than its

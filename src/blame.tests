@@ -155,6 +155,30 @@ test "in a heap, each write and site costs what the model says" (seed: u64, leng
   expect assign(history, :site).costs == expected.sites().map(links => cost_of(links))
 }
 
+// This doesn't rely on the model's rule for blame. Giving an object no bytes takes its wait off
+// whichever write it was charged to, and cutting a trace short ends every wait there.
+test "until it's freed, a byte is charged as it would be with no heap" (seed: u64, length: u8) {
+  run = model.tight_run(seed, length, spare: 0)
+  (whole, fitted) = (history_of(run.lines), history_in_heap(run.lines, run.heap_size))
+  var expected = List.filled(whole.links.size, i128(0))
+  for end in Set.of(fitted.lifetimes.map(life => life.freed)) {
+    var part = copy whole
+    for object, edit life in part.lifetimes {
+      life = Lifetime {
+        bytes: if fitted.lifetimes[object].freed == end { life.bytes } else { 0 },
+        born: min(life.born, end),
+        died: min(life.died, end),
+        orphaned: min(life.orphaned, end),
+        freed: min(life.freed, end),
+      }
+    }
+
+    for link, cost in assign(part, :line).costs { expected[link] += cost.byte_steps }
+  }
+
+  expect assign(fitted, :line).costs.map(cost => cost.byte_steps) == expected
+}
+
 // Rewrites each `a = b.field` to go through that many nested getters, or else to idle for as long.
 fn with_slow_reads(lines: [Text], depth: Int, uses_getters: Bool) -> List<Text> {
   lines.flat_map(line => {

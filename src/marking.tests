@@ -61,6 +61,21 @@ test "memory runs out at the first step that leaves too much live" {
   expect fit(edit history, 61).contaminated == [Collection { step: 4, marked: 61, collected: 6 }]
 }
 
+test "the last line's heap needs no marking, and one byte less does" (seed: u64, length: u8) {
+  whole = history_of(model.random_run(seed, length).lines)
+  var history = copy whole
+  enough = fit(edit history, Int.max_value()).peak_without_marking
+  expect fit(edit history, enough).contaminated == [] and history == whole
+  if enough == 0 { return }
+
+  smaller = fit(edit history, enough - 1) catch OutOfMemory(error) {
+    expect error.exact_peak == enough
+    return
+  }
+
+  expect smaller.contaminated != []
+}
+
 // What else was true of a linked object that a collection freed.
 type Circumstance = own_call_running | stranded | live_neighbor | group_freed_later
 

@@ -36,8 +36,9 @@ The first line counts any calls that are still running after the last step, apar
 | `--top N` | Lists N writes, and not 10. |
 | `--by site` | Adds up all the lines on which one function makes the same write. Use it on a long trace. |
 | `--timeline` | In place of the report, lists the freed, live, kept and allocated bytes after every step. |
+| `--heap SIZE` | Replays in a heap of SIZE bytes, such as `4096`, `64K` or `2M`, and marks whenever that overflows. |
 
-With no file, or with `-`, it reads standard input. It exits with 1 for a mistake in the trace, 2 for a wrong option or a file that can't be read, 3 if the report or the timeline couldn't be written, and 141 if its reader went away, as with `| head`. A trace of ten million steps and three million objects took about 2 seconds and 600 MB.
+With no file, or with `-`, it reads standard input. It exits with 1 for a mistake in the trace, 2 for a wrong option or a file that can't be read, 3 if the report or the timeline couldn't be written, 4 if the trace doesn't fit in `--heap`, and 141 if its reader went away, as with `| head`. A trace of ten million steps and three million objects took about 2 seconds and 600 MB. With `--heap`, ten million steps took under 2 seconds and up to 1.4 GB, even when nearly every allocation needed a collection with a million objects live.
 
 ## Traces
 Each line has one statement, which is one *step*. Lines end with LF or CR LF, and a CR anywhere else is a mistake. Indentation is ignored, and `#` starts a comment. Names are made of ASCII letters, digits and `_`.
@@ -72,34 +73,62 @@ In the ranking, `share` is of all the waiting, `most bytes` is the most that the
 
 **Removing the top write may only move its cost to another.** Nothing is charged twice, and a write that merged nothing isn't listed. After `a.x = global` and `a.y = global`, the first gets all the blame, but without it the second would keep just as much. So replay the trace after each change.
 
+## A heap of fixed size
+With `--heap`, a statement that leaves more than SIZE bytes held ends with a *collection*. That marks the live objects and frees every needlessly kept one, whatever its group. Here, each of 100 requests leaks 100 bytes and uses 900 more:
+
+    for i in $(seq 100); do
+      printf 'call handle\nlog = new 100\nlog.up = global\ntmp = new 900\nreturn\n'
+    done | out/gba --heap 4K
+
+The report gains a section, which compares that with a runtime that has no groups:
+
+```
+Marking in a heap of 4,096 bytes
+                 collections  marked  most marked  collected  shortest gap
+  contaminated             3   3,000        1,000      9,300           155
+  tracing alone           24   2,400          100     96,000            20
+  No marking is needed in a heap of 10,900 bytes or more.
+```
+
+`marked` adds up the live bytes at each collection, and `most marked` is the most at one. `collected` is the bytes that collections freed, and `shortest gap` is the fewest steps from one to the next. Groups never need more collections than tracing alone. But those fall at other steps, so they may mark more bytes, as they do here.
+
+The rest of the report counts what's left after collections, and the timeline gains a column `collected`. A collection changes no group, tie or own call. Garbage is charged just as it would be without `--heap` until it's freed, so an object that was collected still links its neighbors for blame.
+
+If more than SIZE bytes are ever live, there's no report or timeline. With `--heap 900`, the trace above gets:
+
+    gba: line 4: out of memory: 1,000 bytes are live, and the trace needs a heap of 1,000
+
 ## What's proved, and what's tested
 Proved, for every sequence of parsed statements:
 - **Statements.** Each one changes just the variables or the field that the table says. It's refused exactly when it reads a variable that isn't set, uses a field of null, repeats a parameter, returns from the top level or allocates more than 2^63 - 1 bytes in all.
 - **Safety.** A group is never freed while any of its members can be reached from a variable or from `global`.
 - **Groups.** A write merges its two objects' groups, which take the older of their frames. `return a` ties `a`'s group to the caller or leaves it with an older call, whether or not the caller uses the result. No statement changes any other group's call.
 - **Own calls.** An object's own call starts as the one that allocated it, and changes in just the two cases above. Once it has ended, nothing changes it unless the object's group moves. Garbage's wait is put down to writes from the very step at which its own call returned, or from its death if that came later.
-- **Freed.** An object is counted as freed from the very step at which its group's call returned.
+- **Freed.** An object is counted as freed from the very step at which its group's call returned. With `--heap`, it's freed instead by the first collection that finds it needlessly kept, if there is one, and nothing else about it changes.
 - **Live.** An object is counted as live after just those steps at which fields led to it from a variable or from `global`.
 - **Running calls.** The count at the end is of just the calls that haven't returned, apart from the top level.
 - **Bytes.** The freed, live, needlessly kept and allocated bytes are exact after every step, and the first three add up to the last.
 - **Peaks.** The exact peak is the most bytes that were live at once, and the contaminated peak is the most that were allocated and not yet freed. Each has the first step that reached it. Their ratio is rounded to the nearest hundredth, with a tie going to the even one.
 - **Waits.** The two kinds of waiting add up to every step that each byte was needlessly kept, and a share of that total is right to the nearest 0.1%. Only a write that merged two groups is recorded as one that could be blamed.
+- **Collections.** With `--heap`, the bytes held fit in the heap after every step. In both runtimes, a collection runs at just the steps where they otherwise wouldn't, and is recorded as marking the live bytes and freeing all the others that were held. None frees a live object. Groups never need more collections than tracing alone.
+- **Marking's totals.** The count, the two sums, the most marked and the shortest gap are exact for the collections that they're given. The heap that needs no marking is the contaminated peak without `--heap`.
+- **Out of memory.** Memory runs out exactly when the exact peak is more than SIZE. The first such step, its live bytes and the peak are exact. The program then writes no report or timeline and exits with 4, which no other replay does.
 - **Ranking.** Every write that was charged anything is listed exactly once, dearest first, before `--top` cuts the list. Of two that tie, the one that was recorded first comes first.
 - **Mistakes.** A line is refused only if it can't be parsed or its statement is refused. That stops the replay with the count of lines that it was given. The program then writes no report, and doesn't exit with 0.
-- **Success.** Once a trace has been replayed, the program exits with 0 exactly when none of its output was lost.
+- **Success.** Once a trace has been replayed, and fits in any `--heap`, the program exits with 0 exactly when none of its output was lost.
 
 The proofs start from parsed statements and end at numbers, and they're about runs that finish: they don't rule out a panic or a hang.
 
 Checked at run time, where a failure stops the program:
-- No object was freed before it died, or before its own call returned.
+- No object was freed before it died, and no return freed one before its own call returned.
 - In the report, the writes' costs add up to all the time that stranded objects waited.
 
 Only tested:
-- Which write or site is charged, with its `most bytes` and `steps`.
-- That every line reaches the replay and its statement is run once, that each number is printed in its place, that the ratio is given the right two peaks, and the cut by `--top`.
-- The parser, the messages, the spacing of columns and the exact exit codes.
+- Which write or site is charged, with its `most bytes` and `steps`, and that a collection moves no other byte's blame.
+- That every line reaches the replay and its statement is run once, that each number is printed in its place, that the ratio is given the right two peaks and each row on marking the right collections, and the cut by `--top`.
+- The parser, reading SIZE, the messages, the line at which memory ran out, the spacing of columns and the exit codes other than 0 and 4.
 
-For the first two, the whole report and the timeline are compared on random traces with those of a slow model, which marks the heap after every step. Those traces mix in caches and getters, and a test checks that they reach every kind of return. Another sends every read of a field through getters, and checks that no blame moves. The rest is tested by examples, and test/large.sh runs traces of a million steps or more.
+For the first two, the whole report and the timeline are compared on random traces with those of a slow model, which marks the heap after every step. Those traces mix in caches and getters, and a test checks that they reach every kind of return. Another sends every read of a field through getters, and checks that no blame moves. For `--heap`, the model really collects, in both runtimes and in heaps that barely fit, and a test checks that it collects linked objects in every kind of state. The rest is tested by examples, and test/large.sh runs traces of a million steps or more.
 
 ## The code
 | In src/ | |
@@ -108,6 +137,7 @@ For the first two, the whole report and the timeline are compared on random trac
 | trace, scopes, machine, replay | Parse the statements and run them. machine_rules says what each means, for the proofs. |
 | heap, reachability | Keep the variables and fields, and find each object's exact death, from time stamps and one walk of the final heap. |
 | history, ledger | Each object's lifetime, the bytes after each step, and their peaks. |
+| marking, heap_size | For `--heap`: find the collections in one pass over the history, without marking, and free their garbage early. |
 | blame, skew_heaps, adjacency | Charge the waits to writes, in one sorted pass. |
 | report, shares, timeline, main | The command and its output. |
 | proofs/ | Lemmas, which are never compiled. |

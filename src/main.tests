@@ -95,6 +95,20 @@ test "README.md shows what the example prints" with scenarios {
   })
 }
 
+test "README.md shows what its example of --heap prints" with scenarios {
+  request = "call handle\nlog = new 100\nlog.up = global\ntmp = new 900\nreturn\n"
+  expect readme.contains("printf '{request.replace("\n", "\\n")}'\n")
+  with_tool(() => {
+    output = run_command("--heap 4K", input: request.repeat(100)).stdout
+    section = output.split_text("\n\n").first_where(part => part.starts_with("Marking"))
+      else panic("the report has the section")
+    expect readme.contains("```\n{section}\n```")
+
+    refusal = run_command("--heap 900", input: request.repeat(100))
+    expect refusal.exit_code == 4 and readme.contains("\n    {refusal.stderr}")
+  })
+}
+
 test "--by site adds up a function's repeats of a write" with scenarios {
   with_tool(() => {
     expect ranking("--by site", three_leaks) == [

@@ -126,7 +126,7 @@ Checked at run time, where a failure stops the program:
 Only tested:
 - Which write or site is charged, with its `most bytes` and `steps`, and that a collection moves no other byte's blame.
 - That every line reaches the replay and its statement is run once, that each number is printed in its place, that the ratio is given the right two peaks and each row on marking the right collections, and the cut by `--top`.
-- The parser, reading SIZE, the messages, the line at which memory ran out, the spacing of columns and the exit codes other than 0 and 4.
+- The parser, reading SIZE and passing it on, the messages, the line at which memory ran out, the spacing of columns and the exit codes other than 0 and 4.
 
 For the first two, the whole report and the timeline are compared on random traces with those of a slow model, which marks the heap after every step. Those traces mix in caches and getters, and a test checks that they reach every kind of return. Another sends every read of a field through getters, and checks that no blame moves. For `--heap`, the model really collects, in both runtimes and in heaps that barely fit, and a test checks that it collects linked objects in every kind of state. The rest is tested by examples, and test/large.sh runs traces of a million steps or more.
 

@@ -20,7 +20,7 @@ pub spec fn live_after(lifetimes: [Lifetime], step: Int) -> Int {
   lifetimes.sum(life => if life.born <= step < life.died { life.bytes } else { 0 })
 }
 
-pub spec fn kept_after(lifetimes: [Lifetime], step: Int) -> Int {
+spec fn kept_after(lifetimes: [Lifetime], step: Int) -> Int {
   lifetimes.sum(life => if life.died <= step < life.freed { life.bytes } else { 0 })
 }
 
@@ -74,7 +74,7 @@ pub spec fn held_after(lifetimes: [Lifetime], step: Int) -> Int {
 }
 
 // Says whether the peak has the most bytes of any step, and is the first step that has them.
-pub spec fn is_peak(peak: Peak, last_step: Int, bytes_after: fn(Int) -> Int) -> Bool {
+spec fn is_peak(peak: Peak, last_step: Int, bytes_after: fn(Int) -> Int) -> Bool {
   peak.step <= last_step
     and bytes_after(peak.step) == peak.bytes
     and every step in 0..=last_step { bytes_after(step) <= peak.bytes }

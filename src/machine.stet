@@ -237,6 +237,9 @@ pub fn Machine.finish(take self) -> History {
     life.orphaned == ((old @collector).returned_at(own_call) else result.steps + 1)
   }
 
+  // No return frees an object before that. Only a collection may.
+  claim every life in result.lifetimes { life.orphaned <= life.freed }
+
   spec ended = self
   Machine { collector: final_collector, heap, stack, allocations, links, sites, .. } = take self
   var collector = final_collector, lifetimes = List<Lifetime>()

@@ -4,7 +4,7 @@
 // group, so the objects that it leaves are freed by the same returns as ever.
 import ./collector { Step }
 import ./history { History, Lifetime }
-import ./ledger { Balance, allocated_after, held_after, is_ledger_of, kept_after, live_after }
+import ./ledger { Balance, allocated_after, held_after, is_ledger_of, live_after }
 
 part proofs/marking
 

@@ -1,7 +1,18 @@
 # Notes
 
 ## Open questions
-None.
+**What should `--skip-older` do when a skipped merge turns out to be needed?** As its ticket words it, the option can free a reachable object, against rule 1:
+
+    call main
+      cfg = new 10
+      call handle cfg
+        req = new 100
+        req.cfg = cfg       # Skipped, so cfg stays tied to main.
+        global.last = req   # Now req outlives main.
+      return
+    return                  # This would free cfg, which global.last.cfg still reaches.
+
+Rule 1 wins, on just such traces: the write merges late, at that return (rule 15). It still counts as skipped. Finding those writes takes true reachability, so the report is a best case. A runtime that never marks would have to remember its skipped writes, and also merge for holders that are garbage. Should the option model that runtime instead, or the report count the late merges?
 
 ## Rules that always hold
 1. A group is never freed while any of its members is reachable.
@@ -17,6 +28,10 @@ None.
 11. A collection frees every needlessly kept object and nothing reachable, and no byte is freed twice. It changes no group, tie or own call.
 12. Until it's freed, each byte is charged just as it would be without `--heap`.
 13. Contaminated collection never needs more collections than tracing alone.
+14. With `--skip-older`, a write skips its merge exactly when, at that step, its target's group is tied to an older call than its holder's.
+15. A skipped write merges late only if a return would otherwise free its target, while the field that it set is unchanged and its holder stays reachable.
+16. `--skip-older` never changes the live or the allocated bytes, the `tracing alone` row, or whether a trace is refused or runs out of memory.
+17. Without `--heap`, no step leaves more bytes held with `--skip-older` than without it.
 
 ## Other rules
 - A trace is a list of statements over each call's variables, and not a list of addresses. That gives reachability its roots, and no trace can touch an object that it has lost.
@@ -26,7 +41,9 @@ None.
 - A write that merged nothing isn't listed, even if it would have merged had an earlier one been removed.
 - A trace may end with calls still running. Their variables stay live, and waits are counted up to the last step.
 - The top level never returns, so garbage that's tied to it is kept to the end.
-- A write that points at `global`, or at an older call's object, merges like any other.
+- Without `--skip-older`, a write that points at `global`, or at an older call's object, merges like any other.
+- With `--skip-older`, a write of null or within one group isn't counted as skipped.
+- A return's late merges are all made before it moves or frees any group, in the trace's order. For blame and for ties in the ranking, each takes its write's place in the trace.
 - A returned object is tied to the caller even if the caller ignores it.
 - In `r = call f`, `r` keeps its old object until `f` returns. A bare `return` sets it to null.
 - Arguments are all read before any parameter is set.

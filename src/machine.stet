@@ -6,6 +6,7 @@ import ./collector {
 }
 import ./heap { Heap, global_object, is_root }
 import ./history { History, Lifetime, Link, Site }
+import ./journal { Journal }
 import ./reachability { connects, connects_within }
 import ./scopes { Binding }
 import ./trace { Amount, Argument, Name, Operand, Statement, Write, global }
@@ -36,6 +37,7 @@ pub type Machine {
   links: List<Link> = [],
   sites: Map<Site, ()> = Map(),
   allocated: Amount = 0,
+  journal: Journal?,
   past_collectors: ProofOnly<List<Collector>> = proof_only([]),  // by step, like the heap's past
 }
   // These are why nothing reachable is ever freed. A variable's group lasts as long as its call,
@@ -118,7 +120,7 @@ pub proof fn reachable_groups_are_held(machine: Machine, reached: Object) {
   }
 }
 
-pub fn Machine.new() -> Machine {
+pub fn Machine.new(keeps_journal: Bool = false) -> Machine {
   claim result.heap.now == 0 and result.collector.current == top_level and result.sizes() == [0]
   claim result.heap.scopes.variables.is_empty() and result.heap.fields.is_empty()
   claim result.links.is_empty()
@@ -126,7 +128,8 @@ pub fn Machine.new() -> Machine {
   var collector = Collector()
   _ = collector.allocate()  // `global_object` belongs to the top level.
   allocations: List<Allocation> = [Allocation { bytes: 0, born: 0, own_call: top_level }]
-  Machine { collector, heap: Heap(), allocations }
+  journal = if keeps_journal { some(Journal {}) } else { none }
+  Machine { collector, heap: Heap(), allocations, journal }
 }
 
 pub fn Machine.run(edit self, statement: Statement, line: Size) {
@@ -217,6 +220,8 @@ pub fn Machine.run(edit self, statement: Statement, line: Size) {
   }
 }
 
+pub fn Machine.take_journal(edit self) -> Journal? { @journal.take() }
+
 // Ends the trace. Any calls that haven't returned are taken to be still running.
 pub fn Machine.finish(take self) -> History {
   claim result.steps == old @heap.now and result.links == old @links
@@ -292,6 +297,7 @@ fn Machine.allocate(edit self, variable: Name, bytes: Amount) {
   @heap.allocate()
   object = @collector.allocate()
   @set(variable, object)
+  if edit @journal is some(journal) { journal.events.push(:allocate) }
 }
 
 fn Machine.store(edit self, write: Write, line: Size) {
@@ -303,6 +309,9 @@ fn Machine.store(edit self, write: Write, line: Size) {
   }
 
   @heap.set_field(holder, write.field, value)
+  if edit @journal is some(journal) {
+    journal.add_write(holder, value, line, Site { function: @stack.last()?.function, write })
+  }
 }
 
 fn Machine.call(edit self, frame: Frame, arguments: [Argument]) {
@@ -351,6 +360,8 @@ fn Machine.call(edit self, frame: Frame, arguments: [Argument]) {
 
     @set(argument.parameter, values[index])
   }
+
+  if edit @journal is some(journal) { journal.events.push(:call) }
 }
 
 fn Machine.leave(edit self, value: Operand) {
@@ -366,4 +377,5 @@ fn Machine.leave(edit self, value: Operand) {
   }
 
   if frame.destination is some(variable) { @set(variable, returned) }
+  if edit @journal is some(journal) { journal.events.push(:leave(returned, @heap.now)) }
 }

@@ -2,8 +2,8 @@ import ./model
 import ./trace
 
 // Runs statements that are separated by semicolons.
-fn run_all(statements: Str) -> Machine {
-  var machine = Machine(), names = trace.Names()
+fn run_all(statements: Str, keeps_journal: Bool = false) -> Machine {
+  var machine = Machine(keeps_journal), names = trace.Names()
   for index, line in statements.split(';').list() {
     if trace.parse(line, edit names) is some(statement) { machine.run(statement, index + 1) }
   }
@@ -89,4 +89,22 @@ test "every object dies and is freed when the model says" (seed: u64, length: u8
 
   expect history.links.map(link => (link.holder, link.target, link.line))
     == expected.links.map(link => (link.holder, link.target, link.line))
+}
+
+test "a journal has every write, whether or not it merged, and is only kept if it's asked for" {
+  statements = "call f; a = new 1; b = a; a.x = global; a.x = global; a.y = null; return b"
+  var plain = run_all(statements), keeping = run_all(statements, keeps_journal: true)
+  expect plain.take_journal() is none
+
+  journal = keeping.take_journal() else panic("it was asked for")
+  [site] = journal.sites.keys() else panic("the two writes of `global` share a site")
+  expect journal.events == [
+    :call,
+    :allocate,
+    :store(Link { holder: 1, target: 0, line: 4, site: 0 }),
+    :store(Link { holder: 1, target: 0, line: 5, site: 0 }),
+    :clear(1, site.write.field + 1),
+    :leave(1, 7),
+  ]
+  expect keeping.finish() == plain.finish()
 }

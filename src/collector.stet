@@ -216,6 +216,15 @@ pub fn Collector.leave_call(edit self, returned: Object?, now: Step) -> Bool {
   moves_group
 }
 
+// Returns the call that the object's group is tied to.
+pub fn Collector.find_tie(edit self, object: Object) -> Call {
+  require object < @object_count()
+  claim result == @tie(object) and is_unchanged(self, old self)
+
+  leader = @groups.find(object)
+  @ties[leader]
+}
+
 // Returns the step that freed the object, or none if it hasn't been freed.
 pub fn Collector.freed_at(edit self, object: Object) -> Step? {
   require object < @object_count()

@@ -29,4 +29,5 @@ pub data History {
   sites: List<Site> = [],
   running_calls: Size = 0,       // after the last step, apart from the top level
   collected: List<Object> = [],  // the objects that collections freed
+  skipped_merges: Size? = none,  // This is only counted with `--skip-older`.
 }

@@ -1,16 +1,17 @@
 // Takes a trace a line at a time, and words its mistakes.
 import ./history { History }
 import ./machine { Machine, RunError }
+import ./skipping
 import ./trace { Names, SyntaxError }
 
 pub data Mistake { line: Size, message: Text }
 
 pub type Replay { names: Names, machine: Machine, pub readonly line: Size = 0 }
 
-pub fn Replay.new() -> Replay {
+pub fn Replay.new(skips_older: Bool = false) -> Replay {
   claim result.line == 0
 
-  Replay { names: Names(), machine: Machine() }
+  Replay { names: Names(), machine: Machine(keeps_journal: skips_older) }
 }
 
 // Returns whether the line was a step. After a mistake, the replay can't go on.
@@ -32,7 +33,13 @@ pub fn Replay.add_line(edit self, line: [u8]) -> Bool {
   true
 }
 
-pub fn Replay.finish(take self) -> (History, Names) { ((take @machine).finish(), take @names) }
+pub fn Replay.finish(take self) -> (History, Names) {
+  var machine = take @machine
+  kept = machine.take_journal()
+  var history = machine.finish()
+  if kept is some(journal) { skipping.skip_older(edit history, journal) }
+  (history, take @names)
+}
 
 fn explain(error: RunError, names: Names) -> Text {
   match error {

@@ -216,6 +216,14 @@ pub fn Collector.leave_call(edit self, returned: Object?, now: Step) -> Bool {
   moves_group
 }
 
+// Returns the leader of the object's group, which is its oldest member.
+pub fn Collector.find_group(edit self, object: Object) -> Object {
+  require object < @object_count()
+  claim result == @group(object) and is_unchanged(self, old self)
+
+  @groups.find(object)
+}
+
 // Returns the call that the object's group is tied to.
 pub fn Collector.find_tie(edit self, object: Object) -> Call {
   require object < @object_count()

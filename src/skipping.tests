@@ -49,3 +49,57 @@ test "a write that was skipped merges if it's repeated once the ties are the sam
   expect outcome("call f; a = new 1; b = call g a; b = new 1; b.x = a; return b; b.x = a; return")
     == Outcome { skipped: 1, merged_lines: [7], freed: [8, 8] }
 }
+
+// `req` points at `cfg` on line 5, and then joins a group that's older than `cfg`'s.
+const escape = "call main; cfg = new 10; call handle cfg; req = new 100; req.cfg = cfg; "
+  + "global.last = req; return"
+
+test "a skipped write merges late, rather than let a return free what's reachable" {
+  expect outcome("{escape}; return") == Outcome { skipped: 1, merged_lines: [5, 6], freed: [0, 0] }
+  expect outcome("{escape}; return; req = global.last; cfg = req.cfg; cfg.x = req").freed == [0, 0]
+}
+
+test "a skip stands if its holder dies or its field changes in time" {
+  (rest, freed_at) = each(
+    ("global.last = null; return", 9),
+    ("req = global.last; global.last = null; return", 10),
+    ("req = global.last; req.cfg = null; return", 10),
+    ("req = global.last; req.cfg = req; return", 10),
+    ("a = null", 0),
+  )
+
+  expect outcome("{escape}; {rest}")
+    == Outcome { skipped: 1, merged_lines: [6], freed: [freed_at, 0] }
+}
+
+test "a target that's returned needs no merge until the next return" {
+  expect outcome("call outer; {escape}; return cfg").merged_lines == [7]
+  expect outcome("call outer; {escape}; return cfg; return").merged_lines == [6, 7]
+  expect outcome("call outer; {escape}; return cfg; global.last = null; return")
+    == Outcome { skipped: 1, merged_lines: [7], freed: [11, 0] }
+}
+
+test "of two writes to one field, only the one that's still there merges late" {
+  expect outcome(
+    "call f; a = new 1; b = new 1; call g a b; c = new 1; c.x = a; c.x = b; global.c = c; return; "
+      + "return"
+  ) == Outcome { skipped: 2, merged_lines: [7, 8], freed: [10, 0, 0] }
+}
+
+test "a chain of skipped writes is kept, whether its groups have one call or several" {
+  expect outcome(
+    "call f; a = new 1; call g a; b = new 1; b.x = a; call h b; c = new 1; c.x = b; global.c = c; "
+      + "return; return; return"
+  ) == Outcome { skipped: 2, merged_lines: [5, 8, 9], freed: [0, 0, 0] }
+  expect outcome(
+    "call f; a = new 1; b = call g a; b = new 1; b.x = a; return b; call h b; c = new 1; c.x = b; "
+      + "global.c = c; return; return"
+  ) == Outcome { skipped: 2, merged_lines: [5, 9, 10], freed: [0, 0, 0] }
+}
+
+test "a late merge keeps its target only as long as its holder" {
+  expect outcome(
+    "call outer; box = new 1; call main box; cfg = new 1; call handle cfg box; req = new 1; "
+      + "req.cfg = cfg; box.req = req; return; return; return"
+  ) == Outcome { skipped: 1, merged_lines: [7, 8], freed: [11, 11, 11] }
+}

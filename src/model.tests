@@ -23,6 +23,11 @@ pub data Link {
   kept: Map<Int, Int> = Map(),  // by step, the bytes that were charged to it
 }
 
+// What became of a skipped write whose holder then outlasted its target's call.
+pub type Fate = merged_late | overwritten | holder_died | target_returned
+
+pub data Skip { link: Link, field: Text, is_overwritten: Bool = false, fates: List<Fate> = [] }
+
 pub data Balance { freed: Int, live: Int, kept: Int, allocated: Int }
 
 pub data Collection { step: Int, marked: Int, collected: Int }
@@ -61,6 +66,8 @@ pub type Model {
   seed: u64,
   has_buffers: Bool,
   pub heap_size: Int?,
+  pub skips_older: Bool,
+  pub skips: List<Skip> = [],
   pub collections: List<Collection> = [],
   pub tracing_alone: List<Collection> = [],
   frames: List<Frame>,
@@ -68,17 +75,20 @@ pub type Model {
   rng: random.Rng,
 }
 
-// The trace is the same for any heap. If memory runs out, the run goes on regardless.
+// The trace is the same for any heap. If memory runs out, the run
+// goes on regardless.
 pub fn random_run(
   seed: u64,
   length: Int,
   has_buffers: Bool = false,
   heap_size: Int? = none,
+  skips_older: Bool = false,
 ) -> Model {
   var model = Model {
     seed,
     has_buffers,
     heap_size,
+    skips_older,
     objects: [Object { bytes: 0, group: 0, depth: 0, own_depth: 0 }],
     frames: [Frame { function: "(top level)", variables: Map() }],
     rng: random.new(seed),
@@ -86,6 +96,7 @@ pub fn random_run(
 
   idiom_percent = 15 * model.rng.below(3)
   while model.lines.size < length {
+    if skips_older and model.planned.is_empty() and model.rng.below(8) == 0 { model.plan_escape() }
     buffer = if has_buffers { model.buffer_statement() } else { none }
     statement = buffer else model.next_statement(idiom_percent)
     if model.act(statement) is some(line) {
@@ -106,13 +117,15 @@ pub fn random_run(
 }
 
 // Runs a trace in a heap that has this many bytes more than the smallest that it fits in.
-pub fn tight_run(seed: u64, length: Int, spare: Int) -> Model {
+pub fn tight_run(seed: u64, length: Int, spare: Int, skips_older: Bool = false) -> Model {
   has_buffers = seed % 4 != 0
-  smallest = max(random_run(seed, length, has_buffers).exact_peak(), 1)
-  random_run(seed, length, has_buffers, smallest + spare)
+  smallest = max(random_run(seed, length, has_buffers, none, skips_older).exact_peak(), 1)
+  random_run(seed, length, has_buffers, smallest + spare, skips_older)
 }
 
-pub fn Model.without_heap(self) -> Model { random_run(@seed, @lines.size, @has_buffers) }
+pub fn Model.without_heap(self) -> Model {
+  random_run(@seed, @lines.size, @has_buffers, skips_older: @skips_older)
+}
 
 pub fn Model.exact_peak(self) -> Int {
   @balances.map(balance => balance.live).max() else panic("there's a balance before step 1")
@@ -205,6 +218,31 @@ fn Model.random_idiom(edit self) -> List<Statement> {
   }
 }
 
+// Each of some nested calls points a new object at its caller's, and the last one is stored in `a`.
+// So the chain outlasts those calls, unless it's cut as they return. Chance all but never does
+// this.
+fn Model.plan_escape(edit self) {
+  (cache, calls) = (if @rng.below(2) == 0 { "global" } else { @operand() }, 1 + @rng.below(3))
+  @planned = [:call(none, cache, "null"), :allocate("b")]
+  for _ in 0..calls {
+    destination = @pick(["b", "d"])
+    @planned.append([:call(destination, "a", "b"), :allocate("c"), :store("c", "x", "b")])
+    @planned.push(:assign("b", "c"))
+  }
+
+  @planned.push(:store("a", "y", "c"))
+  for _ in 0..=calls {
+    match @rng.below(8) {
+      0 => @planned.push(:store("a", "y", "null"))
+      1 => @planned.append([:load("d", "a", "y"), :store("d", "x", @pick(["null", "b", "d"]))])
+      2 => @planned.append([:allocate("d"), :store("d", "y", "b")])
+      else => {}
+    }
+
+    @planned.push(:leave(@pick(["null", "null", "b"])))
+  }
+}
+
 // Chance may interrupt an idiom. A run whose `idiom_percent` is 0 is all chance.
 fn Model.next_statement(edit self, idiom_percent: Int) -> Statement {
   if @planned.is_empty() and @rng.below(100) < idiom_percent { @planned = @random_idiom() }
@@ -259,7 +297,11 @@ fn Model.act(edit self, statement: Statement) -> Text? {
     :store(holder, field, value) => {
       (from, to) = (try @read(holder)?.object, (try @read(value)).object)
       @objects[from].fields[field] = to
-      if to is some(target) { @merge(from, target) }
+      for edit skip in @skips {
+        if skip.link.holder == from and skip.field == field { skip.is_overwritten = true }
+      }
+
+      if to is some(target) { @point(from, field, target) }
       "{holder}.{field} = {value}"
     }
     :call(destination, first, second) => {
@@ -278,10 +320,20 @@ fn Model.act(edit self, statement: Statement) -> Text? {
   }
 }
 
-fn Model.merge(edit self, holder: Int, target: Int) {
+fn Model.point(edit self, holder: Int, field: Text, target: Int) {
+  link = Link { holder, target, line: @step(), function: @frames[@depth()].function }
+  if @skips_older and @objects[target].depth < @objects[holder].depth {
+    @skips.push(Skip { link, field })
+  } else {
+    @merge(link)
+  }
+}
+
+fn Model.merge(edit self, link: Link) {
+  (holder, target) = (link.holder, link.target)
   groups = [@objects[holder].group, @objects[target].group]
   if groups[0] != groups[1] {
-    @links.push(Link { holder, target, line: @step(), function: @frames[@depth()].function })
+    @links.insert(@links.count(other => other.line < link.line), link)
   }
 
   depth = min(@objects[holder].depth, @objects[target].depth)
@@ -290,8 +342,42 @@ fn Model.merge(edit self, holder: Int, target: Int) {
   }
 }
 
+// Changes no group unless the coming return would free something that's reachable after it.
+fn Model.keep_reachable(edit self, value: Int?) {
+  (depth, returned_group) = (@depth(), value.map(object => @objects[object].group))
+  var frames = copy @frames[..depth]
+  if @frames[depth].destination is some(name) { frames[depth - 1].variables[name] = value }
+  marked = @reachable(frames)
+  doomed = @objects.map(
+    object => object.freed is none and object.depth == depth and object.group != returned_group
+  )
+  for edit skip in @skips {
+    (holder, target) = (@objects[skip.link.holder], @objects[skip.link.target])
+    if target.freed is not none or target.depth < depth or holder.depth == depth { continue }
+    if holder.freed is not none { continue }
+    skip.fates.push(
+      if not doomed[skip.link.target] {
+        :target_returned
+      } else if skip.is_overwritten {
+        :overwritten
+      } else if marked.has(skip.link.holder) {
+        :merged_late
+      } else {
+        :holder_died
+      }
+    )
+  }
+
+  if not marked.any(object => doomed[object]) { return }
+  needed = @skips.filter(
+    skip => not skip.is_overwritten and marked.has(skip.link.holder) and doomed[skip.link.target]
+  )
+  for skip in needed { @merge(skip.link) }
+}
+
 fn Model.leave(edit self, value: Int?) {
   (depth, step) = (@depth(), @step())
+  if @skips_older { @keep_reachable(value) }
   if value is some(index) { @note_return(index) }
   returned_group = value.map(object => @objects[object].group)
   moves_group = value.map(object => @objects[object].depth) == depth
@@ -313,9 +399,9 @@ fn Model.leave(edit self, value: Int?) {
   if frame.destination is some(name) { @set(name, value) }
 }
 
-fn Model.mark(edit self) {
+fn Model.reachable(self, frames: [Frame]) -> Set<Int> {
   var marked = Set<Int>(), pending: List<Int?> = [0]
-  for frame in @frames { pending.append(frame.variables.values()) }
+  for frame in frames { pending.append(frame.variables.values()) }
   while pending.pop() is some(reference) {
     object = reference else continue
     if marked.has(object) { continue }
@@ -323,8 +409,13 @@ fn Model.mark(edit self) {
     pending.append(@objects[object].fields.values())
   }
 
-  step = @lines.size
+  marked
+}
+
+fn Model.mark(edit self) {
+  (marked, step) = (@reachable(@frames), @lines.size)
   for index, edit object in @objects {
+    if marked.has(index) and object.freed is not none { panic("a reachable object was freed") }
     if object.died is none and not marked.has(index) { object.died = step }
   }
 }

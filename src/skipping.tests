@@ -1,3 +1,6 @@
+import ./blame
+import ./ledger
+import ./model
 import ./replay { Replay }
 
 fn history_of(lines: [Text], skips_older: Bool = true) -> History {
@@ -72,6 +75,13 @@ test "a skip stands if its holder dies or its field changes in time" {
     == Outcome { skipped: 1, merged_lines: [6], freed: [freed_at, 0] }
 }
 
+test "a holder that dies as the return sets its caller's variable needs no merge" {
+  expect outcome(
+    "box = new 1; box = call main box; cfg = new 1; call handle cfg box; req = new 1; "
+      + "req.cfg = cfg; box.req = req; return; return"
+  ) == Outcome { skipped: 1, merged_lines: [7], freed: [0, 9, 0] }
+}
+
 test "a target that's returned needs no merge until the next return" {
   expect outcome("call outer; {escape}; return cfg").merged_lines == [7]
   expect outcome("call outer; {escape}; return cfg; return").merged_lines == [6, 7]
@@ -102,4 +112,39 @@ test "a late merge keeps its target only as long as its holder" {
     "call outer; box = new 1; call main box; cfg = new 1; call handle cfg box; req = new 1; "
       + "req.cfg = cfg; box.req = req; return; return; return"
   ) == Outcome { skipped: 1, merged_lines: [7, 8], freed: [11, 11, 11] }
+}
+
+test "every object is freed, and every write merges, when the model says" (seed: u64, length: u8) {
+  expected = model.random_run(seed, length, skips_older: true)
+  history = history_of(expected.lines)
+  after_end = history.steps + 1
+  expect history.skipped_merges == expected.skips.size
+  expect history.lifetimes.map(life => (Int(life.orphaned), Int(life.freed)))
+    == expected.objects.map(object => (object.orphaned else after_end, object.freed else after_end))
+  expect history.links.map(link => (link.holder, link.target, link.line))
+    == expected.links.map(link => (link.holder, link.target, link.line))
+  expect blame.assign(history, :line).costs.map(cost => Int(cost.byte_steps))
+    == expected.links.map(link => model.cost_of([link]).byte_steps)
+  expect blame.assign(history, :site).costs.map(cost => Int(cost.byte_steps))
+    == expected.sites().map(links => model.cost_of(links).byte_steps)
+}
+
+// This doesn't rely on the model's rules for skipping, or for merging late.
+test "skipping changes no live or allocated bytes, and never holds more" (seed: u64, length: u8) {
+  lines = model.random_run(seed, length, skips_older: true).lines
+  plain = ledger.balances(history_of(lines, skips_older: false))
+  skipping = ledger.balances(history_of(lines))
+  expect skipping.size == plain.size
+  for step, balance in skipping {
+    expect balance.live == plain[step].live and balance.allocated == plain[step].allocated
+    expect 0 <= balance.kept <= plain[step].kept
+  }
+}
+
+// The tests against the model can only judge the skips that its traces reach.
+test "every fate of a skipped write is in at least a fifth of the model's traces" {
+  runs = List.filled_by(200, seed => model.random_run(u64(seed), 100, skips_older: true))
+  reached =
+    model.Fate.all.map(fate => runs.count(run => run.skips.any(skip => skip.fates.has(fate))))
+  expect reached.filter(count => count < runs.size / 5) == []
 }

@@ -1,4 +1,4 @@
-// gba [--top N] [--by line|site] [--timeline] [--heap SIZE] [TRACE]
+// gba [--top N] [--by line|site] [--timeline] [--heap SIZE] [--skip-older] [TRACE]
 //
 // Replays a trace under contaminated collection, and reports what that kept needlessly.
 import cli
@@ -22,6 +22,7 @@ data Options {
   grouping: blame.Grouping = :line,  // rank each line, or add up a function's repeats of a write
   timeline: Bool,                    // in place of the report, list the bytes after every step
   heap: HeapSize?,                   // mark whenever more than SIZE bytes are held, such as 64K
+  skip_older: Bool,                  // don't merge when a write points at an older call's group
 }
 
 type Top = Int where it >= 1
@@ -34,7 +35,7 @@ fn read_trace(options: Options) -> (History, Names, Timeline, List<Size>) {
   claim if succeeds { Replay.add_line never failed }
   claim if fails Mistake(mistake) { mistake.line == Replay.add_line.calls.size }
 
-  var replay = Replay(), timeline = Timeline(), step_lines = List<Size>()
+  var replay = Replay(options.skip_older), timeline = Timeline(), step_lines = List<Size>()
   io.reader_or_stdin(options.trace?.path()).each_line(line => {
     is_step = replay.add_line(line)
     if is_step and options.timeline { timeline.add_step(line) }

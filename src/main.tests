@@ -916,7 +916,9 @@ test "any heap below the model's exact peak runs out" (seed: u64, length: u8, si
       step = run.balances.find_where(balance => balance.live > heap) else panic("the peak is more")
       stderr = "gba: line {3 * step - 1}: out of memory: {run.balances[step].live.with_commas()} "
         + "bytes are live, and the trace needs a heap of {peak.with_commas()}\n"
-      expect run_command("--heap {heap}", input: input) == CommandResult { exit_code: 4, stderr }
+      for options in ["--heap {heap}", "--heap {heap} --skip-older"] {
+        expect run_command(options, input: input) == CommandResult { exit_code: 4, stderr }
+      }
     }
   })
 }
@@ -933,6 +935,363 @@ test "a heap's size that isn't allowed exits with 2" with scenarios {
   with_tool(() => {
     result = run_command("--heap {size}", input: "a = new 1\n")
     expect result.exit_code == 2 and result.stdout == "" and result.stderr.contains("--heap")
+  })
+}
+
+test "with --skip-older, a request that points at the settings is freed on time" with scenarios {
+  input = """
+    cfg = new 256
+    global.cfg = cfg
+    call handle
+      req = new 2000
+      cfg = global.cfg
+      req.cfg = cfg
+      page = call render
+        html = new 300
+        tmp = new 4000
+        tmp.out = html
+      return html
+      global.latest = page
+    return
+    call handle
+      req = new 2000
+      cfg = global.cfg
+      req.cfg = cfg
+      page = call render
+        html = new 300
+        tmp = new 4000
+        tmp.out = html
+      return html
+    return
+    call handle
+      req = new 2000
+      cfg = global.cfg
+      req.cfg = cfg
+      page = call render
+        html = new 300
+        tmp = new 4000
+        tmp.out = html
+      return html
+      global.latest = page
+    return
+    cfg = null
+    """
+  stdout = """
+    35 steps, 10 objects, 3 merges skipped
+
+    Bytes at the end
+      freed            10,300   53.8%
+      live                556    2.9%
+      needlessly kept   8,300   43.3%
+      allocated        19,156  100.0%
+
+    Most bytes held at once
+      exact collection   6,856  after step 20
+      contaminated      10,856  after step 20  1.58x as much
+
+    Garbage waited, in byte-steps
+      for its own call to return        0    0.0%
+      because of writes           120,900  100.0%
+
+    Writes that kept the most bytes waiting longest
+      byte-steps  share  most bytes  steps  merges  in      write
+         108,000  89.3%       8,000     25       3  render  tmp.out = html
+          12,900  10.7%       4,300      3       2  handle  global.latest = page
+
+    """
+  with_tool(() => {
+    expect run_command("--skip-older --by site", input: input) == CommandResult { stdout }
+  })
+}
+
+test "with --skip-older, garbage that only a freed group pointed at is kept until its own return"
+    with scenarios {
+  input = """
+    call main
+    box = new 1
+    cfg = new 10
+    box.cfg = cfg
+    cfg = null
+    call handle box
+    req = new 100
+    c = box.cfg
+    req.cfg = c
+    box.cfg = null
+    c = null
+    return
+    return
+    """
+  stdout = """
+         step      freed       live       kept  allocated  statement
+            1          0          0          0          0  call main
+            2          0          1          0          1  box = new 1
+            3          0         11          0         11  cfg = new 10
+            4          0         11          0         11  box.cfg = cfg
+            5          0         11          0         11  cfg = null
+            6          0         11          0         11  call handle box
+            7          0        111          0        111  req = new 100
+            8          0        111          0        111  c = box.cfg
+            9          0        111          0        111  req.cfg = c
+           10          0        111          0        111  box.cfg = null
+           11          0        111          0        111  c = null
+           12        100          1         10        111  return
+           13        111          0          0        111  return
+
+    """
+  with_tool(() => {
+    expect run_command("--skip-older --timeline", input: input) == CommandResult { stdout }
+  })
+}
+
+test "with --skip-older, a write between equal ties or from the older one merges" with scenarios {
+  input = """
+    call main
+      cache = new 10
+      call handle cache
+        a = new 100
+        b = new 1000
+        a.next = b
+        cache.x = a
+        cache.x = null
+      return
+      cache = null
+    """
+  stdout = """
+    10 steps, 3 objects, 1 call still running, 0 merges skipped
+
+    Bytes at the end
+      freed                0    0.0%
+      live                 0    0.0%
+      needlessly kept  1,110  100.0%
+      allocated        1,110  100.0%
+
+    Most bytes held at once
+      exact collection  1,110  after step 5
+      contaminated      1,110  after step 5  1.00x as much
+
+    Garbage waited, in byte-steps
+      for its own call to return     10   0.5%
+      because of writes           2,200  99.5%
+
+    Writes that kept the most bytes waiting longest
+      byte-steps  share  most bytes  steps  line  in      write
+           2,200  99.5%       1,100      2     7  handle  cache.x = a
+
+    """
+  with_tool(() => {
+    expect run_command("--skip-older", input: input) == CommandResult { stdout }
+  })
+}
+
+test "every skipped write counts, even a repeat, and ties decide which are skipped" with scenarios {
+  input = """
+    call main
+      old = new 1
+      call work old
+        kept = new 10
+        global.kept = kept
+        tmp = new 100
+        tmp.x = kept
+        tmp.x = kept
+        tmp.up = global
+        old.x = kept
+        late = new 1000
+        old.y = late
+        late.back = old
+      return
+    return
+    """
+  stdout = """
+    15 steps, 4 objects, 4 merges skipped
+
+    Bytes at the end
+      freed            1,101   99.1%
+      live                10    0.9%
+      needlessly kept      0    0.0%
+      allocated        1,111  100.0%
+
+    Most bytes held at once
+      exact collection  1,111  after step 11
+      contaminated      1,111  after step 11  1.00x as much
+
+    Garbage waited, in byte-steps
+      for its own call to return  0
+      because of writes           0
+
+    No write kept any bytes waiting.
+
+    """
+  with_tool(() => {
+    expect run_command("--skip-older", input: input) == CommandResult { stdout }
+  })
+}
+
+test "a skip compares the groups' ties, whichever call makes the write" with scenarios {
+  input = """
+    call main
+      state = new 8
+      call handle state
+        a = new 100
+        b = new 200
+        a.next = b
+        call link child=b parent=state
+          child.up = parent
+        return
+      return
+      state = state
+    """
+  stdout = """
+    11 steps, 3 objects, 1 call still running, 1 merge skipped
+
+    Bytes at the end
+      freed            300   97.4%
+      live               8    2.6%
+      needlessly kept    0    0.0%
+      allocated        308  100.0%
+
+    Most bytes held at once
+      exact collection  308  after step 5
+      contaminated      308  after step 5  1.00x as much
+
+    Garbage waited, in byte-steps
+      for its own call to return  0
+      because of writes           0
+
+    No write kept any bytes waiting.
+
+    """
+  with_tool(() => {
+    expect run_command("--skip-older", input: input) == CommandResult { stdout }
+  })
+}
+
+test "with --skip-older, the contaminated row and the heap that needs no marking follow the option"
+    with scenarios {
+  input = """
+    call handle
+      log = new 100
+      log.up = global
+      tmp = new 900
+    return
+    call handle
+      log = new 100
+      log.up = global
+      tmp = new 900
+    return
+    call handle
+      log = new 100
+      log.up = global
+      tmp = new 900
+    return
+    call handle
+      log = new 100
+      log.up = global
+      tmp = new 900
+    return
+    """
+  stdout = """
+    20 steps, 8 objects, 4 merges skipped
+
+    Bytes at the end
+      freed            4,000  100.0%
+      live                 0    0.0%
+      needlessly kept      0    0.0%
+      allocated        4,000  100.0%
+
+    Most bytes held at once
+      exact collection  1,000  after step 4
+      contaminated      1,000  after step 4  1.00x as much
+
+    Marking in a heap of 1,200 bytes
+                     collections  marked  most marked  collected  shortest gap
+      contaminated             0       0            0          0
+      tracing alone            3   3,000        1,000      3,000             5
+      No marking is needed in a heap of 1,000 bytes or more.
+
+    Garbage waited, in byte-steps
+      for its own call to return  0
+      because of writes           0
+
+    No write kept any bytes waiting.
+
+    """
+  with_tool(() => {
+    expect run_command("--heap 1200 --skip-older", input: input) == CommandResult { stdout }
+  })
+}
+
+test "with --skip-older, memory runs out just as it does without" with scenarios {
+  input = """
+    call main
+      cfg = new 60
+      call handle cfg
+        req = new 50
+        req.cfg = cfg
+      return
+    """
+  stderr = "gba: line 4: out of memory: 110 bytes are live, and the trace needs a heap of 110\n"
+  with_tool(() => {
+    expect run_command("--skip-older --heap 100", input: input)
+      == CommandResult { exit_code: 4, stderr }
+  })
+}
+
+test "a write that had to merge late still counts as skipped, and can be blamed" with scenarios {
+  input = """
+    call main
+      cfg = new 10
+      call handle cfg
+        req = new 100
+        req.cfg = cfg
+        global.last = req
+      return
+    return
+    req = global.last
+    req.cfg = null
+    """
+  with_tool(() => {
+    rows = rows_of(run_command("--skip-older", input: input).stdout)
+    expect rows[..5] == [
+      "10 steps, 2 objects, 1 merge skipped",
+      "Bytes at the end",
+      "freed 0 0.0%",
+      "live 100 90.9%",
+      "needlessly kept 10 9.1%",
+    ]
+    expect rows.last() == "10 100.0% 10 1 5 handle req.cfg = cfg"
+  })
+}
+
+test "the count of skipped merges has commas, and --skip-older takes no value" with scenarios {
+  input = "call f\na = new 1\n" + "a.x = global\n".repeat(1200)
+  with_tool(() => {
+    expect run_command("--skip-older", input: input).stdout.lines()[0]
+      == "1,202 steps, 1 object, 1 call still running, 1,200 merges skipped"
+    expect run_command("--skip-older", input: "").stdout.lines()[0]
+      == "0 steps, 0 objects, 0 merges skipped"
+    expect run_command("--skip-older leak").exit_code == 0
+    expect run_command("--skip-older=yes leak").exit_code == 2
+  })
+}
+
+test "with --skip-older, the report and the timeline match the model's" (seed: u64, length: u8)
+    with scenarios {
+  run = model.random_run(seed, length, skips_older: true)
+  with_tool(() => {
+    expect printed_rows("--skip-older --timeline", run) == model_report.timeline(run)
+    expect printed_rows("--skip-older", run) == model_report.report(run, by_site: false, top: 10)
+    expect printed_rows("--skip-older --by site --top 2", run)
+      == model_report.report(run, by_site: true, top: 2)
+  })
+}
+
+test "with --skip-older in a heap, they match the model's too" (seed: u64, length: u8, spare: u8)
+    with scenarios {
+  run = model.tight_run(seed, length, spare, skips_older: true)
+  options = "--skip-older {heap_option(run)}"
+  with_tool(() => {
+    expect printed_rows("{options} --timeline", run) == model_report.timeline(run)
+    expect printed_rows(options, run) == model_report.report(run, by_site: false, top: 10)
   })
 }
 
@@ -980,7 +1339,14 @@ test "a late mistake is refused with its line, whatever the options" (seed: u64,
   valid = model.random_run(seed, length).lines.map(line => "{line}\n\n# a comment\n").join("")
   line = 3 * Int(length) + 1
   with_tool(() => {
-    for options in ["", "--timeline", "--by site", "--heap 1", "--heap 1M --timeline"] {
+    for options in [
+      "",
+      "--timeline",
+      "--by site",
+      "--heap 1",
+      "--heap 1M --timeline",
+      "--skip-older",
+    ] {
       for (mistake, message) in [
         ("a b", "expected `=`"),
         ("a = z", "`z` hasn't been set in this call"),
@@ -1002,8 +1368,8 @@ test "a missing file or a wrong option exits with 2" with scenarios {
 }
 
 // Changes one byte of a valid trace, or cuts it short there.
-test "a damaged trace is replayed or refused" (position: u16, new_byte: u8?) {
-  var input = copy leak.bytes, replay = Replay()
+test "a damaged trace is replayed or refused" (position: u16, new_byte: u8?, skip_older: Bool) {
+  var input = copy leak.bytes, replay = Replay(skip_older)
   index = Int(position) % input.size
   if new_byte is some(byte) { input[index] = byte } else { input.truncate(index) }
   for line in input.split('\n') {
@@ -1011,7 +1377,8 @@ test "a damaged trace is replayed or refused" (position: u16, new_byte: u8?) {
   }
 
   (history, names) = replay.finish()
-  print_report(history, names, none, Options { trace: none, timeline: false, heap: none }, _ => {})
+  options = Options { trace: none, timeline: false, heap: none, skip_older }
+  print_report(history, names, none, options, _ => {})
 }
 
 test "a reader that goes away ends the tool with 141" with scenarios {

@@ -68,7 +68,9 @@ fn totals(collections: [Collection]) -> Text {
 
 fn heading(run: Model) -> Text {
   counts = "{run.lines.size.with_noun("step")}, {(run.objects.size - 1).with_noun("object")}"
-  if run.depth() == 0 { counts } else { "{counts}, {run.depth().with_noun("call")} still running" }
+  running = if run.depth() == 0 { "" } else { ", {run.depth().with_noun("call")} still running" }
+  skipped = if run.skips_older { ", {run.skips.size.with_noun("merge")} skipped" } else { "" }
+  counts + running + skipped
 }
 
 fn ranking(run: Model, by_site: Bool, top: Int, waiting: Int) -> List<Text> {

@@ -22,6 +22,8 @@ fn first_line(history: History) -> Text {
     line.add(", {history.running_calls.with_noun("call")} still running")
   }
 
+  if history.skipped_merges is some(count) { line.add(", {count.with_noun("merge")} skipped") }
+
   line + "\n"
 }
 

@@ -105,3 +105,44 @@ awk -v n=$n 'BEGIN {
 replay --heap 5 --timeline
 expect_text " $((2 * n + 1)) $((6 * n - 3)) 3 0 $((6 * n)) 3 a = new 3"
 expect_text " $((2 * n + 2)) $((6 * n)) 0 0 $((6 * n)) 0 return"
+
+# Ten million steps with --skip-older. Every request points at the settings, and is freed on time.
+requests=2500000
+awk -v requests=$requests 'BEGIN {
+  print "call serve\ncfg = new 64"
+  for (i = 0; i < requests; i++) print "call handle cfg\nreq = new 8\nreq.cfg = cfg\nreturn"
+  print "return"
+}' > trace
+replay --skip-older
+expect_text "$((4 * requests + 3)) steps $((requests + 1)) objects $requests merges skipped"
+expect_text "contaminated 72 after step 4 1.00x as much"
+
+# Many skipped writes point into one group, which is then merged with many older objects and
+# returned through many calls. Their holders stay reachable, so every one has to merge late.
+awk -v n=$n 'BEGIN {
+  for (i = 0; i < n; i++) print "cfg = call descend"
+  for (i = 0; i < n; i++) print "v" i " = new 0"
+  print "cfg = new 1"
+  for (i = 0; i < n; i++) {
+    print "call handle cfg\nreq = new 8\nreq.cfg = cfg\nglobal." i " = req\nreturn"
+  }
+  for (i = n - 1; i >= 0; i--) print "v" i ".cfg = cfg"
+  for (i = 1; i < n; i++) print "return cfg"
+  print "return"
+}' > trace
+replay --skip-older --by site
+expect_text "$((9 * n + 1)) steps $((2 * n + 1)) objects $n merges skipped"
+expect_text "live $((8 * n + 1)) 100.0%"
+
+# The deep recursion again, but its last object is stored in `global`. Each return but the first
+# needs one late merge, and the whole chain is then dropped.
+awk -v n=$n 'BEGIN {
+  print "node = null"
+  for (i = 0; i < n; i++) print "call descend parent=node\nnode = new 1\nnode.parent = parent"
+  print "global.last = node"
+  for (i = 0; i < n; i++) print "return"
+  print "global.last = null"
+}' > trace
+replay --skip-older
+expect_text "$n objects $((n - 1)) merges skipped"
+expect_text " $n 100.0% $n 1 $((3 * n + 2)) descend global.last = node"

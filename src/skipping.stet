@@ -7,9 +7,10 @@
 // and then outlive it. So a skipped write merges late, if a return is about to free its target
 // while its holder stays reachable and still points there. A trace with no such return is left
 // alone.
-import ./collector { Call, Collector, Object, Step }
+import ./collector { Call, Collector, Object, Step, is_after_merge, is_unchanged }
 import ./history { History, Lifetime, Link, Site }
 import ./journal { Journal }
+import ./ledger { allocated_after, held_after, live_after }
 import ./skipped_writes { SkippedWrites }
 import ./trace { Name }
 
@@ -23,8 +24,28 @@ type Rerun {
   anchors: List<(Call, Object)> = [],
 }
 
+// Says whether each object was allocated and died as before, and is freed no later.
+spec fn differ_only_in_freeing(now: [Lifetime], before: [Lifetime]) -> Bool {
+  now.size == before.size and every object, life in now {
+    (life.bytes, life.born, life.died)
+        == (before[object].bytes, before[object].born, before[object].died)
+      and life.freed <= before[object].freed
+  }
+}
+
 // Changes the history to what it would have been with `--skip-older`.
 pub fn skip_older(edit history: History, journal: Journal) {
+  spec before = old history.lifetimes
+  claim history.steps == old history.steps and history.running_calls == old history.running_calls
+  claim differ_only_in_freeing(history.lifetimes, before)
+
+  // The live and the allocated bytes are as they were, and no step holds more.
+  claim every step in 0..=history.steps {
+    live_after(history.lifetimes, step) == live_after(before, step)
+      and allocated_after(history.lifetimes, step) == allocated_after(before, step)
+      and held_after(history.lifetimes, step) <= held_after(before, step)
+  }
+
   var rerun = Rerun()
   for event in journal.events {
     match event {
@@ -44,6 +65,7 @@ pub fn skip_older(edit history: History, journal: Journal) {
     orphaned = rerun.collector.returned_at(rerun.own_calls[object]) else after_end
     freed = rerun.collector.freed_at(object) else after_end
     if freed < orphaned { panic("an object was freed before its own call returned") }
+    if freed > life.freed { panic("skipping a merge kept an object for longer") }
     life = Lifetime { ..life, orphaned, freed }
   }
 
@@ -74,6 +96,24 @@ fn Rerun.allocate(edit self) {
 }
 
 fn Rerun.store(edit self, link: Link, field: Name) {
+  // A write is skipped and counted exactly when its target's group has the older call. Otherwise it
+  // merges as ever, and only one that joins two groups can be blamed.
+  spec before = old @collector
+  claim if before.tie(link.target) < before.tie(link.holder) {
+    is_unchanged(@collector, before)
+      and @skipped_merges == old @skipped_merges + 1
+      and @links == old @links
+  } else {
+    is_after_merge(@collector, before, link.holder, link.target)
+      and @skipped_merges == old @skipped_merges
+      and @links
+        == if before.group(link.holder) == before.group(link.target) {
+          old @links
+        } else {
+          old @links + [link]
+        }
+  }
+
   if @collector.find_tie(link.target) < @collector.find_tie(link.holder) {
     @skipped_merges += 1
     @skipped.add(link, field, @collector.find_group(link.target))
@@ -101,6 +141,11 @@ fn Rerun.needed_writes(
   now: Step,
   lifetimes: [Lifetime],
 ) -> List<Link> {
+  // No merge is made for the sake of garbage.
+  claim every link in result {
+    lifetimes.get(link.holder) is some(holder) and holder.died > now
+  }
+
   returning = @collector.current
   spared = if returned is some(object) { some(@collector.find_group(object)) } else { none }
   var needed = List<Link>()

@@ -42,7 +42,6 @@ Rule 1 wins, on just such traces: the write merges late, at that return (rule 15
 - A trace may end with calls still running. Their variables stay live, and waits are counted up to the last step.
 - The top level never returns, so garbage that's tied to it is kept to the end.
 - Without `--skip-older`, a write that points at `global`, or at an older call's object, merges like any other.
-- With `--skip-older`, a write of null or within one group isn't counted as skipped.
 - A return's late merges are all made before it moves or frees any group, in the trace's order. For blame and for ties in the ranking, each takes its write's place in the trace.
 - A returned object is tied to the caller even if the caller ignores it.
 - In `r = call f`, `r` keeps its old object until `f` returns. A bare `return` sets it to null.

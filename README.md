@@ -37,8 +37,9 @@ The first line counts any calls that are still running after the last step, apar
 | `--by site` | Adds up all the lines on which one function makes the same write. Use it on a long trace. |
 | `--timeline` | In place of the report, lists the freed, live, kept and allocated bytes after every step. |
 | `--heap SIZE` | Replays in a heap of SIZE bytes, such as `4096`, `64K` or `2M`, and marks whenever that overflows. |
+| `--skip-older` | Skips the merge when a write points at a group with an older call. |
 
-With no file, or with `-`, it reads standard input. It exits with 1 for a mistake in the trace, 2 for a wrong option or a file that can't be read, 3 if the report or the timeline couldn't be written, 4 if the trace doesn't fit in `--heap`, and 141 if its reader went away, as with `| head`. A trace of ten million steps and three million objects took about 2 seconds and 600 MB. With `--heap`, ten million steps took under 2 seconds and up to 1.4 GB, even when nearly every allocation needed a collection with a million objects live.
+With no file, or with `-`, it reads standard input. It exits with 1 for a mistake in the trace, 2 for a wrong option or a file that can't be read, 3 if the report or the timeline couldn't be written, 4 if the trace doesn't fit in `--heap`, and 141 if its reader went away, as with `| head`. A trace of ten million steps and three million objects took about 2 seconds and 600 MB. With `--heap`, ten million steps took under 2 seconds and up to 1.4 GB, even when nearly every allocation needed a collection with a million objects live. With `--skip-older`, they took up to about 2 seconds and 1.4 GB.
 
 ## Traces
 Each line has one statement, which is one *step*. Lines end with LF or CR LF, and a CR anywhere else is a mistake. Indentation is ignored, and `#` starts a comment. Names are made of ASCII letters, digits and `_`.
@@ -48,7 +49,7 @@ Each line has one statement, which is one *step*. Lines end with LF or CR LF, an
 | `a = new 64` | Allocates 64 bytes, in a new group that's tied to the current call. |
 | `a = b`, `a = null` | Sets a variable. |
 | `a = b.field` | Reads a field, which is null until it's written. |
-| `a.field = b` | Writes a field. The two groups merge, and take the older of their frames. |
+| `a.field = b` | Writes a field. The two groups merge, and take the older of their frames, unless `--skip-older` skips that. |
 | `a.field = null` | Clears a field. A group never splits again. |
 | `call f a p=b` | Calls `f`, whose variable `a` gets the caller's `a`, and whose `p` gets `b`. |
 | `r = call f` | The same, and `r` gets what's returned. |
@@ -98,8 +99,40 @@ If more than SIZE bytes are ever live, there's no report or timeline. With `--he
 
     gba: line 4: out of memory: 1,000 bytes are live, and the trace needs a heap of 1,000
 
+## Skipping merges
+With `--skip-older`, `a.f = b` sets the field but skips the merge if, at that step, `b`'s group is tied to an older call than `a`'s. What counts is each group's tie, and not the call that allocated the object. `global` is tied to the top level, which is the oldest call. In the first example, that frees the first request on time:
+
+    out/gba --skip-older examples/server.trace
+
+```
+19 steps, 6 objects, 1 call still running, 1 merge skipped
+
+Bytes at the end
+  freed             4,000   31.1%
+  live                564    4.4%
+  needlessly kept   8,300   64.5%
+  allocated        12,864  100.0%
+
+Most bytes held at once
+  exact collection  10,364  after step 8
+  contaminated      10,864  after step 16  1.05x as much
+
+Garbage waited, in byte-steps
+  for its own call to return       0    0.0%
+  because of writes           80,600  100.0%
+
+Writes that kept the most bytes waiting longest
+  byte-steps  share  most bytes  steps  line  in      write
+      64,000  79.4%       8,000      8    11  render  scratch.output = html
+      16,600  20.6%       8,300      2    13  handle  cache.latest = page
+```
+
+The first line counts every write that skipped its merge, even a repeat. The option works with all the others. With `--heap`, the `contaminated` row and the heap that needs no marking follow it, and `tracing alone` doesn't.
+
+**Comparing the two calls isn't enough to make a runtime safe.** After `req.cfg = cfg` is skipped, `global.last = req` lets `req` outlive the call that `cfg` is tied to. So if a return is about to free a group that a reachable object still points into, the skipped writes that do so *merge late*, just before that return. They still count as skipped, and can be blamed like any other merge. `gba` uses true reachability to merge only those, so it shows a best case. A runtime that never marks would have to remember its skipped writes, and might keep more.
+
 ## What's proved, and what's tested
-Proved, for every sequence of parsed statements:
+Proved, for every sequence of parsed statements. Safety, Groups, Own calls, Freed and the last sentence of Waits are proved only without `--skip-older`.
 - **Statements.** Each one changes just the variables or the field that the table says. It's refused exactly when it reads a variable that isn't set, uses a field of null, repeats a parameter, returns from the top level or allocates more than 2^63 - 1 bytes in all.
 - **Safety.** A group is never freed while any of its members can be reached from a variable or from `global`.
 - **Groups.** A write merges its two objects' groups, which take the older of their frames. `return a` ties `a`'s group to the caller or leaves it with an older call, whether or not the caller uses the result. No statement changes any other group's call.
@@ -113,6 +146,7 @@ Proved, for every sequence of parsed statements:
 - **Collections.** With `--heap`, the bytes held fit in the heap after every step. In both runtimes, a collection runs at just the steps where they otherwise wouldn't, and is recorded as marking the live bytes and freeing all the others that were held. None frees a live object. Groups never need more collections than tracing alone.
 - **Marking's totals.** The count, the two sums, the most marked and the shortest gap are exact for the collections that they're given. The heap that needs no marking is the contaminated peak without `--heap`.
 - **Out of memory.** Memory runs out exactly when the exact peak is more than SIZE. The first such step, its live bytes and the peak are exact. The program then writes no report or timeline and exits with 4, which no other replay does.
+- **Skipping.** `--skip-older` changes no object's size, birth or death, and so no step's live or allocated bytes. Given a write, it skips and counts it exactly when the target's group has the older call, and otherwise merges as usual. No write is picked to merge late unless its holder is still live.
 - **Ranking.** Every write that was charged anything is listed exactly once, dearest first, before `--top` cuts the list. Of two that tie, the one that was recorded first comes first.
 - **Mistakes.** A line is refused only if it can't be parsed or its statement is refused. That stops the replay with the count of lines that it was given. The program then writes no report, and doesn't exit with 0.
 - **Success.** Once a trace has been replayed, and fits in any `--heap`, the program exits with 0 exactly when none of its output was lost.
@@ -120,15 +154,17 @@ Proved, for every sequence of parsed statements:
 The proofs start from parsed statements and end at numbers, and they're about runs that finish: they don't rule out a panic or a hang.
 
 Checked at run time, where a failure stops the program:
-- No object was freed before it died, and no return freed one before its own call returned.
+- No object was freed before it died, and no return freed one before its own call returned. With `--skip-older`, this check is what guarantees safety.
+- `--skip-older` frees no object later than it would otherwise have been, so without `--heap` no step holds more bytes.
 - In the report, the writes' costs add up to all the time that stranded objects waited.
 
 Only tested:
 - Which write or site is charged, with its `most bytes` and `steps`, and that a collection moves no other byte's blame.
 - That every line reaches the replay and its statement is run once, that each number is printed in its place, that the ratio is given the right two peaks and each row on marking the right collections, and the cut by `--top`.
+- With `--skip-older`, that the collector is given every statement again, which writes merge late, each object's own call and the step that frees it, and that the checks above never fail.
 - The parser, reading SIZE and passing it on, the messages, the line at which memory ran out, the spacing of columns and the exit codes other than 0 and 4.
 
-For the first two, the whole report and the timeline are compared on random traces with those of a slow model, which marks the heap after every step. Those traces mix in caches and getters, and a test checks that they reach every kind of return. Another sends every read of a field through getters, and checks that no blame moves. For `--heap`, the model really collects, in both runtimes and in heaps that barely fit, and a test checks that it collects linked objects in every kind of state. The rest is tested by examples, and test/large.sh runs traces of a million steps or more.
+For the first three, the whole report and the timeline are compared on random traces with those of a slow model, which marks the heap after every step. Those traces mix in caches and getters, and a test checks that they reach every kind of return. Another sends every read of a field through getters, and checks that no blame moves. For `--heap`, the model really collects, in both runtimes and in heaps that barely fit, and a test checks that it collects linked objects in every kind of state. For `--skip-older`, it marks before every return, and merges late only if that return would free something reachable. A test checks that its skipped writes end in every way. The rest is tested by examples, and test/large.sh runs traces of a million steps or more.
 
 ## The code
 | In src/ | |
@@ -138,6 +174,7 @@ For the first two, the whole report and the timeline are compared on random trac
 | heap, reachability | Keep the variables and fields, and find each object's exact death, from time stamps and one walk of the final heap. |
 | history, ledger | Each object's lifetime, the bytes after each step, and their peaks. |
 | marking, heap_size | For `--heap`: find the collections in one pass over the history, without marking, and free their garbage early. |
+| journal, skipping, skipped_writes | For `--skip-older`: record what the collector was told, and run it again once every death is known. |
 | blame, skew_heaps, adjacency | Charge the waits to writes, in one sorted pass. |
 | report, shares, timeline, main | The command and its output. |
 | proofs/ | Lemmas, which are never compiled. |

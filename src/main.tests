@@ -95,6 +95,14 @@ test "README.md shows what the example prints" with scenarios {
   })
 }
 
+test "README.md shows what its example of --skip-older prints" with scenarios {
+  expect readme.contains("out/gba --skip-older examples/server.trace\n")
+  with_tool(() => {
+    output = run_command("--skip-older", input: example.utf8_lossy()).stdout
+    expect readme.contains("```\n{output}```")
+  })
+}
+
 test "README.md shows what its example of --heap prints" with scenarios {
   request = "call handle\nlog = new 100\nlog.up = global\ntmp = new 900\nreturn\n"
   expect readme.contains("printf '{request.replace("\n", "\\n")}'\n")

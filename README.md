@@ -132,39 +132,55 @@ The first line counts every write that skipped its merge, even a repeat. The opt
 **Comparing the two calls isn't enough to make a runtime safe.** After `req.cfg = cfg` is skipped, `global.last = req` lets `req` outlive the call that `cfg` is tied to. So if a return is about to free a group that a reachable object still points into, the skipped writes that do so *merge late*, just before that return. They still count as skipped, and can be blamed like any other merge. `gba` uses true reachability to merge only those, so it shows a best case. A runtime that never marks would have to remember its skipped writes, and might keep more.
 
 ## What's proved, and what's tested
-Proved, for every sequence of parsed statements. Safety, Groups, Own calls, Freed and the last sentence of Waits are proved only without `--skip-older`.
+The proofs hold for every trace. They start from its parsed statements and end at numbers, so reading and printing are only tested. They're about runs that finish, and don't rule out a panic or a hang.
+
+Proved, with any options:
 - **Statements.** Each one changes just the variables or the field that the table says. It's refused exactly when it reads a variable that isn't set, uses a field of null, repeats a parameter, returns from the top level or allocates more than 2^63 - 1 bytes in all.
-- **Safety.** A group is never freed while any of its members can be reached from a variable or from `global`.
-- **Groups.** A write merges its two objects' groups, which take the older of their frames. `return a` ties `a`'s group to the caller or leaves it with an older call, whether or not the caller uses the result. No statement changes any other group's call.
-- **Own calls.** An object's own call starts as the one that allocated it, and changes in just the two cases above. Once it has ended, nothing changes it unless the object's group moves. Garbage's wait is put down to writes from the very step at which its own call returned, or from its death if that came later.
-- **Freed.** An object is counted as freed from the very step at which its group's call returned. With `--heap`, it's freed instead by the first collection that finds it needlessly kept, if there is one, and nothing else about it changes.
 - **Live.** An object is counted as live after just those steps at which fields led to it from a variable or from `global`.
 - **Running calls.** The count at the end is of just the calls that haven't returned, apart from the top level.
 - **Bytes.** The freed, live, needlessly kept and allocated bytes are exact after every step, and the first three add up to the last.
 - **Peaks.** The exact peak is the most bytes that were live at once, and the contaminated peak is the most that were allocated and not yet freed. Each has the first step that reached it. Their ratio is rounded to the nearest hundredth, with a tie going to the even one.
-- **Waits.** The two kinds of waiting add up to every step that each byte was needlessly kept, and a share of that total is right to the nearest 0.1%. Only a write that merged two groups is recorded as one that could be blamed.
-- **Collections.** With `--heap`, the bytes held fit in the heap after every step. In both runtimes, a collection runs at just the steps where they otherwise wouldn't, and is recorded as marking the live bytes and freeing all the others that were held. None frees a live object. Groups never need more collections than tracing alone.
-- **Marking's totals.** The count, the two sums, the most marked and the shortest gap are exact for the collections that they're given. The heap that needs no marking is the contaminated peak without `--heap`.
-- **Out of memory.** Memory runs out exactly when the exact peak is more than SIZE. The first such step, its live bytes and the peak are exact. The program then writes no report or timeline and exits with 4, which no other replay does.
-- **Skipping.** `--skip-older` changes no object's size, birth or death, and so no step's live or allocated bytes. Given a write, it skips and counts it exactly when the target's group has the older call, and otherwise merges as usual. No write is picked to merge late unless its holder is still live.
-- **Ranking.** Every write that was charged anything is listed exactly once, dearest first, before `--top` cuts the list. Of two that tie, the one that was recorded first comes first.
-- **Mistakes.** A line is refused only if it can't be parsed or its statement is refused. That stops the replay with the count of lines that it was given. The program then writes no report, and doesn't exit with 0.
+- **Waits.** The two kinds of waiting add up to every step that each byte was needlessly kept. Garbage's wait is put down to writes from the very step at which its own call returned, or from its death if that came later. A share of the total is right to the nearest 0.1%.
+- **Ranking.** Every write that was charged anything is listed exactly once, dearest first, before `--top` cuts the list. Writes that tie stay in the order in which they were recorded.
+- **Mistakes.** A line is refused only if it can't be parsed or its statement is refused. The replay stops there, and gives that line's number. The program then writes no report, and doesn't exit with 0.
 - **Success.** Once a trace has been replayed, and fits in any `--heap`, the program exits with 0 exactly when none of its output was lost.
 
-The proofs start from parsed statements and end at numbers, and they're about runs that finish: they don't rule out a panic or a hang.
+Proved only without `--skip-older`:
+- **Safety.** A group is never freed while any of its members can be reached from a variable or from `global`.
+- **Groups.** A write merges its two objects' groups, which take the older of their frames. `return a` ties `a`'s group to the caller or leaves it with an older call, whether or not the caller uses the result. No statement changes any other group's call. Only a write that merged two groups is recorded for blame.
+- **Own calls.** An object's own call starts as the one that allocated it, and changes in just the two cases under "Who gets the blame". Once it has ended, nothing changes it unless the object's group moves.
+- **Freed.** An object is counted as freed from the very step at which its group's call returned, unless a collection freed it first.
+
+Proved of `--heap`:
+- **Collections.** The bytes held fit in the heap after every step. In both runtimes, a collection runs at just the steps where they otherwise wouldn't. It counts the live bytes as marked, and all the others that were held as collected. Groups never need more collections than tracing alone.
+- **Collected objects.** An object is freed by the first collection that finds it needlessly kept, if there is one, and nothing else about it changes. No collection frees a live object.
+- **Marking's totals.** Each row's count, two sums, most marked and shortest gap are exact for its list of collections. The heap that needs no marking is the contaminated peak without `--heap`.
+- **Out of memory.** Memory runs out exactly when the exact peak is more than SIZE. The first such step, its live bytes and the peak are exact. The program then writes no report or timeline and exits with 4, which no other replay does.
+
+Proved of `--skip-older`:
+- **Live bytes.** It changes no object's size, birth or death, and so no step's live or allocated bytes.
+- **Skipping.** A write is skipped and counted exactly when its target's group is tied to an older call than its holder's, and otherwise merges as usual.
+- **Late merges.** A write merges late only if its holder is still live. It isn't proved that the merge was needed, and REVIEWS.md has a trace where it wasn't.
+
+**With `--skip-older`, the step that frees each object is only tested, and so is its own call.** The freed and needlessly kept bytes, the contaminated peak and collections, and the waits are all worked out from those two. So with the option, they're proved right only if those two are.
 
 Checked at run time, where a failure stops the program:
-- No object was freed before it died, and no return freed one before its own call returned. With `--skip-older`, this check is what guarantees safety.
+- No object was freed while it was reachable, and no return freed one before its own call returned. With `--skip-older`, this check is what guarantees safety.
 - `--skip-older` frees no object later than it would otherwise have been, so without `--heap` no step holds more bytes.
 - In the report, the writes' costs add up to all the time that stranded objects waited.
 
 Only tested:
-- Which write or site is charged, with its `most bytes` and `steps`, and that a collection moves no other byte's blame.
-- That every line reaches the replay and its statement is run once, that each number is printed in its place, that the ratio is given the right two peaks and each row on marking the right collections, and the cut by `--top`.
-- With `--skip-older`, that the collector is given every statement again, which writes merge late, each object's own call and the step that frees it, and that the checks above never fail.
-- The parser, reading SIZE and passing it on, the messages, the line at which memory ran out, the spacing of columns and the exit codes other than 0 and 4.
+- **Blame.** Which write or site is charged, its `most bytes` and `steps`, and that a collection moves no other byte's blame.
+- **The rest of `--skip-older`.** That every statement reaches the collector, how returns move groups, which writes merge late, and that the checks above never fail.
+- **Reading.** That every line reaches the replay and its statement is run once, and that each option takes effect. Also the parser, and reading SIZE.
+- **Printing.** That each number is in its place, that the ratio is of the right two peaks, and that each row on marking has the right collections. Also the cut by `--top`, the spacing of columns, the messages, the line at which memory ran out, and the exit codes other than 0 and 4.
 
-For the first three, the whole report and the timeline are compared on random traces with those of a slow model, which marks the heap after every step. Those traces mix in caches and getters, and a test checks that they reach every kind of return. Another sends every read of a field through getters, and checks that no blame moves. For `--heap`, the model really collects, in both runtimes and in heaps that barely fit, and a test checks that it collects linked objects in every kind of state. For `--skip-older`, it marks before every return, and merges late only if that return would free something reachable. A test checks that its skipped writes end in every way. The rest is tested by examples, and test/large.sh runs traces of a million steps or more.
+The main tests compare the whole report and the timeline, on random traces, with those of a slow model that marks the heap after every step.
+- The traces mix in caches and getters, and a test checks that they reach every kind of return. Another sends every read of a field through getters, and checks that no blame moves.
+- For `--heap`, the model really collects, in both runtimes and in heaps that barely fit. A test checks that it collects linked objects in every kind of state.
+- For `--skip-older`, the model marks before every return. If that return would free something reachable, it merges every skipped write that points there from a live object. A test checks that the traces have skipped writes that merge late, and ones that don't for each possible reason.
+
+The rest is tested by examples, and test/large.sh runs traces of a million steps or more.
 
 ## The code
 | In src/ | |

@@ -1,5 +1,49 @@
 # Reviews
 
+## 2027-01-09, second review, at 04e7873
+No new bug was found in the code. One promise in README.md and NOTES.md is false, and the first review's bug, below, is still there.
+
+### Bug: `--skip-older` isn't the "best case" that README.md and NOTES.md call it
+They say that a runtime that never marks would also merge late for holders that are garbage, so the report is a best case. Run `gba --skip-older` on this:
+
+    call outer
+      box = new 1
+      call main box
+        cfg = new 10
+        call handle box cfg
+          d = new 1
+          d.cfg = cfg       # Line 7 is skipped, and d is soon garbage.
+          global.d = d
+          global.d = null
+          a = new 1
+          a.cfg = cfg       # Line 11 is skipped, and a stays reachable.
+          box.a = a
+        return
+      return                # Line 14 would free cfg.
+      a = box.a
+      cfg = a.cfg
+      big = new 1000000
+      big.cfg = cfg         # Line 18
+      global.cfg = cfg
+    return
+
+**The right answer,** if it's a best case, is at most 3 bytes needlessly kept. The runtime that never marks merges line 7 too, which ties `cfg` to the top level. So it skips line 18, and frees `big` on time.
+
+**The program** reports 0 bytes freed and 1,000,003 needlessly kept, and blames line 18. That follows rules 14 and 15 exactly, and its one late merge is needed, so fixing the first review's bug won't change it. It's the promise that's wrong, and a designer who takes the report as a lower bound could drop a design that works. This is rare: on 21,259 random traces with late merges, that runtime's garbage waited longer on 1,173, and less on none. It bears on NOTES.md's open question.
+
+### More on the first review's bug
+It also shows when the needless write comes first. In that review's trace, move the three lines that make and store `b` above the three for `a`. The program again reports 1,000,001 bytes needlessly kept, and blames `b.cfg = cfg`. The right answer is again 0, since merging `a.cfg = cfg` alone is safe. Try a fix on both orders: a model that took the late merges in the trace's order, and left out those whose target was already safe, still kept the 1,000,001 bytes here.
+
+### For the owner to decide
+- **Which of two identical skipped writes should be blamed?** If `req.cfg = cfg` is skipped twice for the same two objects and then merges late, the second line gets the blame. Without `--skip-older` the first does. Removing the listed line only moves its cost to the other, as README.md warns, so I don't count it as a bug.
+
+### What I tried
+- **Long traces against a new model** that marks after every step: 4,128 random traces of 1,000 to 8,000 steps, with mixes of all the options, sizes up to 10^15 bytes, and fields named like variables or keywords. The timeline, the skipped count, the wait for own calls, the whole ranking apart from its shares, and both rows on marking all matched.
+- **Traces built to merge late:** the 21,259 above. The timeline and the ranking matched that model, nothing reachable was freed, and `--skip-older` never added a collection.
+- **The ticket's "as before, and no slower",** against a build of e552be3. Every long trace that was run without `--skip-older` got the same output, byte for byte. On three traces of about ten million steps, the times differed by less than the noise.
+- **Awkward input and output:** a named pipe, a socket, a terminal, non-blocking pipes, a writer or a reader that stalls for two minutes, a stop and a continue, standard input that's partly read, a byte order mark and a CR LF split across reads, and odd file names. A trace that's renamed over or deleted while it's read gets its own answer. One that's emptied is refused with exit code 2.
+- **Seven more shapes of about ten million steps,** such as calls five million deep, a million returns that each merge late, fields that come and go, and long names. Also a ranking of 2.5 million rows, and a timeline of 700 MB. The slowest took 6.5 seconds, and the largest 1.5 GB.
+
 ## 2027-01-09, at f360132
 One bug, with `--skip-older`. None was found without it.
 

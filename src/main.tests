@@ -1260,7 +1260,7 @@ test "a write that had to merge late still counts as skipped, and can be blamed"
   with_tool(() => {
     rows = rows_of(run_command("--skip-older", input: input).stdout)
     expect rows[..5] == [
-      "10 steps, 2 objects, 1 merge skipped",
+      "10 steps, 2 objects, 1 merge skipped, 1 merged late",
       "Bytes at the end",
       "freed 0 0.0%",
       "live 100 90.9%",
@@ -1279,6 +1279,53 @@ test "the count of skipped merges has commas, and --skip-older takes no value" w
       == "0 steps, 0 objects, 0 merges skipped"
     expect run_command("--skip-older leak").exit_code == 0
     expect run_command("--skip-older=yes leak").exit_code == 2
+  })
+}
+
+test "the first line says how many writes merged late" with scenarios {
+  input = """
+    call main
+      cfg = new 10
+      call handle cfg
+        req = new 100
+        req.cfg = cfg
+        global.last = req
+      return
+    return
+    call idle
+    """
+  stdout = """
+    9 steps, 2 objects, 1 call still running, 1 merge skipped, 1 merged late
+
+    Bytes at the end
+      freed              0    0.0%
+      live             110  100.0%
+      needlessly kept    0    0.0%
+      allocated        110  100.0%
+
+    Most bytes held at once
+      exact collection  110  after step 4
+      contaminated      110  after step 4  1.00x as much
+
+    Garbage waited, in byte-steps
+      for its own call to return  0
+      because of writes           0
+
+    No write kept any bytes waiting.
+
+    """
+  with_tool(() => {
+    expect run_command("--skip-older", input: input) == CommandResult { stdout }
+  })
+}
+
+test "the count of late merges has commas, and the timeline leaves it out" with scenarios {
+  input = "call main\ncfg = new 1\ncall handle cfg\nr = new 1\nr.cfg = cfg\nglobal.r = r\nreturn\nreturn\n"
+  with_tool(() => {
+    expect run_command("--skip-older", input: input.repeat(1200)).stdout.lines()[0]
+      == "9,600 steps, 2,400 objects, 1,200 merges skipped, 1,200 merged late"
+    expect run_command("--skip-older --timeline", input: input)
+      == run_command("--timeline", input: input)
   })
 }
 

@@ -1329,6 +1329,17 @@ test "the count of late merges has commas, and the timeline leaves it out" with 
   })
 }
 
+// The model tells this by marking, and not by its rule for merging late.
+test "the report warns exactly when skipping alone would free a reachable object" (
+  seed: u64,
+  length: u8,
+) with scenarios {
+  run = model.random_run(seed, length, skips_older: true)
+  with_tool(() => {
+    expect printed_rows("--skip-older", run)[0].ends_with(" merged late") == run.is_skipping_unsafe
+  })
+}
+
 test "with --skip-older, the report and the timeline match the model's" (seed: u64, length: u8)
     with scenarios {
   run = model.random_run(seed, length, skips_older: true)

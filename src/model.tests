@@ -68,6 +68,8 @@ pub type Model {
   pub heap_size: Int?,
   pub skips_older: Bool,
   pub skips: List<Skip> = [],
+  // Whether a runtime that never merges late would have freed a reachable object.
+  pub is_skipping_unsafe: Bool = false,
   pub collections: List<Collection> = [],
   pub tracing_alone: List<Collection> = [],
   frames: List<Frame>,
@@ -147,6 +149,11 @@ pub fn cost_of(links: [Link]) -> Cost {
     most_bytes: kept.values().max() else 0,
     steps: kept.count((_, bytes) => bytes > 0),
   }
+}
+
+// Counts the skipped writes that joined two groups after all.
+pub fn Model.late_merges(self) -> Int {
+  @skips.count(skip => @links.any(link => link.line == skip.link.line))
 }
 
 pub fn Model.depth(self) -> Int { @frames.size - 1 }
@@ -369,6 +376,7 @@ fn Model.keep_reachable(edit self, value: Int?) {
   }
 
   if not marked.any(object => doomed[object]) { return }
+  @is_skipping_unsafe = true
   needed = @skips.filter(
     skip => not skip.is_overwritten and marked.has(skip.link.holder) and doomed[skip.link.target]
   )

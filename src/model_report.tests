@@ -70,7 +70,8 @@ fn heading(run: Model) -> Text {
   counts = "{run.lines.size.with_noun("step")}, {(run.objects.size - 1).with_noun("object")}"
   running = if run.depth() == 0 { "" } else { ", {run.depth().with_noun("call")} still running" }
   skipped = if run.skips_older { ", {run.skips.size.with_noun("merge")} skipped" } else { "" }
-  counts + running + skipped
+  late = if run.late_merges() == 0 { "" } else { ", {run.late_merges().with_commas()} merged late" }
+  counts + running + skipped + late
 }
 
 fn ranking(run: Model, by_site: Bool, top: Int, waiting: Int) -> List<Text> {

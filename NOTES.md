@@ -1,18 +1,7 @@
 # Notes
 
 ## Open questions
-**What should `--skip-older` do when a skipped merge turns out to be needed?** As its ticket words it, the option can free a reachable object, against rule 1:
-
-    call main
-      cfg = new 10
-      call handle cfg
-        req = new 100
-        req.cfg = cfg       # Skipped, so cfg stays tied to main.
-        global.last = req   # Now req outlives main.
-      return
-    return                  # This would free cfg, which global.last.cfg still reaches.
-
-Rule 1 wins, on just such traces: the write merges late, at that return (rule 15). It still counts as skipped. Finding those writes takes true reachability, so the report is a best case. A runtime that never marks would have to remember its skipped writes, and also merge for holders that are garbage. Should the option model that runtime instead, or the report count the late merges?
+None.
 
 ## Rules that always hold
 1. A group is never freed while any of its members is reachable.
@@ -32,6 +21,7 @@ Rule 1 wins, on just such traces: the write merges late, at that return (rule 15
 15. A skipped write merges late only if a return would otherwise free its target, while the field that it set is unchanged and its holder stays reachable.
 16. `--skip-older` never changes the live or the allocated bytes, the `tracing alone` row, or whether a trace is refused or runs out of memory.
 17. Without `--heap`, no step leaves more bytes held with `--skip-older` than without it.
+18. The report says that writes merged late exactly when skipping alone would have freed a reachable object. They still count as skipped.
 
 ## Other rules
 - A trace is a list of statements over each call's variables, and not a list of addresses. That gives reachability its roots, and no trace can touch an object that it has lost.

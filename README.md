@@ -127,7 +127,7 @@ Writes that kept the most bytes waiting longest
       16,600  20.6%       8,300      2    13  handle  cache.latest = page
 ```
 
-The first line counts every write that skipped its merge, even a repeat. The option works with all the others. With `--heap`, the `contaminated` row and the heap that needs no marking follow it, and `tracing alone` doesn't.
+The first line counts every write that skipped its merge, even a repeat. If any of them merged late, it ends with how many, as in `2 merges skipped, 1 merged late`. The option works with all the others. With `--heap`, the `contaminated` row and the heap that needs no marking follow it, and `tracing alone` doesn't.
 
 **Comparing the two calls isn't enough to make a runtime safe.** After `req.cfg = cfg` is skipped, `global.last = req` lets `req` outlive the call that `cfg` is tied to. So if a return is about to free a group that a reachable object still points into, the skipped writes that do so *merge late*, just before that return. They still count as skipped, and can be blamed like any other merge. `gba` uses true reachability to merge only those, so it shows a best case. A runtime that never marks would have to remember its skipped writes, and might keep more.
 

@@ -30,4 +30,5 @@ pub data History {
   running_calls: Size = 0,       // after the last step, apart from the top level
   collected: List<Object> = [],  // the objects that collections freed
   skipped_merges: Size? = none,  // This is only counted with `--skip-older`.
+  late_merges: Size = 0,         // the skipped writes that had to merge after all
 }

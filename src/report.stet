@@ -23,6 +23,9 @@ fn first_line(history: History) -> Text {
   }
 
   if history.skipped_merges is some(count) { line.add(", {count.with_noun("merge")} skipped") }
+  if history.late_merges > 0 {
+    line.add(", {history.late_merges.with_commas()} merged late")
+  }
 
   line + "\n"
 }

@@ -19,6 +19,7 @@ type Rerun {
   own_calls: List<Call>,   // by object
   links: List<Link> = [],  // Their sites are the journal's.
   skipped_merges: Size = 0,
+  late_merges: Size = 0,
   skipped: SkippedWrites,
   // A stack with a member of every group that's held, under the call that the group is tied to.
   anchors: List<(Call, Object)> = [],
@@ -54,7 +55,10 @@ pub fn skip_older(edit history: History, journal: Journal) {
       :clear(holder, field) => rerun.skipped.overwrite(holder, field)
       :call => rerun.collector.enter_call()
       :leave(returned, step) => {
-        for link in rerun.needed_writes(returned, step, history.lifetimes) { rerun.merge(link) }
+        for link in rerun.needed_writes(returned, step, history.lifetimes) {
+          rerun.merge_late(link)
+        }
+
         rerun.leave(returned, step)
       }
     }
@@ -70,6 +74,7 @@ pub fn skip_older(edit history: History, journal: Journal) {
   }
 
   history.skipped_merges = rerun.skipped_merges
+  history.late_merges = rerun.late_merges
   history.links = take rerun.links
   history.links.sort_by_int(link => link.line)  // A late merge takes its write's place.
   history.sites = renumber_sites(edit history.links, journal)
@@ -131,6 +136,12 @@ fn Rerun.merge(edit self, link: Link) {
     @links.push(link)
     @skipped.merge_groups(min(first, second), max(first, second))
   }
+}
+
+fn Rerun.merge_late(edit self, link: Link) {
+  link_count = @links.size
+  @merge(link)
+  @late_merges += @links.size - link_count
 }
 
 // Returns the skipped writes that lead from an object that's reachable after this step into a group

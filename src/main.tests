@@ -1340,6 +1340,239 @@ test "the report warns exactly when skipping alone would free a reachable object
   })
 }
 
+// Two skipped writes point at `cfg`. One's holder ends up in `global`, and the other's in `big`.
+const two_holders = """
+  call main
+    big = new 1000000
+    call setup big
+      cfg = new 10
+      call handle big cfg
+        a = new 1
+        a.cfg = cfg
+        global.last = a
+        b = new 1
+        b.cfg = cfg
+        big.b = b
+      return
+    return
+  return
+
+  """
+
+test "a write whose target another merge keeps stays skipped, in either order" with scenarios {
+  reordered = """
+    call main
+      big = new 1000000
+      call setup big
+        cfg = new 10
+        call handle big cfg
+          b = new 1
+          b.cfg = cfg
+          big.b = b
+          a = new 1
+          a.cfg = cfg
+          global.last = a
+        return
+      return
+    return
+    """
+  stdout = """
+    14 steps, 4 objects, 2 merges skipped, 1 merged late
+
+    Bytes at the end
+      freed            1,000,001  100.0%
+      live                    11    0.0%
+      needlessly kept          0    0.0%
+      allocated        1,000,012  100.0%
+
+    Most bytes held at once
+      exact collection  1,000,012  after step 9
+      contaminated      1,000,012  after step 9  1.00x as much
+
+    Garbage waited, in byte-steps
+      for its own call to return  0
+      because of writes           0
+
+    No write kept any bytes waiting.
+
+    """
+  with_tool(() => {
+    expect run_command("--skip-older", input: two_holders) == CommandResult { stdout }
+    expect run_command("--skip-older", input: reordered) == CommandResult { stdout }
+  })
+}
+
+test "writes that stay skipped spare a heap its collections" with scenarios {
+  stdout = """
+    42 steps, 12 objects, 6 merges skipped, 3 merged late
+
+    Bytes at the end
+      freed            3,000,003  100.0%
+      live                    11    0.0%
+      needlessly kept         22    0.0%
+      allocated        3,000,036  100.0%
+
+    Most bytes held at once
+      exact collection  1,000,022  after step 20
+      contaminated      1,000,034  after step 37  1.00x as much
+
+    Marking in a heap of 1,100,000 bytes
+                     collections     marked  most marked  collected  shortest gap
+      contaminated             0          0            0          0
+      tracing alone            2  2,000,022    1,000,011  2,000,013            14
+      No marking is needed in a heap of 1,000,034 bytes or more.
+
+    Garbage waited, in byte-steps
+      for its own call to return    0    0.0%
+      because of writes           308  100.0%
+
+    Writes that kept the most bytes waiting longest
+      byte-steps  share  most bytes  steps  line  in      write
+             231  75.0%          11     21     8  handle  global.last = a
+              77  25.0%          11      7    22  handle  global.last = a
+
+    """
+  with_tool(() => {
+    expect run_command("--skip-older --heap 1100000", input: two_holders.repeat(3))
+      == CommandResult { stdout }
+  })
+}
+
+test "a late merge gives its target's own skipped writes an older holder" with scenarios {
+  input = """
+    call main
+      big = new 1000
+      call setup big
+        q = new 10
+        p = call make q
+          p = new 20
+          p.q = q
+        return p
+        call handle big p q
+          b = new 1
+          b.q = q
+          big.b = b
+          a = new 2
+          a.p = p
+          global.last = a
+        return
+      return
+    return
+    """
+  stdout = """
+    18 steps, 5 objects, 3 merges skipped, 2 merged late
+
+    Bytes at the end
+      freed            1,001   96.9%
+      live                32    3.1%
+      needlessly kept      0    0.0%
+      allocated        1,033  100.0%
+
+    Most bytes held at once
+      exact collection  1,033  after step 13
+      contaminated      1,033  after step 13  1.00x as much
+
+    Garbage waited, in byte-steps
+      for its own call to return  0
+      because of writes           0
+
+    No write kept any bytes waiting.
+
+    """
+  with_tool(() => {
+    expect run_command("--skip-older", input: input) == CommandResult { stdout }
+  })
+}
+
+test "a returned holder counts as tied to the caller, and a tie goes to the earliest"
+    with scenarios {
+  input = """
+    call main
+      box = new 1
+      r = call setup box
+        cfg = new 10
+        r = call handle box cfg
+          r = new 100
+          r.cfg = cfg
+          h = new 1000
+          h.cfg = cfg
+          box.h = h
+        return r
+      return r
+      global.r = r
+    return
+    """
+  stdout = """
+    14 steps, 4 objects, 2 merges skipped, 1 merged late
+
+    Bytes at the end
+      freed            1,001   90.1%
+      live               110    9.9%
+      needlessly kept      0    0.0%
+      allocated        1,111  100.0%
+
+    Most bytes held at once
+      exact collection  1,111  after step 8
+      contaminated      1,111  after step 8  1.00x as much
+
+    Garbage waited, in byte-steps
+      for its own call to return  0
+      because of writes           0
+
+    No write kept any bytes waiting.
+
+    """
+  with_tool(() => {
+    expect run_command("--skip-older", input: input) == CommandResult { stdout }
+  })
+}
+
+test "a write that stayed skipped may merge at a later return" with scenarios {
+  input = """
+    call main
+      box = new 1
+      b = call setup box
+        cfg = new 10
+        call handle box cfg
+          a = new 100
+          a.cfg = cfg
+          box.a = a
+        return
+        b = call make cfg
+          b = new 1000
+          b.cfg = cfg
+        return b
+      return b
+      global.b = b
+    return
+    """
+  stdout = """
+    16 steps, 4 objects, 2 merges skipped, 2 merged late
+
+    Bytes at the end
+      freed                0    0.0%
+      live             1,010   90.9%
+      needlessly kept    101    9.1%
+      allocated        1,111  100.0%
+
+    Most bytes held at once
+      exact collection  1,111  after step 11
+      contaminated      1,111  after step 11  1.00x as much
+
+    Garbage waited, in byte-steps
+      for its own call to return    0    0.0%
+      because of writes           101  100.0%
+
+    Writes that kept the most bytes waiting longest
+      byte-steps   share  most bytes  steps  line  in      write
+             101  100.0%         101      1     7  handle  a.cfg = cfg
+
+    """
+  with_tool(() => {
+    expect run_command("--skip-older", input: input) == CommandResult { stdout }
+  })
+}
+
 test "with --skip-older, the report and the timeline match the model's" (seed: u64, length: u8)
     with scenarios {
   run = model.random_run(seed, length, skips_older: true)

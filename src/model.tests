@@ -24,7 +24,10 @@ pub data Link {
 }
 
 // What became of a skipped write whose holder then outlasted its target's call.
-pub type Fate = merged_late | overwritten | holder_died | target_returned
+pub type Fate = merged_late | overwritten | holder_died | target_returned | target_kept_by_another
+
+// What set a late merge apart from another threat to the same group, or let it come about.
+pub type Choice = older_holder | earlier_write | returned_holder | rescued_holder | second_threat
 
 pub data Skip { link: Link, field: Text, is_overwritten: Bool = false, fates: List<Fate> = [] }
 
@@ -68,12 +71,14 @@ pub type Model {
   pub heap_size: Int?,
   pub skips_older: Bool,
   pub skips: List<Skip> = [],
+  pub choices: List<Choice> = [],
   // Whether a runtime that never merges late would have freed a reachable object.
   pub is_skipping_unsafe: Bool = false,
   pub collections: List<Collection> = [],
   pub tracing_alone: List<Collection> = [],
   frames: List<Frame>,
   planned: List<Statement> = [],
+  is_plan_long: Bool = false,
   rng: random.Rng,
 }
 
@@ -98,7 +103,10 @@ pub fn random_run(
 
   idiom_percent = 15 * model.rng.below(3)
   while model.lines.size < length {
-    if skips_older and model.planned.is_empty() and model.rng.below(8) == 0 { model.plan_escape() }
+    if skips_older and model.planned.is_empty() and model.rng.below(8) == 0 {
+      if model.rng.below(3) == 0 { model.plan_rivals() } else { model.plan_escape() }
+    }
+
     buffer = if has_buffers { model.buffer_statement() } else { none }
     statement = buffer else model.next_statement(idiom_percent)
     if model.act(statement) is some(line) {
@@ -250,10 +258,44 @@ fn Model.plan_escape(edit self) {
   }
 }
 
-// Chance may interrupt an idiom. A run whose `idiom_percent` is 0 is all chance.
+// Each of some nested calls has a box `a` that points at its caller's. In the last, several holders
+// point at one object or at each other, and some are stored in older boxes. As the calls return,
+// some holders and boxes move on to older calls.
+fn Model.plan_rivals(edit self) {
+  calls = 2 + @rng.below(2)
+  (@planned, @is_plan_long) = ([:assign("a", "global")], true)
+  for _ in 0..calls {
+    @planned.append([:call("c", "null", "a"), :allocate("a"), :store("a", "x", "b")])
+  }
+
+  @planned.append([:allocate("c"), :assign("d", "c")])
+  for field in ["p", "q", "r", "s"] {
+    is_stored = @rng.below(3) > 0
+    destination = if is_stored { "b" } else { "c" }
+    @planned.append([:call(destination, "a", @pick(["c", "d"])), :allocate("c")])
+    @planned.push(:store("c", "x", "b"))
+    if is_stored {
+      for _ in 0..1 + @rng.below(2) { @planned.push(:load("a", "a", "x")) }
+      @planned.push(:store("a", field, "c"))
+    }
+
+    @planned.push(:leave("c"))
+  }
+
+  for _ in 0..calls {
+    @planned.push(:leave(@pick(["null", "c", "c"])))
+    if @rng.below(2) == 0 { @planned.push(:store("global", "z", "a")) }
+  }
+}
+
+// Chance may interrupt an idiom, or less often a long plan. A run whose `idiom_percent` is 0 has no
+// idioms.
 fn Model.next_statement(edit self, idiom_percent: Int) -> Statement {
   if @planned.is_empty() and @rng.below(100) < idiom_percent { @planned = @random_idiom() }
-  if @planned.is_empty() or @rng.below(10) == 0 { @random_statement() } else { @planned.remove(0) }
+  odds = if @is_plan_long { 50 } else { 10 }
+  if @planned.is_empty() or @rng.below(odds) == 0 { return @random_statement() }
+  if @planned.size == 1 { @is_plan_long = false }
+  @planned.remove(0)
 }
 
 // Now and then, allocates a large buffer and drops it at once. Without those, a trace's live bytes
@@ -349,38 +391,79 @@ fn Model.merge(edit self, link: Link) {
   }
 }
 
-// Changes no group unless the coming return would free something that's reachable after it.
+// The depth of the call that the object's group is tied to, once the value's has gone to the
+// caller.
+fn Model.depth_after_return(self, object: Int, value: Int?) -> Int {
+  is_returned = value is some(index) and @objects[index].group == @objects[object].group
+  if is_returned { min(@objects[object].depth, @depth() - 1) } else { @objects[object].depth }
+}
+
+fn Model.would_free(self, object: Int, value: Int?) -> Bool {
+  @objects[object].freed is none and @depth_after_return(object, value) == @depth()
+}
+
+// Merges one write that threatens the coming return, and looks again, until none does.
 fn Model.keep_reachable(edit self, value: Int?) {
-  (depth, returned_group) = (@depth(), value.map(object => @objects[object].group))
+  depth = @depth()
   var frames = copy @frames[..depth]
   if @frames[depth].destination is some(name) { frames[depth - 1].variables[name] = value }
   marked = @reachable(frames)
-  doomed = @objects.map(
-    object => object.freed is none and object.depth == depth and object.group != returned_group
-  )
-  for edit skip in @skips {
-    (holder, target) = (@objects[skip.link.holder], @objects[skip.link.target])
-    if target.freed is not none or target.depth < depth or holder.depth == depth { continue }
-    if holder.freed is not none { continue }
-    skip.fates.push(
-      if not doomed[skip.link.target] {
-        :target_returned
-      } else if skip.is_overwritten {
-        :overwritten
-      } else if marked.has(skip.link.holder) {
-        :merged_late
-      } else {
-        :holder_died
-      }
+  if marked.any(object => @would_free(object, value)) { @is_skipping_unsafe = true }
+  @note_fates(value, marked)
+
+  doomed = @objects.map(object => object.depth == depth)
+  loop {
+    threats = @skips.filter(
+      skip => not skip.is_overwritten
+        and marked.has(skip.link.holder)
+        and @would_free(skip.link.target, value)
     )
+    chosen = threats.min_by(skip => (@depth_after_return(skip.link.holder, value), skip.link.line))
+      else return
+    @note_choice(chosen, threats, value, doomed[chosen.link.holder])
+    @merge(chosen.link)
+  }
+}
+
+fn Model.note_fates(edit self, value: Int?, marked: Set<Int>) {
+  for index in 0..@skips.size {
+    link = @skips[index].link
+    (holder, target) = (@objects[link.holder], @objects[link.target])
+    if target.freed is not none or target.depth < @depth() or holder.depth == @depth() { continue }
+    if holder.freed is not none { continue }
+    if not @would_free(link.target, value) {
+      @skips[index].fates.push(:target_returned)
+    } else if @skips[index].is_overwritten {
+      @skips[index].fates.push(:overwritten)
+    } else if not marked.has(link.holder) {
+      @skips[index].fates.push(:holder_died)
+    }
+  }
+}
+
+fn Model.note_choice(edit self, chosen: Skip, threats: [Skip], value: Int?, was_doomed: Bool) {
+  (holder, target) = (@objects[chosen.link.holder], @objects[chosen.link.target])
+  depth = @depth_after_return(chosen.link.holder, value)
+  rivals = threats
+    .map(skip => skip.link)
+    .filter(
+      link => @objects[link.target].group == target.group
+        and @objects[link.holder].group != holder.group
+    )
+  for rival in rivals {
+    if rival.line < chosen.link.line { @choices.push(:older_holder) }
+    if @depth_after_return(rival.holder, value) == depth { @choices.push(:earlier_write) }
+    if depth < holder.depth { @choices.push(:returned_holder) }
+    if was_doomed and holder.depth < @depth() { @choices.push(:rescued_holder) }
   }
 
-  if not marked.any(object => doomed[object]) { return }
-  @is_skipping_unsafe = true
-  needed = @skips.filter(
-    skip => not skip.is_overwritten and marked.has(skip.link.holder) and doomed[skip.link.target]
-  )
-  for skip in needed { @merge(skip.link) }
+  if chosen.fates.has(:target_kept_by_another) { @choices.push(:second_threat) }
+  for edit skip in @skips {
+    if skip.link.line == chosen.link.line { skip.fates.push(:merged_late) }
+    if rivals.any(rival => rival.line == skip.link.line) {
+      skip.fates.push(:target_kept_by_another)
+    }
+  }
 }
 
 fn Model.leave(edit self, value: Int?) {

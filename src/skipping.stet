@@ -54,13 +54,7 @@ pub fn skip_older(edit history: History, journal: Journal) {
       :store(link) => rerun.store(link, journal.sites.key_at(link.site).write.field)
       :clear(holder, field) => rerun.skipped.overwrite(holder, field)
       :call => rerun.collector.enter_call()
-      :leave(returned, step) => {
-        for link in rerun.needed_writes(returned, step, history.lifetimes) {
-          rerun.merge_late(link)
-        }
-
-        rerun.leave(returned, step)
-      }
+      :leave(returned, step) => rerun.leave(returned, step, history.lifetimes)
     }
   }
 
@@ -173,7 +167,21 @@ fn Rerun.needed_writes(
   needed
 }
 
-fn Rerun.leave(edit self, returned: Object?, now: Step) {
+// Says whether the current call's return would free the object, as the groups are now.
+spec fn would_free(collector: Collector, returned: Object?, object: Int) -> Bool {
+  is_returned = returned is some(value) and collector.group(value) == collector.group(object)
+  collector.tie(object) == collector.current and not is_returned
+}
+
+fn Rerun.leave(edit self, returned: Object?, now: Step, lifetimes: [Lifetime]) {
+  // A write merges late only if its holder stays reachable, and its target would still be freed.
+  claim before Collector.merge(collector, holder, target) {
+    lifetimes.get(holder) is some(life)
+      and life.died > now
+      and would_free(collector, returned, target)
+  }
+
+  for link in @needed_writes(returned, now, lifetimes) { @merge_late(link) }
   returning = @collector.current
   if returned is some(object) { check_held(edit @collector, object) }
   moved_group = @collector.leave_call(returned, now)

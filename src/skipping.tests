@@ -114,8 +114,7 @@ test "a late merge keeps its target only as long as its holder" {
   ) == Outcome { skipped: 1, merged_lines: [7, 8], freed: [11, 11, 11] }
 }
 
-test "every object is freed, and every write merges, when the model says" (seed: u64, length: u8) {
-  expected = model.random_run(seed, length, skips_older: true)
+fn expect_same_history(expected: model.Model) {
   history = history_of(expected.lines)
   after_end = history.steps + 1
   expect history.skipped_merges == expected.skips.size
@@ -127,6 +126,10 @@ test "every object is freed, and every write merges, when the model says" (seed:
     == expected.links.map(link => model.cost_of([link]).byte_steps)
   expect blame.assign(history, :site).costs.map(cost => Int(cost.byte_steps))
     == expected.sites().map(links => model.cost_of(links).byte_steps)
+}
+
+test "every object is freed, and every write merges, when the model says" (seed: u64, length: u8) {
+  expect_same_history(model.random_run(seed, length, skips_older: true))
 }
 
 // This doesn't rely on the model's rules for skipping, or for merging late.
@@ -147,4 +150,11 @@ test "every fate of a skipped write is in at least a fifth of the model's traces
   reached =
     model.Fate.all.map(fate => runs.count(run => run.skips.any(skip => skip.fates.has(fate))))
   expect reached.filter(count => count < runs.size / 5) == []
+}
+
+test "late merges are chosen as the model says, each way in at least a twentieth of its traces" {
+  runs = List.filled_by(200, seed => model.random_run(u64(seed), 200, skips_older: true))
+  reached = model.Choice.all.map(choice => runs.count(run => run.choices.has(choice)))
+  expect reached.filter(count => count < runs.size / 20) == []
+  for run in runs { expect_same_history(run) }
 }

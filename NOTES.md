@@ -18,7 +18,7 @@ None.
 12. Until it's freed, each byte is charged just as it would be without `--heap`.
 13. Contaminated collection never needs more collections than tracing alone.
 14. With `--skip-older`, a write skips its merge exactly when, at that step, its target's group is tied to an older call than its holder's.
-15. A skipped write merges late only if a return would otherwise free its target, while the field that it set is unchanged and its holder stays reachable.
+15. A skipped write merges late only while it threatens a return: its field still points at its target, its holder is reachable afterwards, and the return would free its target. The threat whose holder's group has the oldest call merges first, or on a tie the earliest in the trace, and then the return looks again. The returned object's group counts as the caller's, unless its call is older.
 16. `--skip-older` never changes the live or the allocated bytes, the `tracing alone` row, or whether a trace is refused or runs out of memory.
 17. Without `--heap`, no step leaves more bytes held with `--skip-older` than without it.
 18. The report says that writes merged late exactly when skipping alone would have freed a reachable object. They still count as skipped.
@@ -32,7 +32,7 @@ None.
 - A trace may end with calls still running. Their variables stay live, and waits are counted up to the last step.
 - The top level never returns, so garbage that's tied to it is kept to the end.
 - Without `--skip-older`, a write that points at `global`, or at an older call's object, merges like any other.
-- A return's late merges are all made before it moves or frees any group, in the trace's order. For blame and for ties in the ranking, each takes its write's place in the trace.
+- For blame and for ties in the ranking, a late merge takes its write's place in the trace.
 - A returned object is tied to the caller even if the caller ignores it.
 - In `r = call f`, `r` keeps its old object until `f` returns. A bare `return` sets it to null.
 - Arguments are all read before any parameter is set.

@@ -176,6 +176,27 @@ pub fn Collector.enter_call(edit self) {
   @current = @frames.size - 1
 }
 
+// Ties a returned object's group to the caller, unless it has an older call already. Returns
+// whether that moved it.
+pub fn Collector.pass_to_caller(edit self, returned: Object) -> Bool {
+  require @current != top_level
+  proved require @holds(returned)
+  spec before = old self
+  claim result == (before.tie(returned) == @current)
+  claim @object_count() == before.object_count()
+  claim has_same_groups(self, before) and has_same_calls(self, before)
+  claim every object in 0..@object_count() {
+    is_returned = before.group(object) == before.group(returned)
+    @tie(object)
+      == if is_returned { min(before.tie(object), before.caller()) } else { before.tie(object) }
+  }
+
+  leader = @groups.find(returned)
+  moves_group = @ties[leader] == @current
+  @ties[leader] = min(@ties[leader], @caller())
+  moves_group
+}
+
 // The current call has returned at that step, which frees every group that's still tied to it. The
 // returned object's group is tied to the caller first, unless it has an older call already.
 pub spec fn is_after_return(
@@ -204,13 +225,7 @@ pub fn Collector.leave_call(edit self, returned: Object?, now: Step) -> Bool {
   claim result == (returned is some(object) and (old self).tie(object) == old @current)
 
   caller = @caller()
-  var moves_group = false
-  if returned is some(object) {
-    leader = @groups.find(object)
-    moves_group = @ties[leader] == @current
-    @ties[leader] = min(@ties[leader], caller)
-  }
-
+  moves_group = returned is some(object) and @pass_to_caller(object)
   @frames[@current].returned_at = now
   @current = caller
   moves_group

@@ -40,6 +40,17 @@ test "returning an object ties its whole group to the caller" {
   expect collector.freed_at(answer) == 8 and collector.freed_at(linked) == 8
 }
 
+test "a group that's passed to the caller early moves just once" {
+  var collector = Collector()
+  collector.enter_call()
+  collector.enter_call()
+  answer = collector.allocate()
+  expect collector.pass_to_caller(answer) and not collector.pass_to_caller(answer)
+  _ = collector.leave_call(none, 4)
+  _ = collector.leave_call(none, 5)
+  expect collector.freed_at(answer) == 5
+}
+
 test "returning an older call's object doesn't bring its end forward" {
   var collector = Collector()
   oldest = collector.allocate()

@@ -4,14 +4,14 @@
 // again, from the journal.
 //
 // A skip isn't always safe. The holder's group may later join one that's older than the target's,
-// and then outlive it. So a skipped write merges late, if a return is about to free its target
-// while its holder stays reachable and still points there. A trace with no such return is left
-// alone.
+// and then outlive it. A skipped write threatens a return that would free its target, while its
+// holder stays reachable and still points there. Such writes merge late, one at a time, until none
+// is left. A trace with no such return is left alone.
 import ./collector { Call, Collector, Object, Step, is_after_merge, is_unchanged }
 import ./history { History, Lifetime, Link, Site }
 import ./journal { Journal }
 import ./ledger { allocated_after, held_after, live_after }
-import ./skipped_writes { SkippedWrites }
+import ./skipped_writes { SkippedWrites, Threat, is_reachable }
 import ./trace { Name }
 
 type Rerun {
@@ -115,56 +115,36 @@ fn Rerun.store(edit self, link: Link, field: Name) {
 
   if @collector.find_tie(link.target) < @collector.find_tie(link.holder) {
     @skipped_merges += 1
-    @skipped.add(link, field, @collector.find_group(link.target))
+    @skipped.add(link, field, @collector.find_group(link.holder))
   } else {
     @skipped.overwrite(link.holder, field)
     @merge(link)
   }
 }
 
+// The holder's call is never the newer one, so only the target's group can move.
 fn Rerun.merge(edit self, link: Link) {
   check_held(edit @collector, link.holder)
   check_held(edit @collector, link.target)
   (first, second) = (@collector.find_group(link.holder), @collector.find_group(link.target))
+  if @collector.find_tie(first) < @collector.find_tie(second) { @wake(second) }
   if @collector.merge(link.holder, link.target) {
     @links.push(link)
     @skipped.merge_groups(min(first, second), max(first, second))
   }
 }
 
-fn Rerun.merge_late(edit self, link: Link) {
-  link_count = @links.size
-  @merge(link)
-  @late_merges += @links.size - link_count
-}
+// Has the current call's return look at those of its groups that a moving group points into.
+fn Rerun.wake(edit self, moving_group: Object) {
+  claim is_unchanged(@collector, old @collector)
 
-// Returns the skipped writes that lead from an object that's reachable after this step into a group
-// that the return is about to free, in the trace's order.
-fn Rerun.needed_writes(
-  edit self,
-  returned: Object?,
-  now: Step,
-  lifetimes: [Lifetime],
-) -> List<Link> {
-  // No merge is made for the sake of garbage.
-  claim every link in result {
-    lifetimes.get(link.holder) is some(holder) and holder.died > now
-  }
+  for target in @skipped.wake(moving_group, edit @collector) {
+    invariant is_unchanged(@collector, old @collector)
 
-  returning = @collector.current
-  spared = if returned is some(object) { some(@collector.find_group(object)) } else { none }
-  var needed = List<Link>()
-  while @anchors.last() is some((call, member)) and call == returning {
-    _ = @anchors.pop()
-    group = @collector.find_group(member)
-    if group == spared or @collector.find_tie(group) != returning { continue }
-    for link in @skipped.take_group(group) {
-      if lifetimes[link.holder].died > now { needed.push(link) }
+    if @collector.find_tie(target) == @collector.current {
+      @anchors.push((@collector.current, target))
     }
   }
-
-  needed.sort_by_int(link => link.line)
-  needed
 }
 
 // Says whether the current call's return would free the object, as the groups are now.
@@ -176,18 +156,57 @@ spec fn would_free(collector: Collector, returned: Object?, object: Int) -> Bool
 fn Rerun.leave(edit self, returned: Object?, now: Step, lifetimes: [Lifetime]) {
   // A write merges late only if its holder stays reachable, and its target would still be freed.
   claim before Collector.merge(collector, holder, target) {
-    lifetimes.get(holder) is some(life)
-      and life.died > now
-      and would_free(collector, returned, target)
+    is_reachable(holder, now, lifetimes) and would_free(collector, returned, target)
   }
 
-  for link in @needed_writes(returned, now, lifetimes) { @merge_late(link) }
   returning = @collector.current
-  if returned is some(object) { check_held(edit @collector, object) }
-  moved_group = @collector.leave_call(returned, now)
+  moved_group = returned is some(object) and @pass_to_caller(object)
+  @merge_threats(now, lifetimes)
+  _ = @collector.leave_call(none, now)
   object = returned else return
   if @own_calls[object] == returning or moved_group { @own_calls[object] = @collector.current }
   if moved_group { @anchors.push((@collector.current, object)) }
+}
+
+// Returns whether that moved the returned object's group.
+fn Rerun.pass_to_caller(edit self, returned: Object) -> Bool {
+  check_held(edit @collector, returned)
+  moved_group = @collector.pass_to_caller(returned)
+  if moved_group { @wake(@collector.find_group(returned)) }
+  moved_group
+}
+
+// Merges the first write that threatens the current call's return, and looks again, until none
+// does.
+fn Rerun.merge_threats(edit self, now: Step, lifetimes: [Lifetime]) {
+  var threats = Heap<Threat>()
+  loop {
+    // After a merge, these are the groups that the merged one points into.
+    while @pop_doomed_group() is some(group) {
+      threat = @skipped.first_threat(group, edit @collector, now, lifetimes) else continue
+      threats.push(threat, (one, other) => one.comes_before(other))
+    }
+
+    threat = threats.pop((one, other) => one.comes_before(other)) else return
+    if @collector.find_tie(threat.link.target) == @collector.current {
+      @merge(threat.link)
+      @late_merges += 1
+    }
+  }
+}
+
+// Returns the next group that the current call's return has to look at before it frees it.
+fn Rerun.pop_doomed_group(edit self) -> Object? {
+  claim is_unchanged(@collector, old @collector)
+
+  while @anchors.last() is some((call, member)) and call == @collector.current {
+    invariant is_unchanged(@collector, old @collector)
+
+    _ = @anchors.pop()
+    if @collector.find_tie(member) == call { return @collector.find_group(member) }
+  }
+
+  none
 }
 
 fn check_held(edit collector: Collector, object: Object) {

@@ -10,6 +10,12 @@ pub fn SkewHeaps.new(item_count: Size) -> SkewHeaps {
   SkewHeaps { children: List.filled(item_count, Children {}) }
 }
 
+// Adds the next item, in a heap of its own, and returns it.
+pub fn SkewHeaps.add(edit self) -> Size {
+  @children.push(Children {})
+  @children.size - 1
+}
+
 // Merges two different heaps. This is a loop because one path can be as long as a heap.
 pub fn SkewHeaps.merge(edit self, first: Size?, second: Size?) -> Size? {
   one = first else return second

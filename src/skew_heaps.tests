@@ -2,7 +2,8 @@ type Pile = Int where 0 <= it < 16
 type Action = merge(Pile, Pile) | pop(Pile)
 
 test "the heaps match sorted lists" (actions: List<Action>) {
-  var heaps = SkewHeaps(16), roots = List.filled_by(16, item => some(Size(item)))
+  var heaps = SkewHeaps(8), roots = List.filled_by(8, item => some(Size(item)))
+  for _ in 0..8 { roots.push(heaps.add()) }
   var lists = List.filled_by(16, item => List.filled(1, Size(item)))
   for action in actions {
     match action {

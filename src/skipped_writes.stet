@@ -3,8 +3,12 @@
 // A write can't threaten a return until its holder's group has an older call than its target's. So
 // it sleeps with its holder's group, until that moves to an older call. It then waits with its
 // target's group, until a return is about to free that. No return looks at any other write.
+//
+// Writes between the same two groups sleep and wake together, as one bundle, so it costs no more to
+// leave a million of them skipped than one.
 import ./collector { Call, Collector, Object, Step, is_unchanged }
 import ./history { Lifetime, Link }
+import ./skew_heaps { SkewHeaps }
 import ./trace { Name }
 
 data Write { link: Link, is_overwritten: Bool = false }
@@ -17,15 +21,18 @@ pub fn Threat.comes_before(self, other: Threat) -> Bool {
   (@holder_tie, @link.line) < (other.holder_tie, other.link.line)
 }
 
-// A write is named by its position in `writes`.
+// A write is named by its position in `writes`, and a bundle by its earliest write.
+type Bundle = Size
+
 pub type SkippedWrites {
   writes: List<Write> = [],                     // in the trace's order
   by_field: Map<(Object, Name), Size> = Map(),  // the write that each field still has
-  asleep: List<List<Size>> = [],                // by their holder's leader
-  awake: List<List<Size>> = [],                 // by their target's leader
+  bundles: SkewHeaps,
+  asleep: List<List<Bundle>> = [],  // by their holders' leader
+  awake: List<List<Bundle>> = [],   // by their targets' leader
 }
 
-pub fn SkippedWrites.new() -> SkippedWrites { SkippedWrites {} }
+pub fn SkippedWrites.new() -> SkippedWrites { SkippedWrites { bundles: SkewHeaps(0) } }
 
 pub fn SkippedWrites.add_object(edit self) {
   @asleep.push([])
@@ -34,9 +41,10 @@ pub fn SkippedWrites.add_object(edit self) {
 
 pub fn SkippedWrites.add(edit self, link: Link, field: Name, holder_group: Object) {
   @overwrite(link.holder, field)
-  @by_field[(link.holder, field)] = @writes.size
-  @asleep[holder_group].push(@writes.size)
+  write = @bundles.add()
   @writes.push(Write { link })
+  @by_field[(link.holder, field)] = write
+  @asleep[holder_group].push(write)
 }
 
 pub fn SkippedWrites.overwrite(edit self, holder: Object, field: Name) {
@@ -48,28 +56,32 @@ pub fn SkippedWrites.merge_groups(edit self, winner: Object, loser: Object) {
   join_lists(edit @awake, winner, loser)
 }
 
-// The shorter list is the one that's copied, so no write is copied more than log n times.
-fn join_lists(edit lists: [List<Size>], winner: Object, loser: Object) {
-  var writes = replace(edit lists[loser], [])
-  if writes.size > lists[winner].size { swap(edit writes, edit lists[winner]) }
-  lists[winner].append(writes)
+// The shorter list is the one that's copied, so that joining them takes n log n time in all.
+fn join_lists(edit lists: [List<Bundle>], winner: Object, loser: Object) {
+  var bundles = replace(edit lists[loser], [])
+  if bundles.size > lists[winner].size { swap(edit bundles, edit lists[winner]) }
+  lists[winner].append(bundles)
 }
 
 // Wakes the writes of a group that moves to an older call. Returns the groups that they point into.
 pub fn SkippedWrites.wake(edit self, group: Object, edit collector: Collector) -> List<Object> {
   claim is_unchanged(collector, old collector)
 
-  var targets = List<Object>()
-  for write in replace(edit @asleep[group], []) {
+  var by_target = Map<Object, Bundle?>()
+  for bundle in replace(edit @asleep[group], []) {
     invariant is_unchanged(collector, old collector)
 
-    target = collector.find_group(@writes[write].link.target)
+    target = collector.find_group(@writes[bundle].link.target)
     if target == group { continue }
-    @awake[target].push(write)
-    targets.push(target)
+    edit joined = by_target.get_or_insert(target, none)
+    joined = @bundles.merge(joined, bundle)
   }
 
-  targets
+  for target, joined in by_target {
+    if joined is some(bundle) { @awake[target].push(bundle) }
+  }
+
+  by_target.keys()
 }
 
 // Returns the first threat to a group that's about to be freed, of the writes that are awake.
@@ -87,18 +99,34 @@ pub fn SkippedWrites.first_threat(
   claim if result is some(threat) { is_reachable(threat.link.holder, now, lifetimes) }
 
   var first: Threat? = none
-  for write in replace(edit @awake[group], []) {
+  for woken in replace(edit @awake[group], []) {
     invariant is_unchanged(collector, old collector)
 
-    Write { link, is_overwritten } = @writes[write]
-    if is_overwritten or lifetimes[link.holder].died <= now { continue }
-    @asleep[collector.find_group(link.holder)].push(write)
+    bundle = @drop_lapsed(woken, now, lifetimes) else continue
+    link = @writes[bundle].link
+    @asleep[collector.find_group(link.holder)].push(bundle)
     threat = Threat { holder_tie: collector.find_tie(link.holder), link }
     if first is some(other) and other.comes_before(threat) { continue }
     first = threat
   }
 
   first
+}
+
+// Drops a bundle's earliest writes for as long as they're overwritten or their holders are garbage.
+// Returns what's left.
+fn SkippedWrites.drop_lapsed(
+  edit self,
+  bundle: Bundle,
+  now: Step,
+  lifetimes: [Lifetime],
+) -> Bundle? {
+  var earliest = bundle
+  while @writes[earliest].is_overwritten or lifetimes[@writes[earliest].link.holder].died <= now {
+    earliest = try @bundles.pop(earliest)
+  }
+
+  earliest
 }
 
 pub spec fn is_reachable(object: Object, step: Step, lifetimes: [Lifetime]) -> Bool {

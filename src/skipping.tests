@@ -114,6 +114,17 @@ test "a late merge keeps its target only as long as its holder" {
   ) == Outcome { skipped: 1, merged_lines: [7, 8], freed: [11, 11, 11] }
 }
 
+test "of several writes between two groups, the earliest that still threatens merges late" {
+  start =
+    "call f; a = new 1; b = new 1; a.x = b; call g a b; c = new 1; d = new 1; c.d = d; d.x = a; "
+      + "c.x = b; c.y = a; global.c = c; return; c = global.c"
+  (lapse, line) =
+    each(("a = a; a = a", 9), ("c.d = null; a = a", 10), ("c.d = null; c.x = null", 11))
+
+  expect outcome("{start}; {lapse}; return")
+    == Outcome { skipped: 3, merged_lines: [4, 8, line, 12], freed: [0, 0, 0, 0] }
+}
+
 fn expect_same_history(expected: model.Model) {
   history = history_of(expected.lines)
   after_end = history.steps + 1

@@ -118,7 +118,7 @@ expect_text "$((4 * requests + 3)) steps $((requests + 1)) objects $requests mer
 expect_text "contaminated 72 after step 4 1.00x as much"
 
 # Many skipped writes point into one group, which is then merged with many older objects and
-# returned through many calls. Their holders stay reachable, so every one has to merge late.
+# returned through many calls. Their holders stay reachable, and one late merge does for them all.
 awk -v n=$n 'BEGIN {
   for (i = 0; i < n; i++) print "cfg = call descend"
   for (i = 0; i < n; i++) print "v" i " = new 0"
@@ -131,7 +131,7 @@ awk -v n=$n 'BEGIN {
   print "return"
 }' > trace
 replay --skip-older --by site
-expect_text "$((9 * n + 1)) steps $((2 * n + 1)) objects $n merges skipped"
+expect_text "$((9 * n + 1)) steps $((2 * n + 1)) objects $n merges skipped 1 merged late"
 expect_text "live $((8 * n + 1)) 100.0%"
 
 # The deep recursion again, but its last object is stored in `global`. Each return but the first
@@ -144,5 +144,48 @@ awk -v n=$n 'BEGIN {
   print "global.last = null"
 }' > trace
 replay --skip-older
-expect_text "$n objects $((n - 1)) merges skipped"
+expect_text "$n objects $((n - 1)) merges skipped $((n - 1)) merged late"
 expect_text " $n 100.0% $n 1 $((3 * n + 2)) descend global.last = node"
+
+# A pool with n skipped writes to `cfg` is passed up through 2n calls. Every second return would free
+# `cfg`, and each time a new holder in an older box merges late, so the pool's writes never do. The
+# pool is returned, or else it too is kept by a late merge.
+rounds=100000
+for is_kept_late in 0 1; do
+  awk -v n=$rounds -v is_kept_late=$is_kept_late 'BEGIN {
+    print "box = new 0\nup = null"
+    for (i = 0; i < 2 * n; i++) print "pool = call descend up=box far=up\nbox = new 0"
+    print "cfg = new 1\npool = call fill cfg\npool = new 8"
+    for (i = 0; i < n; i++) print "pool." i " = cfg"
+    print "return pool"
+    for (i = 0; i < n; i++) {
+      print "cfg = pool.0\ncall handle cfg far\nh = new 2\nh.cfg = cfg\nfar.h = h\nreturn"
+      if (is_kept_late) {
+        print "call keep pool up\ng = new 0\ng.pool = pool\nup.g = g\nreturn"
+        print "return\ng = box.g\npool = g.pool"
+      } else {
+        print "return pool"
+      }
+      print "return pool"
+    }
+  }' > trace
+  replay --skip-older
+  late=$((rounds + rounds * is_kept_late))
+  expect_text "$((rounds + late)) merges skipped $late merged late"
+  expect_text "needlessly kept $((2 * (rounds - 1))) "
+done
+
+# One return needs n late merges in a row, each of which makes the next holder older. Every link of
+# that chain also has a holder in the caller's box, whose write stays skipped.
+awk -v n=$n 'BEGIN {
+  print "call outer\nbox = new 0\ncall build box\nnode = new 1"
+  for (i = 0; i < n; i++) {
+    print "node = call link box next=node\nh = new 8\nh.next = next\nbox." i " = h"
+    print "node = new 1\nnode.next = next\nreturn node"
+  }
+  print "global.list = node\nreturn\nreturn"
+}' > trace
+replay --skip-older
+expect_text "$((2 * n)) merges skipped $n merged late"
+expect_text "freed $((8 * n)) "
+expect_text "live $((n + 1)) "

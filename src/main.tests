@@ -1573,6 +1573,54 @@ test "a write that stayed skipped may merge at a later return" with scenarios {
   })
 }
 
+test "a repeated write takes no blame from the first, unless the field changed in between"
+    with scenarios {
+  input = """
+    call main
+      cfg = new 10
+      opt = new 20
+      call handle cfg opt
+        req = new 100
+        req.cfg = cfg
+        req.cfg = cfg
+        req.opt = opt
+        req.opt = null
+        req.opt = opt
+        global.last = req
+      return
+    return
+    req = global.last
+    req.cfg = null
+    req.opt = null
+    """
+  stdout = """
+    16 steps, 3 objects, 4 merges skipped, 2 merged late
+
+    Bytes at the end
+      freed              0    0.0%
+      live             100   76.9%
+      needlessly kept   30   23.1%
+      allocated        130  100.0%
+
+    Most bytes held at once
+      exact collection  130  after step 5
+      contaminated      130  after step 5  1.00x as much
+
+    Garbage waited, in byte-steps
+      for its own call to return   0    0.0%
+      because of writes           40  100.0%
+
+    Writes that kept the most bytes waiting longest
+      byte-steps  share  most bytes  steps  line  in      write
+              20  50.0%          10      2     6  handle  req.cfg = cfg
+              20  50.0%          20      1    10  handle  req.opt = opt
+
+    """
+  with_tool(() => {
+    expect run_command("--skip-older", input: input) == CommandResult { stdout }
+  })
+}
+
 test "with --skip-older, the report and the timeline match the model's" (seed: u64, length: u8)
     with scenarios {
   run = model.random_run(seed, length, skips_older: true)

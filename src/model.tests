@@ -242,6 +242,13 @@ fn Model.plan_escape(edit self) {
   for _ in 0..calls {
     destination = @pick(["b", "d"])
     @planned.append([:call(destination, "a", "b"), :allocate("c"), :store("c", "x", "b")])
+    if @rng.below(4) == 0 {
+      @planned.append([
+        :store("c", "x", @pick(["b", "null", "global", "c"])),
+        :store("c", "x", "b"),
+      ])
+    }
+
     @planned.push(:assign("b", "c"))
   }
 
@@ -347,7 +354,8 @@ fn Model.act(edit self, statement: Statement) -> Text? {
       (from, to) = (try @read(holder)?.object, (try @read(value)).object)
       @objects[from].fields[field] = to
       for edit skip in @skips {
-        if skip.link.holder == from and skip.field == field { skip.is_overwritten = true }
+        is_same_field = skip.link.holder == from and skip.field == field
+        if is_same_field and to != Int(skip.link.target) { skip.is_overwritten = true }
       }
 
       if to is some(target) { @point(from, field, target) }

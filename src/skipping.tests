@@ -155,6 +155,20 @@ test "skipping changes no live or allocated bytes, and never holds more" (seed: 
   }
 }
 
+// Nor does this. A write that stores what's there already should be no more than a step that
+// passes.
+test "repeating every write changes no lifetime and no link" (seed: u64, length: u8) {
+  var repeating = List<Text>(), idling = List<Text>()
+  for line in model.random_run(seed, length, skips_older: true).lines {
+    is_write = line.cut(' ').0.has('.')
+    repeating.append([line, if is_write { line } else { "idle = null" }])
+    idling.append([line, "idle = null"])
+  }
+
+  (repeated, idle) = (history_of(repeating), history_of(idling))
+  expect History { ..repeated, skipped_merges: idle.skipped_merges } == idle
+}
+
 // The tests against the model can only judge the skips that its traces reach.
 test "every fate of a skipped write is in at least a fifth of the model's traces" {
   runs = List.filled_by(200, seed => model.random_run(u64(seed), 100, skips_older: true))

@@ -22,6 +22,7 @@ None.
 16. `--skip-older` never changes the live or the allocated bytes, the `tracing alone` row, or whether a trace is refused or runs out of memory.
 17. Without `--heap`, no step leaves more bytes held with `--skip-older` than without it.
 18. The report says that writes merged late exactly when skipping alone would have freed a reachable object. They still count as skipped.
+19. A skipped write that stores the object its field already has counts as skipped, and changes nothing else. The earlier write is the one that may merge late.
 
 ## Other rules
 - A trace is a list of statements over each call's variables, and not a list of addresses. That gives reachability its roots, and no trace can touch an object that it has lost.

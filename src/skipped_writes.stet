@@ -39,8 +39,13 @@ pub fn SkippedWrites.add_object(edit self) {
   @awake.push([])
 }
 
+// If the field has that target already, the earlier write stands for both.
 pub fn SkippedWrites.add(edit self, link: Link, field: Name, holder_group: Object) {
-  @overwrite(link.holder, field)
+  if @by_field.get((link.holder, field)) is some(earlier) {
+    if @writes[earlier].link.target == link.target { return }
+    @writes[earlier].is_overwritten = true
+  }
+
   write = @bundles.add()
   @writes.push(Write { link })
   @by_field[(link.holder, field)] = write

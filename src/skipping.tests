@@ -96,6 +96,15 @@ test "of two writes to one field, only the one that's still there merges late" {
   ) == Outcome { skipped: 2, merged_lines: [7, 8], freed: [10, 0, 0] }
 }
 
+test "of two writes of one object, the first merges late unless the field changed in between" {
+  (between, skipped, line) =
+    each(("c.y = null", 2, 5), ("c.x = null", 2, 7), ("c.x = c", 2, 7), ("c.x = global", 3, 7))
+
+  expect outcome(
+    "call f; a = new 1; call g a; c = new 1; c.x = a; {between}; c.x = a; global.c = c; return; return"
+  ) == Outcome { skipped, merged_lines: [line, 8], freed: [0, 0] }
+}
+
 test "a chain of skipped writes is kept, whether its groups have one call or several" {
   expect outcome(
     "call f; a = new 1; call g a; b = new 1; b.x = a; call h b; c = new 1; c.x = b; global.c = c; "

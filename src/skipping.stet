@@ -170,10 +170,18 @@ fn Rerun.leave(edit self, returned: Object?, now: Step, lifetimes: [Lifetime]) {
 
 // Returns whether that moved the returned object's group.
 fn Rerun.pass_to_caller(edit self, returned: Object) -> Bool {
+  claim @collector.holds(returned) and @collector.tie(returned) < @collector.current
+
   check_held(edit @collector, returned)
   moved_group = @collector.pass_to_caller(returned)
   if moved_group { @wake(@collector.find_group(returned)) }
   moved_group
+}
+
+spec fn has_no_newer_ties(now: Collector, before: Collector) -> Bool {
+  now.current == before.current
+    and now.object_count() == before.object_count()
+    and every object in 0..before.object_count() { now.tie(object) <= before.tie(object) }
 }
 
 // Merges the first write that threatens the current call's return, and looks again, until none
@@ -181,8 +189,14 @@ fn Rerun.pass_to_caller(edit self, returned: Object) -> Bool {
 fn Rerun.merge_threats(edit self, now: Step, lifetimes: [Lifetime]) {
   var threats = Heap<Threat>()
   loop {
+    invariant has_no_newer_ties(@collector, old @collector)
+    invariant every threat in threats.items() { is_reachable(threat.link.holder, now, lifetimes) }
+
     // After a merge, these are the groups that the merged one points into.
     while @pop_doomed_group() is some(group) {
+      invariant has_no_newer_ties(@collector, old @collector)
+      invariant every threat in threats.items() { is_reachable(threat.link.holder, now, lifetimes) }
+
       threat = @skipped.first_threat(group, edit @collector, now, lifetimes) else continue
       threats.push(threat, (one, other) => one.comes_before(other))
     }
@@ -210,5 +224,7 @@ fn Rerun.pop_doomed_group(edit self) -> Object? {
 }
 
 fn check_held(edit collector: Collector, object: Object) {
+  claim collector.holds(object) and is_unchanged(collector, old collector)
+
   if collector.freed_at(object) is not none { panic("a reachable object was freed") }
 }

@@ -135,6 +135,7 @@ The first line counts every write that skipped its merge, even a repeat. If any 
 The proofs hold for every trace. They start from its parsed statements and end at numbers, so reading and printing are only tested. They're about runs that finish, and don't rule out a panic or a hang.
 
 Proved, with any options:
+- **Safety.** A group is never freed while any of its members can be reached from a variable or from `global`. **With `--skip-older`, this proof leans on a check made during the run.** Before anything is printed, the step that freed each object is compared with the step at which it became unreachable, and the program stops if it was freed too soon. So every run that finishes is safe. That the late merges are always enough to pass the check is only tested.
 - **Statements.** Each one changes just the variables or the field that the table says. It's refused exactly when it reads a variable that isn't set, uses a field of null, repeats a parameter, returns from the top level or allocates more than 2^63 - 1 bytes in all.
 - **Live.** An object is counted as live after just those steps at which fields led to it from a variable or from `global`.
 - **Running calls.** The count at the end is of just the calls that haven't returned, apart from the top level.
@@ -146,7 +147,6 @@ Proved, with any options:
 - **Success.** Once a trace has been replayed, and fits in any `--heap`, the program exits with 0 exactly when none of its output was lost.
 
 Proved only without `--skip-older`:
-- **Safety.** A group is never freed while any of its members can be reached from a variable or from `global`.
 - **Groups.** A write merges its two objects' groups, which take the older of their frames. `return a` ties `a`'s group to the caller or leaves it with an older call, whether or not the caller uses the result. No statement changes any other group's call. Only a write that merged two groups is recorded for blame.
 - **Own calls.** An object's own call starts as the one that allocated it, and changes in just the two cases under "Who gets the blame". Once it has ended, nothing changes it unless the object's group moves.
 - **Freed.** An object is counted as freed from the very step at which its group's call returned, unless a collection freed it first.
@@ -160,25 +160,25 @@ Proved of `--heap`:
 Proved of `--skip-older`:
 - **Live bytes.** It changes no object's size, birth or death, and so no step's live or allocated bytes.
 - **Skipping.** A write is skipped and counted exactly when its target's group is tied to an older call than its holder's, and otherwise merges as usual.
-- **Late merges.** A write merges late only if its holder is still live. It isn't proved that the merge was needed, and REVIEWS.md has a trace where it wasn't.
+- **Late merges.** A write merges late only if its holder is live after that return, and the return would still free its target after the late merges so far.
 
 **With `--skip-older`, the step that frees each object is only tested, and so is its own call.** The freed and needlessly kept bytes, the contaminated peak and collections, and the waits are all worked out from those two. So with the option, they're proved right only if those two are.
 
 Checked at run time, where a failure stops the program:
-- No object was freed while it was reachable, and no return freed one before its own call returned. With `--skip-older`, this check is what guarantees safety.
+- No object was freed while it was reachable, and no return freed one before its own call returned. With `--skip-older`, the proof of safety leans on this.
 - `--skip-older` frees no object later than it would otherwise have been, so without `--heap` no step holds more bytes.
 - In the report, the writes' costs add up to all the time that stranded objects waited.
 
 Only tested:
 - **Blame.** Which write or site is charged, its `most bytes` and `steps`, and that a collection moves no other byte's blame.
-- **The rest of `--skip-older`.** That every statement reaches the collector, how returns move groups, which writes merge late, and that the checks above never fail.
+- **The rest of `--skip-older`.** That every statement reaches the collector, how returns move groups, that a write which merges late is still in its field, which threat goes first, the count of late merges, and that the checks above never fail.
 - **Reading.** That every line reaches the replay and its statement is run once, and that each option takes effect. Also the parser, and reading SIZE.
 - **Printing.** That each number is in its place, that the ratio is of the right two peaks, and that each row on marking has the right collections. Also the cut by `--top`, the spacing of columns, the messages, the line at which memory ran out, and the exit codes other than 0 and 4.
 
 The main tests compare the whole report and the timeline, on random traces, with those of a slow model that marks the heap after every step.
 - The traces mix in caches and getters, and a test checks that they reach every kind of return. Another sends every read of a field through getters, and checks that no blame moves.
 - For `--heap`, the model really collects, in both runtimes and in heaps that barely fit. A test checks that it collects linked objects in every kind of state.
-- For `--skip-older`, the model marks before every return. If that return would free something reachable, it merges every skipped write that points there from a live object. A test checks that the traces have skipped writes that merge late, and ones that don't for each possible reason.
+- For `--skip-older`, the model marks before every return. It then goes through every skipped write, merges the first threat, and looks again. Tests check that the traces have skipped writes that merge late, ones that don't for each possible reason, and rivals that each part of the rule has to decide. Two more don't rely on that rule: the report says `merged late` exactly when marking finds that skipping alone was unsafe, and repeating a write changes nothing but the count.
 
 The rest is tested by examples, and test/large.sh runs traces of a million steps or more.
 

@@ -89,6 +89,8 @@ spec fn remembers(
   }
 }
 
+pub spec fn Machine.object_count(self) -> Int { @allocations.size }
+
 // Says whether fields led to the object from a variable or from `global` after that step.
 pub spec fn Machine.was_reachable(self, object: Object, step: Int) -> Bool {
   snapshot = @heap.past.get(step) else @heap.snapshot()

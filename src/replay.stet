@@ -34,6 +34,17 @@ pub fn Replay.add_line(edit self, line: [u8]) -> Bool {
 }
 
 pub fn Replay.finish(take self) -> (History, Names) {
+  // With or without `--skip-older`, an object is live after just those steps at which it was truly
+  // reachable, and isn't freed at any of them. With the option, that rests on a check in
+  // `skipping`.
+  claim result.0.lifetimes.size == (old @machine).object_count()
+  claim every object, life in result.0.lifetimes {
+    every step in 0..=result.0.steps {
+      is_reachable = (old @machine).was_reachable(object, step)
+      (life.born <= step < life.died) == is_reachable and not (is_reachable and life.freed <= step)
+    }
+  }
+
   var machine = take @machine
   kept = machine.take_journal()
   var history = machine.finish()

@@ -58,20 +58,39 @@ pub fn skip_older(edit history: History, journal: Journal) {
     }
   }
 
-  after_end = history.steps + 1
-  for object, edit life in history.lifetimes {
-    orphaned = rerun.collector.returned_at(rerun.own_calls[object]) else after_end
-    freed = rerun.collector.freed_at(object) else after_end
-    if freed < orphaned { panic("an object was freed before its own call returned") }
-    if freed > life.freed { panic("skipping a merge kept an object for longer") }
-    life = Lifetime { ..life, orphaned, freed }
-  }
-
+  rerun.finish_lifetimes(edit history.lifetimes, history.steps)
   history.skipped_merges = rerun.skipped_merges
   history.late_merges = rerun.late_merges
   history.links = take rerun.links
   history.links.sort_by_int(link => link.line)  // A late merge takes its write's place.
   history.sites = renumber_sites(edit history.links, journal)
+}
+
+// Gives each object the steps at which it was orphaned and freed in this run.
+fn Rerun.finish_lifetimes(edit self, edit lifetimes: [Lifetime], steps: Step) {
+  spec ended = old @collector
+  claim differ_only_in_freeing(lifetimes, old lifetimes)
+
+  // An object counts as freed from the very step at which its group's call returned, and no group
+  // is freed while a member is live. That rests on the first check below.
+  claim every object, life in lifetimes {
+    every step in 0..=steps {
+      (life.freed <= step) == ended.had_freed(object, step)
+        and not (step < life.died and ended.had_freed(object, step))
+    }
+  }
+
+  after_end = steps + 1
+  for object, edit life in lifetimes {
+    invariant is_unchanged(@collector, ended)
+
+    orphaned = @collector.returned_at(@own_calls[object]) else after_end
+    freed = @collector.freed_at(object) else after_end
+    if freed < life.died { panic("a reachable object was freed") }
+    if freed < orphaned { panic("an object was freed before its own call returned") }
+    if freed > life.freed { panic("skipping a merge kept an object for longer") }
+    life = Lifetime { ..life, orphaned, freed }
+  }
 }
 
 // Returns just the sites that merged, in the order of their first link.

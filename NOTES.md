@@ -1,7 +1,7 @@
 # Notes
 
 ## Open questions
-None.
+**Is it acceptable that one kind of trace takes more than proportional time with `--skip-older`?** It needs skipped writes between many different pairs of groups, where again and again the holders all move to older calls and the targets all merge late with other groups. Time then grows as the length to the power 1.5, and README.md has a measurement. Many writes between a few groups, or between one group and many, aren't affected. Rule 15 is followed exactly there. Its choice of the oldest holder can be made to find a triangle in a graph, for which no linear method is known, so a promise for every trace would probably take a different rule.
 
 ## Rules that always hold
 1. A group is never freed while any of its members is reachable.

@@ -39,7 +39,23 @@ The first line counts any calls that are still running after the last step, apar
 | `--heap SIZE` | Replays in a heap of SIZE bytes, such as `4096`, `64K` or `2M`, and marks whenever that overflows. |
 | `--skip-older` | Skips the merge when a write points at a group with an older call. |
 
-With no file, or with `-`, it reads standard input. It exits with 1 for a mistake in the trace, 2 for a wrong option or a file that can't be read, 3 if the report or the timeline couldn't be written, 4 if the trace doesn't fit in `--heap`, and 141 if its reader went away, as with `| head`. A trace of ten million steps and three million objects took about 2 seconds and 600 MB. With `--heap`, ten million steps took under 2 seconds and up to 1.4 GB, even when nearly every allocation needed a collection with a million objects live. With `--skip-older`, they took up to about 2 seconds and 1.4 GB.
+With no file, or with `-`, it reads standard input. It exits with 1 for a mistake in the trace, 2 for a wrong option or a file that can't be read, 3 if the report or the timeline couldn't be written, 4 if the trace doesn't fit in `--heap`, and 141 if its reader went away, as with `| head`.
+
+## Time and memory
+These are measurements, each of one trace of about ten million steps on one machine. **They aren't limits, and other traces cost more.** It depends most on how many different variables and fields a trace uses, and how widely it jumps among them.
+
+| Trace | Options | Seconds | Memory |
+|-|-|-:|-:|
+| 2.5 million short calls, whose objects all point at one older object | | 2 | 0.5 GB |
+| The same | `--skip-older` | 3 | 1.2 GB |
+| A million live objects, and then a collection at nearly every allocation | `--heap` | 3 | 0.7 GB |
+| 770,000 writes between two groups, which stay skipped through as many late merges | `--skip-older` | 4 | 1.1 GB |
+| Ten million skipped writes to different fields | `--skip-older` | 10 | 2.7 GB |
+| Eight million random writes among two million variables | | 16 | 0.8 GB |
+| The same | `--skip-older` | 22 | 1.5 GB |
+| Skipped writes from each of 1,200 groups to each of 1,200 others, as below | `--skip-older` | 41 | 1.0 GB |
+
+Time is about in proportion to a trace's length, except for traces like the last. There, all the holders' groups move to older calls 250 times over, and each time every target is kept by a late merge with yet another group. Four times as many steps of that take about eight times as long.
 
 ## Traces
 Each line has one statement, which is one *step*. Lines end with LF or CR LF, and a CR anywhere else is a mistake. Indentation is ignored, and `#` starts a comment. Names are made of ASCII letters, digits and `_`.
@@ -129,7 +145,17 @@ Writes that kept the most bytes waiting longest
 
 The first line counts every write that skipped its merge, even a repeat. If any of them merged late, it ends with how many, as in `2 merges skipped, 1 merged late`. The option works with all the others. With `--heap`, the `contaminated` row and the heap that needs no marking follow it, and `tracing alone` doesn't.
 
-**Comparing the two calls isn't enough to make a runtime safe.** After `req.cfg = cfg` is skipped, `global.last = req` lets `req` outlive the call that `cfg` is tied to. So if a return is about to free a group that a reachable object still points into, the skipped writes that do so *merge late*, just before that return. They still count as skipped, and can be blamed like any other merge. `gba` uses true reachability to merge only those, so it shows a best case. A runtime that never marks would have to remember its skipped writes, and might keep more.
+### Late merges
+**Comparing the two calls isn't enough to make a runtime safe.** After `req.cfg = cfg` is skipped, `global.last = req` lets `req` outlive the call that `cfg` is tied to. A skipped write *threatens* a return if its field still points at its target, its holder is reachable afterwards, and the return would free its target. While any write does, one *merges late*, and the return looks again:
+- It takes the write whose holder's group is now tied to the oldest call. The returned object's group counts as tied to the caller, unless its call is older.
+- On a tie, it takes the earliest in the trace.
+- The others stay skipped, and may threaten a later return.
+
+A write that merges late still counts as skipped, and can be blamed like any other merge. If a skipped write stores the object that its field already has, the earlier write is the one that may merge late. If the field held anything else in between, it's the later one.
+
+**If you're building such a runtime, `merged late` is a warning.** It means that on this trace, a runtime that only compares the two calls would free a reachable object. Yours would have to remember its skipped writes, and merge them before their targets are freed. If the first line has no such count, comparing was enough for this trace, which says nothing of another.
+
+`gba` chooses its late merges by true reachability, which a runtime that never marks doesn't have. That runtime would also merge for holders that are garbage, and **it may keep more or less than the report shows.** An extra merge keeps more at first, but it ties a group to an older call, so a later write may be skipped there that merges here.
 
 ## What's proved, and what's tested
 The proofs hold for every trace. They start from its parsed statements and end at numbers, so reading and printing are only tested. They're about runs that finish, and don't rule out a panic or a hang.

@@ -1621,6 +1621,60 @@ test "a repeated write takes no blame from the first, unless the field changed i
   })
 }
 
+// A runtime that never marks would merge `d.cfg = cfg` too, then skip `big.cfg = cfg`, and keep 3.
+test "no write merges late for a holder that's garbage, even if that would keep less"
+    with scenarios {
+  input = """
+    call outer
+      box = new 1
+      call main box
+        cfg = new 10
+        call handle box cfg
+          d = new 1
+          d.cfg = cfg
+          global.d = d
+          global.d = null
+          a = new 1
+          a.cfg = cfg
+          box.a = a
+        return
+      return
+      a = box.a
+      cfg = a.cfg
+      big = new 1000000
+      big.cfg = cfg
+      global.cfg = cfg
+    return
+    """
+  stdout = """
+    20 steps, 5 objects, 2 merges skipped, 1 merged late
+
+    Bytes at the end
+      freed                    0    0.0%
+      live                    10    0.0%
+      needlessly kept  1,000,003  100.0%
+      allocated        1,000,013  100.0%
+
+    Most bytes held at once
+      exact collection  1,000,012  after step 17
+      contaminated      1,000,013  after step 17  1.00x as much
+
+    Garbage waited, in byte-steps
+      for its own call to return          0    0.0%
+      because of writes           1,000,010  100.0%
+
+    Writes that kept the most bytes waiting longest
+      byte-steps   share  most bytes  steps  line  in      write
+       1,000,000  100.0%   1,000,000      1    18  outer   big.cfg = cfg
+               8    0.0%           1      8     8  handle  global.d = d
+               2    0.0%           2      1    11  handle  a.cfg = cfg
+
+    """
+  with_tool(() => {
+    expect run_command("--skip-older", input: input) == CommandResult { stdout }
+  })
+}
+
 test "with --skip-older, the report and the timeline match the model's" (seed: u64, length: u8)
     with scenarios {
   run = model.random_run(seed, length, skips_older: true)

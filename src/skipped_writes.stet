@@ -74,8 +74,6 @@ pub fn SkippedWrites.wake(edit self, group: Object, edit collector: Collector) -
 
   var by_target = Map<Object, Bundle?>()
   for bundle in replace(edit @asleep[group], []) {
-    invariant is_unchanged(collector, old collector)
-
     target = collector.find_group(@writes[bundle].link.target)
     if target == group { continue }
     edit joined = by_target.get_or_insert(target, none)
@@ -105,8 +103,6 @@ pub fn SkippedWrites.first_threat(
 
   var first: Threat? = none
   for woken in replace(edit @awake[group], []) {
-    invariant is_unchanged(collector, old collector)
-
     bundle = @drop_lapsed(woken, now, lifetimes) else continue
     link = @writes[bundle].link
     @asleep[collector.find_group(link.holder)].push(bundle)

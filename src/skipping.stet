@@ -82,8 +82,6 @@ fn Rerun.finish_lifetimes(edit self, edit lifetimes: [Lifetime], steps: Step) {
 
   after_end = steps + 1
   for object, edit life in lifetimes {
-    invariant is_unchanged(@collector, ended)
-
     orphaned = @collector.returned_at(@own_calls[object]) else after_end
     freed = @collector.freed_at(object) else after_end
     if freed < life.died { panic("a reachable object was freed") }
@@ -158,8 +156,6 @@ fn Rerun.wake(edit self, moving_group: Object) {
   claim is_unchanged(@collector, old @collector)
 
   for target in @skipped.wake(moving_group, edit @collector) {
-    invariant is_unchanged(@collector, old @collector)
-
     if @collector.find_tie(target) == @collector.current {
       @anchors.push((@collector.current, target))
     }
@@ -233,8 +229,6 @@ fn Rerun.pop_doomed_group(edit self) -> Object? {
   claim is_unchanged(@collector, old @collector)
 
   while @anchors.last() is some((call, member)) and call == @collector.current {
-    invariant is_unchanged(@collector, old @collector)
-
     _ = @anchors.pop()
     if @collector.find_tie(member) == call { return @collector.find_group(member) }
   }

@@ -167,7 +167,8 @@ test "skipping changes no live or allocated bytes, and never holds more" (seed: 
 // Nor does this. A write that stores what's there already should be no more than a step that
 // passes.
 test "repeating every write changes no lifetime and no link" (seed: u64, length: u8) {
-  var repeating = List<Text>(), idling = List<Text>()
+  // Names are numbered as they first appear, so both traces begin with this one.
+  var repeating: List<Text> = ["idle = null"], idling: List<Text> = ["idle = null"]
   for line in model.random_run(seed, length, skips_older: true).lines {
     is_write = line.cut(' ').0.has('.')
     repeating.append([line, if is_write { line } else { "idle = null" }])

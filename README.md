@@ -216,7 +216,7 @@ The rest is tested by examples, and test/large.sh runs traces of a million steps
 | heap, reachability | Keep the variables and fields, and find each object's exact death, from time stamps and one walk of the final heap. |
 | history, ledger | Each object's lifetime, the bytes after each step, and their peaks. |
 | marking, heap_size | For `--heap`: find the collections in one pass over the history, without marking, and free their garbage early. |
-| journal, skipping, skipped_writes | For `--skip-older`: record what the collector was told, and run it again once every death is known. |
+| journal, skipping, skipped_writes | For `--skip-older`: record what the collector was told, and run it again once every death is known. A return looks only at skipped writes whose holders have moved, bundled in skew_heaps. |
 | blame, skew_heaps, adjacency | Charge the waits to writes, in one sorted pass. |
 | report, shares, timeline, main | The command and its output. |
 | proofs/ | Lemmas, which are never compiled. |

@@ -1,7 +1,10 @@
 // These tests run the real main on a simulated machine.
-import server/scenarios { CommandResult, run_command, start_command }
+import server/scenarios { CommandResult, start_command }
 import ./model
 import ./model_report
+import ./testing/command { gba, output, output_rows }
+
+with scenarios
 
 const leak = """
   call main
@@ -15,11 +18,7 @@ const leak = """
     return
   """
 
-fn with_tool(scene: fn()) {
-  scenarios.run(main, autostart: false, files: [("leak", leak)], scene)
-}
-
-test "the report on a small trace, from a file or from standard input" with scenarios {
+test "the report on a small trace, from a file or from standard input" {
   stdout = """
     9 steps, 3 objects, 1 call still running
 
@@ -42,11 +41,9 @@ test "the report on a small trace, from a file or from standard input" with scen
            4,000  100.0%       1,000      4     5  handle  request.cache = cache
 
     """
-  with_tool(() => {
-    expect run_command("leak") == CommandResult { stdout }
-    expect run_command("", input: leak) == CommandResult { stdout }
-    expect run_command("-", input: leak.replace("\n", "\r\n")) == CommandResult { stdout }
-  })
+  expect output("leak", files: [("leak", leak)]) == stdout
+  expect output("", leak) == stdout
+  expect output("-", leak.replace("\n", "\r\n")) == stdout
 }
 
 // Three calls each leave something in a global variable, which is later overwritten.
@@ -69,121 +66,96 @@ const three_leaks = """
 
 // Returns the lines of the report that follow the ranking's title.
 fn ranking(arguments: Str, input: Str) -> List<Text> {
-  (_, some(rest)) = run_command(arguments, input: input).stdout.cut_text("longest\n") else return []
+  (_, some(rest)) = output(arguments, input).cut_text("longest\n") else return []
   rest.lines().map(line => "{line}")
 }
 
-test "the writes are ranked by cost, and --top cuts the list short" with scenarios {
-  with_tool(() => {
-    expect ranking("--top 3", three_leaks) == [
-      "  byte-steps  share  most bytes  steps  line  in     write",
-      "       2,100  74.9%         700      3     8  keep   global.last = a",
-      "         700  25.0%         100      7     3  keep   global.last = a",
-      "           5   0.2%           5      1    12  other  global.last = b",
-    ]
-    expect ranking("--top 1", three_leaks)[2..] == ["  and 2 more"]
-  })
+test "the writes are ranked by cost, and --top cuts the list short" {
+  expect ranking("--top 3", three_leaks) == [
+    "  byte-steps  share  most bytes  steps  line  in     write",
+    "       2,100  74.9%         700      3     8  keep   global.last = a",
+    "         700  25.0%         100      7     3  keep   global.last = a",
+    "           5   0.2%           5      1    12  other  global.last = b",
+  ]
+  expect ranking("--top 1", three_leaks)[2..] == ["  and 2 more"]
 }
 
 const readme: [u8] = embed "../README.md"
 const example: [u8] = embed "../examples/server.trace"
 
-test "README.md shows what the example prints" with scenarios {
-  with_tool(() => {
-    output = run_command("", input: example.utf8_lossy()).stdout
-    expect readme.contains("```\n{output}```")
-  })
+test "README.md shows what the example prints" {
+  printed = output("", example.utf8_lossy())
+  expect readme.contains("```\n{printed}```")
 }
 
-test "README.md shows what its example of --skip-older prints" with scenarios {
+test "README.md shows what its example of --skip-older prints" {
   expect readme.contains("out/gba --skip-older examples/server.trace\n")
-  with_tool(() => {
-    output = run_command("--skip-older", input: example.utf8_lossy()).stdout
-    expect readme.contains("```\n{output}```")
-  })
+  printed = output("--skip-older", example.utf8_lossy())
+  expect readme.contains("```\n{printed}```")
 }
 
-test "README.md shows what its example of --heap prints" with scenarios {
+test "README.md shows what its example of --heap prints" {
   request = "call handle\nlog = new 100\nlog.up = global\ntmp = new 900\nreturn\n"
   expect readme.contains("printf '{request.replace("\n", "\\n")}'\n")
-  with_tool(() => {
-    output = run_command("--heap 4K", input: request.repeat(100)).stdout
-    section = output.split_text("\n\n").first_where(part => part.starts_with("Marking"))
-      else panic("the report has the section")
-    expect readme.contains("```\n{section}\n```")
+  printed = output("--heap 4K", request.repeat(100))
+  section = printed.split_text("\n\n").first_where(part => part.starts_with("Marking"))
+    else panic("the report has the section")
+  expect readme.contains("```\n{section}\n```")
 
-    refusal = run_command("--heap 900", input: request.repeat(100))
-    expect refusal.exit_code == 4 and readme.contains("\n    {refusal.stderr}")
-  })
+  refusal = gba("--heap 900", request.repeat(100))
+  expect refusal.exit_code == 4 and readme.contains("\n    {refusal.stderr}")
 }
 
-test "--by site adds up a function's repeats of a write" with scenarios {
-  with_tool(() => {
-    expect ranking("--by site", three_leaks) == [
-      "  byte-steps  share  most bytes  steps  merges  in     write",
-      "       2,800  99.8%         800      7       2  keep   global.last = a",
-      "           5   0.2%           5      1       1  other  global.last = b",
-    ]
-  })
+test "--by site adds up a function's repeats of a write" {
+  expect ranking("--by site", three_leaks) == [
+    "  byte-steps  share  most bytes  steps  merges  in     write",
+    "       2,800  99.8%         800      7       2  keep   global.last = a",
+    "           5   0.2%           5      1       1  other  global.last = b",
+  ]
 }
 
-test "a count of merges has commas, and a line number has none" with scenarios {
+test "a count of merges has commas, and a line number has none" {
   leak_of_nothing = "call f\na = new 0\na.up = global\nreturn\n"
   input = leak_of_nothing.repeat(1199) + leak_of_nothing.replace("0", "7")
-  with_tool(() => {
-    expect ranking("--by site", input) == [
-      "  byte-steps   share  most bytes  steps  merges  in  write",
-      "           7  100.0%           7      1   1,200  f   a.up = global",
-    ]
-    expect ranking("--by line", input) == [
-      "  byte-steps   share  most bytes  steps  line  in  write",
-      "           7  100.0%           7      1  4799  f   a.up = global",
-    ]
-  })
+  expect ranking("--by site", input) == [
+    "  byte-steps   share  most bytes  steps  merges  in  write",
+    "           7  100.0%           7      1   1,200  f   a.up = global",
+  ]
+  expect ranking("--by line", input) == [
+    "  byte-steps   share  most bytes  steps  line  in  write",
+    "           7  100.0%           7      1  4799  f   a.up = global",
+  ]
 }
 
-test "--timeline lists the bytes after each statement" with scenarios {
+test "--timeline lists the bytes after each statement" {
   input = "call f\n\n  a = new 10  # \u{1b}\n  a = new 5\nreturn\n"
-  with_tool(() => {
-    expect run_command("--timeline", input: input).stdout.lines() == [
-      "     step      freed       live       kept  allocated  statement",
-      "        1          0          0          0          0  call f",
-      "        2          0         10          0         10    a = new 10",
-      "        3          0          5         10         15    a = new 5",
-      "        4         15          0          0         15  return",
-    ]
-  })
-}
-
-// Returns the lines of an output, without blank ones or the spaces that line up its columns.
-fn rows_of(stdout: Str) -> List<Text> {
-  stdout.lines().filter(row => row != "").map(row => row.words().list().join(" "))
+  expect output("--timeline", input).lines() == [
+    "     step      freed       live       kept  allocated  statement",
+    "        1          0          0          0          0  call f",
+    "        2          0         10          0         10    a = new 10",
+    "        3          0          5         10         15    a = new 5",
+    "        4         15          0          0         15  return",
+  ]
 }
 
 fn printed_rows(arguments: Str, run: model.Model) -> List<Text> {
-  result = run_command(arguments, input: run.lines.join("\n"))
-  expect result.exit_code == 0 and result.stderr == ""
-  rows_of(result.stdout)
+  output_rows(arguments, run.lines.join("\n"))
 }
 
 fn heap_option(run: model.Model) -> Text {
   "--heap {run.heap_size else panic("the run has a heap")}"
 }
 
-test "the timeline matches the model's count at every step" (seed: u64, length: u8) with scenarios {
+test "the timeline matches the model's count at every step" (seed: u64, length: u8) {
   run = model.random_run(seed, length)
-  with_tool(() => {
-    expect printed_rows("--timeline", run) == model_report.timeline(run)
-  })
+  expect printed_rows("--timeline", run) == model_report.timeline(run)
 }
 
-test "every number in the report matches the model's" (seed: u64, length: u8) with scenarios {
+test "every number in the report matches the model's" (seed: u64, length: u8) {
   run = model.random_run(seed, length)
-  with_tool(() => {
-    expect printed_rows("", run) == model_report.report(run, by_site: false, top: 10)
-    expect printed_rows("--top 2", run) == model_report.report(run, by_site: false, top: 2)
-    expect printed_rows("--by site", run) == model_report.report(run, by_site: true, top: 10)
-  })
+  expect printed_rows("", run) == model_report.report(run, by_site: false, top: 10)
+  expect printed_rows("--top 2", run) == model_report.report(run, by_site: false, top: 2)
+  expect printed_rows("--by site", run) == model_report.report(run, by_site: true, top: 10)
 }
 
 table Ending | text: Str {
@@ -212,17 +184,14 @@ fn typed(statements: [Text], layouts: [Layout], allowed: [Ending]) -> Text {
   text
 }
 
-test "however a trace is typed, no statement is lost" (seed: u64, layouts: List<Layout>)
-    with scenarios {
+test "however a trace is typed, no statement is lost" (seed: u64, layouts: List<Layout>) {
   run = model.random_run(seed, layouts.count(layout => layout.has_statement))
-  with_tool(() => {
-    usual = run_command("--timeline", input: typed(run.lines, layouts, [:lf, :crlf]))
-    expect usual.exit_code == 0 and rows_of(usual.stdout) == model_report.timeline(run)
+  usual = typed(run.lines, layouts, [:lf, :crlf])
+  expect output_rows("--timeline", usual) == model_report.timeline(run)
 
-    // Other line endings may be refused, but they never change the answer.
-    odd = run_command("--timeline", input: typed(run.lines, layouts, Ending.all))
-    expect odd == usual or (odd.exit_code == 1 and odd.stdout == "")
-  })
+  // Other line endings may be refused, but they never change the answer.
+  odd = gba("--timeline", typed(run.lines, layouts, Ending.all))
+  expect odd == gba("--timeline", usual) or (odd.exit_code == 1 and odd.stdout == "")
 }
 
 // Some bytes are freed before either peak, and some garbage waits only for its own call.
@@ -242,8 +211,8 @@ const mixed_waits = """
   return
   """
 
-test "a peak leaves out what was freed, and a share is of all the waiting" with scenarios {
-  stdout = """
+test "a peak leaves out what was freed, and a share is of all the waiting" {
+  expect output("", mixed_waits) == """
     13 steps, 4 objects
 
     Bytes at the end
@@ -265,12 +234,9 @@ test "a peak leaves out what was freed, and a share is of all the waiting" with 
              800  66.7%         200      4     7  inner  a.up = global
 
     """
-  with_tool(() => {
-    expect run_command("", input: mixed_waits) == CommandResult { stdout }
-  })
 }
 
-test "a getter doesn't hide the write that cached its object" with scenarios {
+test "a getter doesn't hide the write that cached its object" {
   input = """
     call put
       item = new 100
@@ -283,7 +249,7 @@ test "a getter doesn't hide the write that cached its object" with scenarios {
     global.cached = null
     x = null
     """
-  stdout = """
+  expect output("", input) == """
     10 steps, 1 object
 
     Bytes at the end
@@ -305,13 +271,9 @@ test "a getter doesn't hide the write that cached its object" with scenarios {
              200  100.0%         100      2     3  put  global.cached = item
 
     """
-  with_tool(() => {
-    expect run_command("", input: input) == CommandResult { stdout }
-  })
 }
 
-test "the return that moves a group gives its object to the caller, and no other member"
-    with scenarios {
+test "the return that moves a group gives its object to the caller, and no other member" {
   input = """
     call outer
       r = call first
@@ -326,7 +288,7 @@ test "the return that moves a group gives its object to the caller, and no other
       r = null
     return
     """
-  stdout = """
+  expect output("", input) == """
     12 steps, 2 objects
 
     Bytes at the end
@@ -348,13 +310,9 @@ test "the return that moves a group gives its object to the caller, and no other
               48  19.4%          16      3     6  make  box.item = item
 
     """
-  with_tool(() => {
-    expect run_command("", input: input) == CommandResult { stdout }
-  })
 }
 
-test "an object that its own call returns goes to the caller, though its group is older"
-    with scenarios {
+test "an object that its own call returns goes to the caller, though its group is older" {
   input = """
     call handle
       page = call render
@@ -367,7 +325,7 @@ test "an object that its own call returns goes to the caller, though its group i
     x = null
     x = null
     """
-  stdout = """
+  expect output("", input) == """
     10 steps, 1 object
 
     Bytes at the end
@@ -389,18 +347,15 @@ test "an object that its own call returns goes to the caller, though its group i
              900  60.0%         300      3     4  render  html.settings = global
 
     """
-  with_tool(() => {
-    expect run_command("", input: input) == CommandResult { stdout }
-  })
 }
 
-test "a ratio of exactly 1.015 goes up to the even hundredth" with scenarios {
+test "a ratio of exactly 1.015 goes up to the even hundredth" {
   input = """
     a = new 200
     a = null
     b = new 3
     """
-  stdout = """
+  expect output("", input) == """
     3 steps, 2 objects
 
     Bytes at the end
@@ -420,18 +375,15 @@ test "a ratio of exactly 1.015 goes up to the even hundredth" with scenarios {
     No write kept any bytes waiting.
 
     """
-  with_tool(() => {
-    expect run_command("", input: input) == CommandResult { stdout }
-  })
 }
 
-test "a ratio of exactly 1.125 goes down to the even hundredth" with scenarios {
+test "a ratio of exactly 1.125 goes down to the even hundredth" {
   input = """
     a = new 8
     a = null
     b = new 1
     """
-  stdout = """
+  expect output("", input) == """
     3 steps, 2 objects
 
     Bytes at the end
@@ -451,18 +403,15 @@ test "a ratio of exactly 1.125 goes down to the even hundredth" with scenarios {
     No write kept any bytes waiting.
 
     """
-  with_tool(() => {
-    expect run_command("", input: input) == CommandResult { stdout }
-  })
 }
 
-test "a ratio that's a hair over 1.125 is no tie" with scenarios {
+test "a ratio that's a hair over 1.125 is no tie" {
   input = """
     a = new 8000000000000000000
     a = null
     b = new 1000000000000000001
     """
-  stdout = """
+  expect output("", input) == """
     3 steps, 2 objects
 
     Bytes at the end
@@ -482,9 +431,6 @@ test "a ratio that's a hair over 1.125 is no tie" with scenarios {
     No write kept any bytes waiting.
 
     """
-  with_tool(() => {
-    expect run_command("", input: input) == CommandResult { stdout }
-  })
 }
 
 // Returns a trace with these peaks. It drops each object before it allocates the next.
@@ -497,20 +443,17 @@ type Hundredths = Int where 100 <= it <= 20_000
 test "a ratio is rounded exactly on both sides of a tie, for peaks of any size" (
   below: Hundredths,
   size: u64,
-) with scenarios {
+) {
   // Peaks of 200 units and of 2 * below + 1 units are halfway from `below` to the next hundredth.
   largest_unit = Int.max_value() / (2 * below + 2)
   unit = each(1 + Int(size % u64(largest_unit)), largest_unit)
-  with_tool(() => {
-    for (extra_bytes, nearest) in [(-1, below), (0, below + below % 2), (1, below + 1)] {
-      input = trace_with_peaks(200 * unit, (2 * below + 1) * unit + extra_bytes)
-      expect run_command("", input: input).stdout
-        .contains("  {nearest / 100}.{(nearest % 100).zero_pad(2)}x as much\n")
-    }
-  })
+  for (extra_bytes, nearest) in [(-1, below), (0, below + below % 2), (1, below + 1)] {
+    input = trace_with_peaks(200 * unit, (2 * below + 1) * unit + extra_bytes)
+    expect output("", input).contains("  {nearest / 100}.{(nearest % 100).zero_pad(2)}x as much\n")
+  }
 }
 
-test "the first line says how many calls were still running" with scenarios {
+test "the first line says how many calls were still running" {
   input = """
     call main
       call work
@@ -519,7 +462,7 @@ test "the first line says how many calls were still running" with scenarios {
         call inner
         return
     """
-  stdout = """
+  expect output("", input) == """
     6 steps, 1 object, 2 calls still running
 
     Bytes at the end
@@ -539,12 +482,9 @@ test "the first line says how many calls were still running" with scenarios {
     No write kept any bytes waiting.
 
     """
-  with_tool(() => {
-    expect run_command("", input: input) == CommandResult { stdout }
-  })
 }
 
-test "a loop that's cut short, and reads its cache through two getters" with scenarios {
+test "a loop that's cut short, and reads its cache through two getters" {
   input = """
     call main
       cache = new 64
@@ -579,7 +519,7 @@ test "a loop that's cut short, and reads its cache through two getters" with sce
       return r
       p = null
     """
-  stdout = """
+  expect output("--by site", input) == """
     32 steps, 4 objects, 1 call still running
 
     Bytes at the end
@@ -601,25 +541,19 @@ test "a loop that's cut short, and reads its cache through two getters" with sce
          104,000  100.0%       8,000     18       3  refresh  cache.latest = page
 
     """
-  with_tool(() => {
-    expect run_command("--by site", input: input) == CommandResult { stdout }
-  })
 }
 
-test "calls that are still running are counted like steps and objects" with scenarios {
+test "calls that are still running are counted like steps and objects" {
   (calls, returns, heading) = each(
     (1, 0, "1 step, 0 objects, 1 call still running"),
     (1201, 1, "1,202 steps, 0 objects, 1,200 calls still running"),
     (2, 2, "4 steps, 0 objects"),
   )
 
-  with_tool(() => {
-    result = run_command("", input: "call f\n".repeat(calls) + "return\n".repeat(returns))
-    expect result.exit_code == 0 and result.stdout.lines()[0] == heading
-  })
+  expect output("", "call f\n".repeat(calls) + "return\n".repeat(returns)).lines()[0] == heading
 }
 
-test "with --heap, the report compares the marking with that of tracing alone" with scenarios {
+test "with --heap, the report compares the marking with that of tracing alone" {
   input = """
     cfg = new 24
     call handle
@@ -651,7 +585,7 @@ test "with --heap, the report compares the marking with that of tracing alone" w
       return
     return
     """
-  stdout = """
+  expect output("--heap 1K --by site", input) == """
     29 steps, 9 objects
 
     Bytes at the end
@@ -679,12 +613,9 @@ test "with --heap, the report compares the marking with that of tracing alone" w
            6,400  100.0%         400     16       4  handle  req.cfg = global
 
     """
-  with_tool(() => {
-    expect run_command("--heap 1K --by site", input: input) == CommandResult { stdout }
-  })
 }
 
-test "a heap that's exactly full needs no collection" with scenarios {
+test "a heap that's exactly full needs no collection" {
   input = """
     keep = new 100
     call f
@@ -694,7 +625,7 @@ test "a heap that's exactly full needs no collection" with scenarios {
       a = new 200
     return
     """
-  stdout = """
+  expect output("--heap 300", input) == """
     7 steps, 3 objects
 
     Bytes at the end
@@ -720,12 +651,9 @@ test "a heap that's exactly full needs no collection" with scenarios {
     No write kept any bytes waiting.
 
     """
-  with_tool(() => {
-    expect run_command("--heap 300", input: input) == CommandResult { stdout }
-  })
 }
 
-test "an object that was collected still links its neighbors for blame" with scenarios {
+test "an object that was collected still links its neighbors for blame" {
   input = """
     call f
       a = new 20
@@ -743,7 +671,7 @@ test "an object that was collected still links its neighbors for blame" with sce
     global.a = null
     x = null
     """
-  stdout = """
+  expect output("--heap 200", input) == """
     15 steps, 4 objects
 
     Bytes at the end
@@ -772,12 +700,9 @@ test "an object that was collected still links its neighbors for blame" with sce
               30  13.0%          30      1     6  f   a.m = m
 
     """
-  with_tool(() => {
-    expect run_command("--heap 200", input: input) == CommandResult { stdout }
-  })
 }
 
-test "the bytes marked can pass what an Int holds" with scenarios {
+test "the bytes marked can pass what an Int holds" {
   input = """
     a = new 4611686018427387903
     b = new 1
@@ -786,7 +711,7 @@ test "the bytes marked can pass what an Int holds" with scenarios {
     b = new 1
     b = new 1
     """
-  stdout = """
+  expect output("--heap 4398046511104M --top 1", input) == """
     6 steps, 6 objects
 
     Bytes at the end
@@ -812,45 +737,40 @@ test "the bytes marked can pass what an Int holds" with scenarios {
     No write kept any bytes waiting.
 
     """
-  with_tool(() => {
-    expect run_command("--heap 4398046511104M --top 1", input: input) == CommandResult { stdout }
-  })
 }
 
-test "the section on marking, with the smallest numbers and with ones that need commas"
-    with scenarios {
-  with_tool(() => {
-    expect rows_of(run_command("--heap 1", input: "").stdout)[9..14] == [
-      "Marking in a heap of 1 byte",
-      "collections marked most marked collected shortest gap",
-      "contaminated 0 0 0 0",
-      "tracing alone 0 0 0 0",
-      "No marking is needed in a heap of 0 bytes or more.",
-    ]
+test "the section on marking, with the smallest numbers and with ones that need commas" {
+  expect output_rows("--heap 1", "")[9..14] == [
+    "Marking in a heap of 1 byte",
+    "collections marked most marked collected shortest gap",
+    "contaminated 0 0 0 0",
+    "tracing alone 0 0 0 0",
+    "No marking is needed in a heap of 0 bytes or more.",
+  ]
 
-    input = "call f\na = new 1\nreturn\n".repeat(2001) + "a = new 400\n".repeat(1002)
-    expect rows_of(run_command("--heap 799", input: input).stdout)[11..14] == [
-      "contaminated 1,001 400,400 400 400,400 1",
-      "tracing alone 1,004 400,802 400 402,401 1",
-      "No marking is needed in a heap of 400,800 bytes or more.",
-    ]
-    expect rows_of(run_command("--heap 799", input: input.replace("400", "0")).stdout)[12]
-      == "tracing alone 2 2 1 1,598 2,397"
-  })
+  input = "call f\na = new 1\nreturn\n".repeat(2001) + "a = new 400\n".repeat(1002)
+  expect output_rows("--heap 799", input)[11..14] == [
+    "contaminated 1,001 400,400 400 400,400 1",
+    "tracing alone 1,004 400,802 400 402,401 1",
+    "No marking is needed in a heap of 400,800 bytes or more.",
+  ]
+  expect output_rows("--heap 799", input.replace("400", "0"))[12]
+    == "tracing alone 2 2 1 1,598 2,397"
 }
 
-test "in a heap, every number in the report matches the model's" (seed: u64, length: u8, spare: u8)
-    with scenarios {
+test "in a heap, every number in the report matches the model's" (
+  seed: u64,
+  length: u8,
+  spare: u8,
+) {
   run = model.tight_run(seed, length, spare)
   heap = heap_option(run)
-  with_tool(() => {
-    expect printed_rows(heap, run) == model_report.report(run, by_site: false, top: 10)
-    expect printed_rows("--by site --top 2 {heap}", run)
-      == model_report.report(run, by_site: true, top: 2)
-  })
+  expect printed_rows(heap, run) == model_report.report(run, by_site: false, top: 10)
+  expect printed_rows("--by site --top 2 {heap}", run)
+    == model_report.report(run, by_site: true, top: 2)
 }
 
-test "with --heap, the timeline shows what each collection freed" with scenarios {
+test "with --heap, the timeline shows what each collection freed" {
   input = """
     call f
       a = new 10
@@ -864,7 +784,7 @@ test "with --heap, the timeline shows what each collection freed" with scenarios
     return
     d = new 100
     """
-  stdout = """
+  expect output("--timeline --heap 100", input) == """
          step      freed       live       kept  allocated  collected  statement
             1          0          0          0          0          0  call f
             2          0         10          0         10          0    a = new 10
@@ -878,20 +798,14 @@ test "with --heap, the timeline shows what each collection freed" with scenarios
            10        190        100          0        290          0  d = new 100
 
     """
-  with_tool(() => {
-    expect run_command("--timeline --heap 100", input: input) == CommandResult { stdout }
-  })
 }
 
-test "in a heap, the timeline matches the model's" (seed: u64, length: u8, spare: u8)
-    with scenarios {
+test "in a heap, the timeline matches the model's" (seed: u64, length: u8, spare: u8) {
   run = model.tight_run(seed, length, spare)
-  with_tool(() => {
-    expect printed_rows("--timeline {heap_option(run)}", run) == model_report.timeline(run)
-  })
+  expect printed_rows("--timeline {heap_option(run)}", run) == model_report.timeline(run)
 }
 
-test "running out of memory names the first such line, and the heap that's needed" with scenarios {
+test "running out of memory names the first such line, and the heap that's needed" {
   input = """
     # The heap is 1,024 bytes.
     a = new 600
@@ -904,49 +818,39 @@ test "running out of memory names the first such line, and the heap that's neede
     return
     """
   stderr = "gba: line 7: out of memory: 1,100 bytes are live, and the trace needs a heap of 6,100\n"
-  with_tool(() => {
-    for options in ["--heap 1K --timeline", "--heap 1K"] {
-      expect run_command(options, input: input) == CommandResult { exit_code: 4, stderr }
-      expect run_command(options, input: "\n".repeat(1000) + input).stderr
-        == stderr.replace("line 7", "line 1007")
-    }
-  })
+  for options in ["--heap 1K --timeline", "--heap 1K"] {
+    expect gba(options, input) == CommandResult { exit_code: 4, stderr }
+    expect gba(options, "\n".repeat(1000) + input).stderr == stderr.replace("line 7", "line 1007")
+  }
 }
 
-test "any heap below the model's exact peak runs out" (seed: u64, length: u8, size: u16)
-    with scenarios {
+test "any heap below the model's exact peak runs out" (seed: u64, length: u8, size: u16) {
   run = model.random_run(seed, length)
   input = run.lines.map(line => "# a comment\n{line}\n\n").join("")
   peak = run.exact_peak()
   if peak < 2 { return }  // No heap is smaller.
-  with_tool(() => {
-    for heap in [1 + Int(size) % (peak - 1), peak - 1] {
-      step = run.balances.find_where(balance => balance.live > heap) else panic("the peak is more")
-      stderr = "gba: line {3 * step - 1}: out of memory: {run.balances[step].live.with_commas()} "
-        + "bytes are live, and the trace needs a heap of {peak.with_commas()}\n"
-      for options in ["--heap {heap}", "--heap {heap} --skip-older"] {
-        expect run_command(options, input: input) == CommandResult { exit_code: 4, stderr }
-      }
+  for heap in [1 + Int(size) % (peak - 1), peak - 1] {
+    step = run.balances.find_where(balance => balance.live > heap) else panic("the peak is more")
+    stderr = "gba: line {3 * step - 1}: out of memory: {run.balances[step].live.with_commas()} "
+      + "bytes are live, and the trace needs a heap of {peak.with_commas()}\n"
+    for options in ["--heap {heap}", "--heap {heap} --skip-older"] {
+      expect gba(options, input) == CommandResult { exit_code: 4, stderr }
     }
-  })
+  }
 }
 
-test "a mistake comes before running out of memory, even on a later line" with scenarios {
-  with_tool(() => {
-    expect run_command("--heap 10", input: "a = new 11\na = null\nb = a.next\n")
-      == CommandResult { exit_code: 1, stderr: "gba: line 3: `a` is null, so it has no fields\n" }
-  })
+test "a mistake comes before running out of memory, even on a later line" {
+  expect gba("--heap 10", "a = new 11\na = null\nb = a.next\n")
+    == CommandResult { exit_code: 1, stderr: "gba: line 3: `a` is null, so it has no fields\n" }
 }
 
-test "a heap's size that isn't allowed exits with 2" with scenarios {
+test "a heap's size that isn't allowed exits with 2" {
   size = each("8796093022208M", "0", "-1", "1k", "")
-  with_tool(() => {
-    result = run_command("--heap {size}", input: "a = new 1\n")
-    expect result.exit_code == 2 and result.stdout == "" and result.stderr.contains("--heap")
-  })
+  result = gba("--heap {size}", "a = new 1\n")
+  expect result.exit_code == 2 and result.stdout == "" and result.stderr.contains("--heap")
 }
 
-test "with --skip-older, a request that points at the settings is freed on time" with scenarios {
+test "with --skip-older, a request that points at the settings is freed on time" {
   input = """
     cfg = new 256
     global.cfg = cfg
@@ -984,7 +888,7 @@ test "with --skip-older, a request that points at the settings is freed on time"
     return
     cfg = null
     """
-  stdout = """
+  expect output("--skip-older --by site", input) == """
     35 steps, 10 objects, 3 merges skipped
 
     Bytes at the end
@@ -1007,13 +911,9 @@ test "with --skip-older, a request that points at the settings is freed on time"
           12,900  10.7%       4,300      3       2  handle  global.latest = page
 
     """
-  with_tool(() => {
-    expect run_command("--skip-older --by site", input: input) == CommandResult { stdout }
-  })
 }
 
-test "with --skip-older, garbage that only a freed group pointed at is kept until its own return"
-    with scenarios {
+test "with --skip-older, garbage that only a freed group pointed at is kept until its own return" {
   input = """
     call main
     box = new 1
@@ -1029,7 +929,7 @@ test "with --skip-older, garbage that only a freed group pointed at is kept unti
     return
     return
     """
-  stdout = """
+  expect output("--skip-older --timeline", input) == """
          step      freed       live       kept  allocated  statement
             1          0          0          0          0  call main
             2          0          1          0          1  box = new 1
@@ -1046,12 +946,9 @@ test "with --skip-older, garbage that only a freed group pointed at is kept unti
            13        111          0          0        111  return
 
     """
-  with_tool(() => {
-    expect run_command("--skip-older --timeline", input: input) == CommandResult { stdout }
-  })
 }
 
-test "with --skip-older, a write between equal ties or from the older one merges" with scenarios {
+test "with --skip-older, a write between equal ties or from the older one merges" {
   input = """
     call main
       cache = new 10
@@ -1064,7 +961,7 @@ test "with --skip-older, a write between equal ties or from the older one merges
       return
       cache = null
     """
-  stdout = """
+  expect output("--skip-older", input) == """
     10 steps, 3 objects, 1 call still running, 0 merges skipped
 
     Bytes at the end
@@ -1086,12 +983,9 @@ test "with --skip-older, a write between equal ties or from the older one merges
            2,200  99.5%       1,100      2     7  handle  cache.x = a
 
     """
-  with_tool(() => {
-    expect run_command("--skip-older", input: input) == CommandResult { stdout }
-  })
 }
 
-test "every skipped write counts, even a repeat, and ties decide which are skipped" with scenarios {
+test "every skipped write counts, even a repeat, and ties decide which are skipped" {
   input = """
     call main
       old = new 1
@@ -1109,7 +1003,7 @@ test "every skipped write counts, even a repeat, and ties decide which are skipp
       return
     return
     """
-  stdout = """
+  expect output("--skip-older", input) == """
     15 steps, 4 objects, 4 merges skipped
 
     Bytes at the end
@@ -1129,12 +1023,9 @@ test "every skipped write counts, even a repeat, and ties decide which are skipp
     No write kept any bytes waiting.
 
     """
-  with_tool(() => {
-    expect run_command("--skip-older", input: input) == CommandResult { stdout }
-  })
 }
 
-test "a skip compares the groups' ties, whichever call makes the write" with scenarios {
+test "a skip compares the groups' ties, whichever call makes the write" {
   input = """
     call main
       state = new 8
@@ -1148,7 +1039,7 @@ test "a skip compares the groups' ties, whichever call makes the write" with sce
       return
       state = state
     """
-  stdout = """
+  expect output("--skip-older", input) == """
     11 steps, 3 objects, 1 call still running, 1 merge skipped
 
     Bytes at the end
@@ -1168,13 +1059,9 @@ test "a skip compares the groups' ties, whichever call makes the write" with sce
     No write kept any bytes waiting.
 
     """
-  with_tool(() => {
-    expect run_command("--skip-older", input: input) == CommandResult { stdout }
-  })
 }
 
-test "with --skip-older, the contaminated row and the heap that needs no marking follow the option"
-    with scenarios {
+test "with --skip-older, the contaminated row and the heap that needs no marking follow the option" {
   input = """
     call handle
       log = new 100
@@ -1197,7 +1084,7 @@ test "with --skip-older, the contaminated row and the heap that needs no marking
       tmp = new 900
     return
     """
-  stdout = """
+  expect output("--heap 1200 --skip-older", input) == """
     20 steps, 8 objects, 4 merges skipped
 
     Bytes at the end
@@ -1223,12 +1110,9 @@ test "with --skip-older, the contaminated row and the heap that needs no marking
     No write kept any bytes waiting.
 
     """
-  with_tool(() => {
-    expect run_command("--heap 1200 --skip-older", input: input) == CommandResult { stdout }
-  })
 }
 
-test "with --skip-older, memory runs out just as it does without" with scenarios {
+test "with --skip-older, memory runs out just as it does without" {
   input = """
     call main
       cfg = new 60
@@ -1238,13 +1122,10 @@ test "with --skip-older, memory runs out just as it does without" with scenarios
       return
     """
   stderr = "gba: line 4: out of memory: 110 bytes are live, and the trace needs a heap of 110\n"
-  with_tool(() => {
-    expect run_command("--skip-older --heap 100", input: input)
-      == CommandResult { exit_code: 4, stderr }
-  })
+  expect gba("--skip-older --heap 100", input) == CommandResult { exit_code: 4, stderr }
 }
 
-test "a write that had to merge late still counts as skipped, and can be blamed" with scenarios {
+test "a write that had to merge late still counts as skipped, and can be blamed" {
   input = """
     call main
       cfg = new 10
@@ -1257,32 +1138,27 @@ test "a write that had to merge late still counts as skipped, and can be blamed"
     req = global.last
     req.cfg = null
     """
-  with_tool(() => {
-    rows = rows_of(run_command("--skip-older", input: input).stdout)
-    expect rows[..5] == [
-      "10 steps, 2 objects, 1 merge skipped, 1 merged late",
-      "Bytes at the end",
-      "freed 0 0.0%",
-      "live 100 90.9%",
-      "needlessly kept 10 9.1%",
-    ]
-    expect rows.last() == "10 100.0% 10 1 5 handle req.cfg = cfg"
-  })
+  rows = output_rows("--skip-older", input)
+  expect rows[..5] == [
+    "10 steps, 2 objects, 1 merge skipped, 1 merged late",
+    "Bytes at the end",
+    "freed 0 0.0%",
+    "live 100 90.9%",
+    "needlessly kept 10 9.1%",
+  ]
+  expect rows.last() == "10 100.0% 10 1 5 handle req.cfg = cfg"
 }
 
-test "the count of skipped merges has commas, and --skip-older takes no value" with scenarios {
+test "the count of skipped merges has commas, and --skip-older takes no value" {
   input = "call f\na = new 1\n" + "a.x = global\n".repeat(1200)
-  with_tool(() => {
-    expect run_command("--skip-older", input: input).stdout.lines()[0]
-      == "1,202 steps, 1 object, 1 call still running, 1,200 merges skipped"
-    expect run_command("--skip-older", input: "").stdout.lines()[0]
-      == "0 steps, 0 objects, 0 merges skipped"
-    expect run_command("--skip-older leak").exit_code == 0
-    expect run_command("--skip-older=yes leak").exit_code == 2
-  })
+  expect output("--skip-older", input).lines()[0]
+    == "1,202 steps, 1 object, 1 call still running, 1,200 merges skipped"
+  expect output("--skip-older", "").lines()[0] == "0 steps, 0 objects, 0 merges skipped"
+  expect gba("--skip-older leak", files: [("leak", leak)]).exit_code == 0
+  expect gba("--skip-older=yes leak", files: [("leak", leak)]).exit_code == 2
 }
 
-test "the first line says how many writes merged late" with scenarios {
+test "the first line says how many writes merged late" {
   input = """
     call main
       cfg = new 10
@@ -1294,7 +1170,7 @@ test "the first line says how many writes merged late" with scenarios {
     return
     call idle
     """
-  stdout = """
+  expect output("--skip-older", input) == """
     9 steps, 2 objects, 1 call still running, 1 merge skipped, 1 merged late
 
     Bytes at the end
@@ -1314,30 +1190,22 @@ test "the first line says how many writes merged late" with scenarios {
     No write kept any bytes waiting.
 
     """
-  with_tool(() => {
-    expect run_command("--skip-older", input: input) == CommandResult { stdout }
-  })
 }
 
-test "the count of late merges has commas, and the timeline leaves it out" with scenarios {
+test "the count of late merges has commas, and the timeline leaves it out" {
   input = "call main\ncfg = new 1\ncall handle cfg\nr = new 1\nr.cfg = cfg\nglobal.r = r\nreturn\nreturn\n"
-  with_tool(() => {
-    expect run_command("--skip-older", input: input.repeat(1200)).stdout.lines()[0]
-      == "9,600 steps, 2,400 objects, 1,200 merges skipped, 1,200 merged late"
-    expect run_command("--skip-older --timeline", input: input)
-      == run_command("--timeline", input: input)
-  })
+  expect output("--skip-older", input.repeat(1200)).lines()[0]
+    == "9,600 steps, 2,400 objects, 1,200 merges skipped, 1,200 merged late"
+  expect output("--skip-older --timeline", input) == output("--timeline", input)
 }
 
 // The model tells this by marking, and not by its rule for merging late.
 test "the report warns exactly when skipping alone would free a reachable object" (
   seed: u64,
   length: u8,
-) with scenarios {
+) {
   run = model.random_run(seed, length, skips_older: true)
-  with_tool(() => {
-    expect printed_rows("--skip-older", run)[0].ends_with(" merged late") == run.is_skipping_unsafe
-  })
+  expect printed_rows("--skip-older", run)[0].ends_with(" merged late") == run.is_skipping_unsafe
 }
 
 // Two skipped writes point at `cfg`. One's holder ends up in `global`, and the other's in `big`.
@@ -1359,7 +1227,7 @@ const two_holders = """
 
   """
 
-test "a write whose target another merge keeps stays skipped, in either order" with scenarios {
+test "a write whose target another merge keeps stays skipped, in either order" {
   reordered = """
     call main
       big = new 1000000
@@ -1396,14 +1264,12 @@ test "a write whose target another merge keeps stays skipped, in either order" w
     No write kept any bytes waiting.
 
     """
-  with_tool(() => {
-    expect run_command("--skip-older", input: two_holders) == CommandResult { stdout }
-    expect run_command("--skip-older", input: reordered) == CommandResult { stdout }
-  })
+  expect output("--skip-older", two_holders) == stdout
+  expect output("--skip-older", reordered) == stdout
 }
 
-test "writes that stay skipped spare a heap its collections" with scenarios {
-  stdout = """
+test "writes that stay skipped spare a heap its collections" {
+  expect output("--skip-older --heap 1100000", two_holders.repeat(3)) == """
     42 steps, 12 objects, 6 merges skipped, 3 merged late
 
     Bytes at the end
@@ -1432,13 +1298,9 @@ test "writes that stay skipped spare a heap its collections" with scenarios {
               77  25.0%          11      7    22  handle  global.last = a
 
     """
-  with_tool(() => {
-    expect run_command("--skip-older --heap 1100000", input: two_holders.repeat(3))
-      == CommandResult { stdout }
-  })
 }
 
-test "a late merge gives its target's own skipped writes an older holder" with scenarios {
+test "a late merge gives its target's own skipped writes an older holder" {
   input = """
     call main
       big = new 1000
@@ -1459,7 +1321,7 @@ test "a late merge gives its target's own skipped writes an older holder" with s
       return
     return
     """
-  stdout = """
+  expect output("--skip-older", input) == """
     18 steps, 5 objects, 3 merges skipped, 2 merged late
 
     Bytes at the end
@@ -1479,13 +1341,9 @@ test "a late merge gives its target's own skipped writes an older holder" with s
     No write kept any bytes waiting.
 
     """
-  with_tool(() => {
-    expect run_command("--skip-older", input: input) == CommandResult { stdout }
-  })
 }
 
-test "a returned holder counts as tied to the caller, and a tie goes to the earliest"
-    with scenarios {
+test "a returned holder counts as tied to the caller, and a tie goes to the earliest" {
   input = """
     call main
       box = new 1
@@ -1502,7 +1360,7 @@ test "a returned holder counts as tied to the caller, and a tie goes to the earl
       global.r = r
     return
     """
-  stdout = """
+  expect output("--skip-older", input) == """
     14 steps, 4 objects, 2 merges skipped, 1 merged late
 
     Bytes at the end
@@ -1522,12 +1380,9 @@ test "a returned holder counts as tied to the caller, and a tie goes to the earl
     No write kept any bytes waiting.
 
     """
-  with_tool(() => {
-    expect run_command("--skip-older", input: input) == CommandResult { stdout }
-  })
 }
 
-test "a write that stayed skipped may merge at a later return" with scenarios {
+test "a write that stayed skipped may merge at a later return" {
   input = """
     call main
       box = new 1
@@ -1546,7 +1401,7 @@ test "a write that stayed skipped may merge at a later return" with scenarios {
       global.b = b
     return
     """
-  stdout = """
+  expect output("--skip-older", input) == """
     16 steps, 4 objects, 2 merges skipped, 2 merged late
 
     Bytes at the end
@@ -1568,13 +1423,9 @@ test "a write that stayed skipped may merge at a later return" with scenarios {
              101  100.0%         101      1     7  handle  a.cfg = cfg
 
     """
-  with_tool(() => {
-    expect run_command("--skip-older", input: input) == CommandResult { stdout }
-  })
 }
 
-test "a repeated write takes no blame from the first, unless the field changed in between"
-    with scenarios {
+test "a repeated write takes no blame from the first, unless the field changed in between" {
   input = """
     call main
       cfg = new 10
@@ -1593,7 +1444,7 @@ test "a repeated write takes no blame from the first, unless the field changed i
     req.cfg = null
     req.opt = null
     """
-  stdout = """
+  expect output("--skip-older", input) == """
     16 steps, 3 objects, 4 merges skipped, 2 merged late
 
     Bytes at the end
@@ -1616,14 +1467,10 @@ test "a repeated write takes no blame from the first, unless the field changed i
               20  50.0%          20      1    10  handle  req.opt = opt
 
     """
-  with_tool(() => {
-    expect run_command("--skip-older", input: input) == CommandResult { stdout }
-  })
 }
 
 // A runtime that never marks would merge `d.cfg = cfg` too, then skip `big.cfg = cfg`, and keep 3.
-test "no write merges late for a holder that's garbage, even if that would keep less"
-    with scenarios {
+test "no write merges late for a holder that's garbage, even if that would keep less" {
   input = """
     call outer
       box = new 1
@@ -1646,7 +1493,7 @@ test "no write merges late for a holder that's garbage, even if that would keep 
       global.cfg = cfg
     return
     """
-  stdout = """
+  expect output("--skip-older", input) == """
     20 steps, 5 objects, 2 merges skipped, 1 merged late
 
     Bytes at the end
@@ -1670,41 +1517,30 @@ test "no write merges late for a holder that's garbage, even if that would keep 
                2    0.0%           2      1    11  handle  a.cfg = cfg
 
     """
-  with_tool(() => {
-    expect run_command("--skip-older", input: input) == CommandResult { stdout }
-  })
 }
 
-test "with --skip-older, the report and the timeline match the model's" (seed: u64, length: u8)
-    with scenarios {
+test "with --skip-older, the report and the timeline match the model's" (seed: u64, length: u8) {
   run = model.random_run(seed, length, skips_older: true)
-  with_tool(() => {
-    expect printed_rows("--skip-older --timeline", run) == model_report.timeline(run)
-    expect printed_rows("--skip-older", run) == model_report.report(run, by_site: false, top: 10)
-    expect printed_rows("--skip-older --by site --top 2", run)
-      == model_report.report(run, by_site: true, top: 2)
-  })
+  expect printed_rows("--skip-older --timeline", run) == model_report.timeline(run)
+  expect printed_rows("--skip-older", run) == model_report.report(run, by_site: false, top: 10)
+  expect printed_rows("--skip-older --by site --top 2", run)
+    == model_report.report(run, by_site: true, top: 2)
 }
 
-test "with --skip-older in a heap, they match the model's too" (seed: u64, length: u8, spare: u8)
-    with scenarios {
+test "with --skip-older in a heap, they match the model's too" (seed: u64, length: u8, spare: u8) {
   run = model.tight_run(seed, length, spare, skips_older: true)
   options = "--skip-older {heap_option(run)}"
-  with_tool(() => {
-    expect printed_rows("{options} --timeline", run) == model_report.timeline(run)
-    expect printed_rows(options, run) == model_report.report(run, by_site: false, top: 10)
-  })
+  expect printed_rows("{options} --timeline", run) == model_report.timeline(run)
+  expect printed_rows(options, run) == model_report.report(run, by_site: false, top: 10)
 }
 
-test "an empty trace has nothing to report" with scenarios {
-  with_tool(() => {
-    result = run_command("", input: "# nothing\n")
-    expect result.exit_code == 0 and result.stdout.starts_with("0 steps, 0 objects\n")
-    expect result.stdout.ends_with("No write kept any bytes waiting.\n")
-  })
+test "an empty trace has nothing to report" {
+  printed = output("", "# nothing\n")
+  expect printed.starts_with("0 steps, 0 objects\n")
+  expect printed.ends_with("No write kept any bytes waiting.\n")
 }
 
-test "a mistake is refused with its line, and gets no report" with scenarios {
+test "a mistake is refused with its line, and gets no report" {
   (input, message) = each(
     ("# first\n\na = new\n", "line 3: expected a size in bytes, from 0 to 9223372036854775807"),
     ("a = new 8\ncall f\nreturn a\n", "line 3: `a` hasn't been set in this call"),
@@ -1717,55 +1553,44 @@ test "a mistake is refused with its line, and gets no report" with scenarios {
     ),
   )
 
-  with_tool(() => {
-    expect run_command("", input: input)
-      == CommandResult { exit_code: 1, stderr: "gba: {message}\n" }
-  })
+  expect gba("", input) == CommandResult { exit_code: 1, stderr: "gba: {message}\n" }
 }
 
-test "a comment doesn't hide the statements after a carriage return" with scenarios {
+test "a comment doesn't hide the statements after a carriage return" {
   (input, line) = each(
     (example.utf8_lossy().replace("\n", "\r"), 1),
     ("a = new 5\nb = new 6  # why\rc = new 7\n", 2),
   )
 
-  with_tool(() => {
-    stderr = "gba: line {line}: expected a line feed after the carriage return\n"
-    expect run_command("", input: input) == CommandResult { exit_code: 1, stderr }
-  })
+  stderr = "gba: line {line}: expected a line feed after the carriage return\n"
+  expect gba("", input) == CommandResult { exit_code: 1, stderr }
 }
 
-test "a late mistake is refused with its line, whatever the options" (seed: u64, length: u8)
-    with scenarios {
+test "a late mistake is refused with its line, whatever the options" (seed: u64, length: u8) {
   valid = model.random_run(seed, length).lines.map(line => "{line}\n\n# a comment\n").join("")
   line = 3 * Int(length) + 1
-  with_tool(() => {
-    for options in [
-      "",
-      "--timeline",
-      "--by site",
-      "--heap 1",
-      "--heap 1M --timeline",
-      "--skip-older",
+  for options in [
+    "",
+    "--timeline",
+    "--by site",
+    "--heap 1",
+    "--heap 1M --timeline",
+    "--skip-older",
+  ] {
+    for (mistake, message) in [
+      ("a b", "expected `=`"),
+      ("a = z", "`z` hasn't been set in this call"),
     ] {
-      for (mistake, message) in [
-        ("a b", "expected `=`"),
-        ("a = z", "`z` hasn't been set in this call"),
-      ] {
-        expect run_command(options, input: "{valid}{mistake}\na = new 1\nanother mistake\n")
-          == CommandResult { exit_code: 1, stderr: "gba: line {line}: {message}\n" }
-      }
+      expect gba(options, "{valid}{mistake}\na = new 1\nanother mistake\n")
+        == CommandResult { exit_code: 1, stderr: "gba: line {line}: {message}\n" }
     }
-  })
+  }
 }
 
-test "a missing file or a wrong option exits with 2" with scenarios {
-  with_tool(() => {
-    expect run_command("x")
-      == CommandResult { exit_code: 2, stderr: "gba: \"x\": no such file or folder\n" }
-    expect run_command(each("--nonsense", "--top 0", "--by size")).exit_code == 2
-    expect run_command("--help").stdout.contains("usage")
-  })
+test "a missing file or a wrong option exits with 2" {
+  expect gba("x") == CommandResult { exit_code: 2, stderr: "gba: \"x\": no such file or folder\n" }
+  expect gba(each("--nonsense", "--top 0", "--by size")).exit_code == 2
+  expect output("--help").contains("usage")
 }
 
 // Changes one byte of a valid trace, or cuts it short there.
@@ -1782,8 +1607,8 @@ test "a damaged trace is replayed or refused" (position: u16, new_byte: u8?, ski
   print_report(history, names, none, options, _ => {})
 }
 
-test "a reader that goes away ends the tool with 141" with scenarios {
-  with_tool(() => {
+test "a reader that goes away ends the tool with 141" {
+  scenarios.run(main, autostart: false, files: [("leak", leak)], () => {
     process = start_command("leak")
     process.close_output()
     expect process.wait_for_exit(1m) == 141

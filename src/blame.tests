@@ -1,5 +1,5 @@
 import ./marking
-import ./model
+import ./testing/model
 import ./replay { Replay }
 
 fn history_of(lines: [Text]) -> History {

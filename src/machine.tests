@@ -1,4 +1,4 @@
-import ./model
+import ./testing/model
 import ./trace
 
 // Runs statements that are separated by semicolons.

@@ -1,8 +1,8 @@
 // These tests run the real main on a simulated machine.
 import server/scenarios { CommandResult, start_command }
-import ./model
-import ./model_report
-import ./testing/command { gba, output, output_rows }
+import ./testing/model
+import ./testing/model_report
+import ./testing/command { gba, output, output_rows, printed_rows }
 
 with scenarios
 
@@ -138,24 +138,16 @@ test "--timeline lists the bytes after each statement" {
   ]
 }
 
-fn printed_rows(arguments: Str, run: model.Model) -> List<Text> {
-  output_rows(arguments, run.lines.join("\n"))
-}
-
-fn heap_option(run: model.Model) -> Text {
-  "--heap {run.heap_size else panic("the run has a heap")}"
-}
-
 test "the timeline matches the model's count at every step" (seed: u64, length: u8) {
   run = model.random_run(seed, length)
-  expect printed_rows("--timeline", run) == model_report.timeline(run)
+  expect printed_rows(run, "--timeline") == model_report.timeline(run)
 }
 
 test "every number in the report matches the model's" (seed: u64, length: u8) {
   run = model.random_run(seed, length)
-  expect printed_rows("", run) == model_report.report(run, by_site: false, top: 10)
-  expect printed_rows("--top 2", run) == model_report.report(run, by_site: false, top: 2)
-  expect printed_rows("--by site", run) == model_report.report(run, by_site: true, top: 10)
+  expect printed_rows(run) == model_report.report(run, by_site: false, top: 10)
+  expect printed_rows(run, "--top 2") == model_report.report(run, by_site: false, top: 2)
+  expect printed_rows(run, "--by site") == model_report.report(run, by_site: true, top: 10)
 }
 
 table Ending | text: Str {
@@ -764,10 +756,8 @@ test "in a heap, every number in the report matches the model's" (
   spare: u8,
 ) {
   run = model.tight_run(seed, length, spare)
-  heap = heap_option(run)
-  expect printed_rows(heap, run) == model_report.report(run, by_site: false, top: 10)
-  expect printed_rows("--by site --top 2 {heap}", run)
-    == model_report.report(run, by_site: true, top: 2)
+  expect printed_rows(run) == model_report.report(run, by_site: false, top: 10)
+  expect printed_rows(run, "--by site --top 2") == model_report.report(run, by_site: true, top: 2)
 }
 
 test "with --heap, the timeline shows what each collection freed" {
@@ -802,7 +792,7 @@ test "with --heap, the timeline shows what each collection freed" {
 
 test "in a heap, the timeline matches the model's" (seed: u64, length: u8, spare: u8) {
   run = model.tight_run(seed, length, spare)
-  expect printed_rows("--timeline {heap_option(run)}", run) == model_report.timeline(run)
+  expect printed_rows(run, "--timeline") == model_report.timeline(run)
 }
 
 test "running out of memory names the first such line, and the heap that's needed" {
@@ -1205,7 +1195,7 @@ test "the report warns exactly when skipping alone would free a reachable object
   length: u8,
 ) {
   run = model.random_run(seed, length, skips_older: true)
-  expect printed_rows("--skip-older", run)[0].ends_with(" merged late") == run.is_skipping_unsafe
+  expect printed_rows(run)[0].ends_with(" merged late") == run.is_skipping_unsafe
 }
 
 // Two skipped writes point at `cfg`. One's holder ends up in `global`, and the other's in `big`.
@@ -1521,17 +1511,15 @@ test "no write merges late for a holder that's garbage, even if that would keep 
 
 test "with --skip-older, the report and the timeline match the model's" (seed: u64, length: u8) {
   run = model.random_run(seed, length, skips_older: true)
-  expect printed_rows("--skip-older --timeline", run) == model_report.timeline(run)
-  expect printed_rows("--skip-older", run) == model_report.report(run, by_site: false, top: 10)
-  expect printed_rows("--skip-older --by site --top 2", run)
-    == model_report.report(run, by_site: true, top: 2)
+  expect printed_rows(run, "--timeline") == model_report.timeline(run)
+  expect printed_rows(run) == model_report.report(run, by_site: false, top: 10)
+  expect printed_rows(run, "--by site --top 2") == model_report.report(run, by_site: true, top: 2)
 }
 
 test "with --skip-older in a heap, they match the model's too" (seed: u64, length: u8, spare: u8) {
   run = model.tight_run(seed, length, spare, skips_older: true)
-  options = "--skip-older {heap_option(run)}"
-  expect printed_rows("{options} --timeline", run) == model_report.timeline(run)
-  expect printed_rows(options, run) == model_report.report(run, by_site: false, top: 10)
+  expect printed_rows(run, "--timeline") == model_report.timeline(run)
+  expect printed_rows(run) == model_report.report(run, by_site: false, top: 10)
 }
 
 test "an empty trace has nothing to report" {

@@ -1,4 +1,4 @@
-import ./model
+import ./testing/model
 import ./replay { Replay }
 
 fn history_of(lines: [Text]) -> History {

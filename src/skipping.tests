@@ -1,6 +1,6 @@
 import ./blame
 import ./ledger
-import ./model
+import ./testing/model
 import ./replay { Replay }
 
 fn history_of(lines: [Text], skips_older: Bool = true) -> History {

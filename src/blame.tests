@@ -1,22 +1,9 @@
-import ./marking
+import ./testing/histories { expect_same_blame, history_of }
 import ./testing/model
-import ./replay { Replay }
-
-fn history_of(lines: [Text]) -> History {
-  var replay = Replay()
-  for line in lines { _ = replay.add_line(line) }
-  replay.finish().0
-}
-
-fn history_in_heap(lines: [Text], heap_size: Int?) -> History {
-  var history = history_of(lines)
-  if heap_size is some(size) { _ = marking.fit(edit history, size) }
-  history
-}
 
 // Returns the line and the byte-steps of each link.
 fn charges(text: Str, heap_size: Int? = none) -> List<(Int, i128)> {
-  history = history_in_heap(text.lines().map(line => "{line}"), heap_size)
+  history = history_of(text.lines().map(line => "{line}"), heap_size)
   costs = assign(history, :line).costs
   List.filled_by(costs.size, number => (Int(history.links[number].line), costs[number].byte_steps))
 }
@@ -128,38 +115,19 @@ test "an object that was collected is a reason to stay until its own call return
   expect charges(text, heap_size: 100) == [(5, 20), (6, 10)]
 }
 
-fn cost_of(links: [model.Link]) -> Cost {
-  model.Cost { byte_steps, most_bytes, steps } = model.cost_of(links)
-  Cost { byte_steps, most_bytes, steps }
-}
-
-test "each write costs what the model says" (seed: u64, length: u8) {
-  expected = model.random_run(seed, length)
-  blame = assign(history_of(expected.lines), :line)
-  expect blame.own_calls == expected.own_call_waits
-  expect blame.costs == expected.links.map(link => cost_of([link]))
-}
-
-test "each site costs what the model says" (seed: u64, length: u8) {
-  expected = model.random_run(seed, length)
-  expect assign(history_of(expected.lines), :site).costs
-    == expected.sites().map(links => cost_of(links))
+test "each write and site costs what the model says" (seed: u64, length: u8) {
+  expect_same_blame(model.random_run(seed, length))
 }
 
 test "in a heap, each write and site costs what the model says" (seed: u64, length: u8, spare: u8) {
-  expected = model.tight_run(seed, length, spare)
-  history = history_in_heap(expected.lines, expected.heap_size)
-  blame = assign(history, :line)
-  expect blame.own_calls == expected.own_call_waits
-  expect blame.costs == expected.links.map(link => cost_of([link]))
-  expect assign(history, :site).costs == expected.sites().map(links => cost_of(links))
+  expect_same_blame(model.tight_run(seed, length, spare))
 }
 
 // This doesn't rely on the model's rule for blame. Giving an object no bytes takes its wait off
 // whichever write it was charged to, and cutting a trace short ends every wait there.
 test "until it's freed, a byte is charged as it would be with no heap" (seed: u64, length: u8) {
   run = model.tight_run(seed, length, spare: 0)
-  (whole, fitted) = (history_of(run.lines), history_in_heap(run.lines, run.heap_size))
+  (whole, fitted) = (history_of(run.lines), history_of(run.lines, run.heap_size))
   var expected = List.filled(whole.links.size, i128(0))
   for end in Set.of(fitted.lifetimes.map(life => life.freed)) {
     var part = copy whole

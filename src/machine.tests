@@ -1,3 +1,4 @@
+import ./testing/histories { expect_same_history, freeing_steps }
 import ./testing/model
 import ./trace
 
@@ -11,36 +12,35 @@ fn run_all(statements: Str, keeps_journal: Bool = false) -> Machine {
   machine
 }
 
-// Returns the step that freed each of the trace's objects, or 0 for one that's still held.
-fn freeing_steps(statements: Str) -> List<Int> {
-  history = run_all(statements).finish()
-  history.lifetimes[1..].map(life => if life.freed > history.steps { 0 } else { life.freed })
-}
+fn finished(statements: Str) -> History { run_all(statements).finish() }
 
 fn death_steps_in(statements: Str) -> List<Int> {
-  run_all(statements).finish().lifetimes[1..].map(life => life.died)
+  finished(statements).lifetimes[1..].map(life => life.died)
 }
 
 test "a write contaminates in both directions, and clearing it doesn't undo that" {
-  expect freeing_steps("call f; a = new 1; call g a; b = new 1; return; return") == [6, 5]
+  expect freeing_steps(finished("call f; a = new 1; call g a; b = new 1; return; return")) == [6, 5]
   write = each("a.x = b", "b.x = a")
-  expect freeing_steps("call f; a = new 1; call g a; b = new 1; {write}; return; return") == [7, 7]
-  expect freeing_steps("a = new 1; call g a; b = new 1; a.x = b; a.x = null; return") == [0, 0]
+  expect freeing_steps(finished("call f; a = new 1; call g a; b = new 1; {write}; return; return"))
+    == [7, 7]
+  expect freeing_steps(finished("a = new 1; call g a; b = new 1; a.x = b; a.x = null; return"))
+    == [0, 0]
 }
 
 test "a returned object goes to the caller, even if the caller ignores it" {
   call = each("call g", "a = call g")
-  expect freeing_steps("call f; {call}; b = new 1; return b; return") == [5]
-  expect freeing_steps("call f; a = call g; b = new 1; return b; return a") == [0]
+  expect freeing_steps(finished("call f; {call}; b = new 1; return b; return")) == [5]
+  expect freeing_steps(finished("call f; a = call g; b = new 1; return b; return a")) == [0]
 }
 
 test "what's linked to `global` is never freed" {
-  expect freeing_steps("call f; a = new 1; b = new 1; global.x = a; return") == [0, 5]
+  expect freeing_steps(finished("call f; a = new 1; b = new 1; global.x = a; return")) == [0, 5]
 }
 
 test "a field gives back what was written, and is null until then" {
-  expect freeing_steps("a = new 1; a.x = a; call f a; b = a.x; c = new 1; b.y = c; return")
-    == [0, 0]
+  expect freeing_steps(
+    finished("a = new 1; a.x = a; call f a; b = a.x; c = new 1; b.y = c; return")
+  ) == [0, 0]
   expect run_all("a = new 1; b = a.x; b.y = a") fails :null_holder(_)
   expect run_all("a = new 1; a.x = a; a.x = null; b = a.x; c = b.x") fails :null_holder(_)
 }
@@ -72,23 +72,12 @@ test "an object dies when its last path from a variable goes" {
 
 test "only a write that merges is a link, and the same write in the same function is one site" {
   body = "b = new 1; a.x = b; a.y = b; return"
-  history = run_all("a = new 1; call f a; {body}; call g a; {body}; call f a; {body}").finish()
+  history = finished("a = new 1; call f a; {body}; call g a; {body}; call f a; {body}")
   expect history.links.map(link => (link.line, link.site)) == [(4, 0), (9, 1), (14, 0)]
 }
 
 test "every object dies and is freed when the model says" (seed: u64, length: u8) {
-  expected = model.random_run(seed, length)
-  history = run_all(expected.lines.join(";")).finish()
-  expect history.lifetimes.size == expected.objects.size
-  for index, life in history.lifetimes {
-    object = expected.objects[index]
-    expect life.died == (object.died else history.steps + 1)
-    expect life.freed == (object.freed else history.steps + 1)
-    expect life.orphaned == (object.orphaned else history.steps + 1)
-  }
-
-  expect history.links.map(link => (link.holder, link.target, link.line))
-    == expected.links.map(link => (link.holder, link.target, link.line))
+  expect_same_history(model.random_run(seed, length))
 }
 
 test "a journal has every write, whether or not it merged, and is only kept if it's asked for" {

@@ -1,11 +1,5 @@
+import ./testing/histories { expect_same_history, history_of }
 import ./testing/model
-import ./replay { Replay }
-
-fn history_of(lines: [Text]) -> History {
-  var replay = Replay()
-  for line in lines { _ = replay.add_line(line) }
-  replay.finish().0
-}
 
 // Returns each collection's step, and the bytes that it marked and freed.
 fn collections_of(lines: [Text], runtime: Runtime, heap_size: Int) -> List<(Int, Int, Int)> {
@@ -45,13 +39,7 @@ test "both runtimes collect when the model does" (seed: u64, length: u8, spare: 
 }
 
 test "each object is freed when the model frees it" (seed: u64, length: u8, spare: u8) {
-  run = model.tight_run(seed, length, spare)
-  var history = history_of(run.lines)
-  _ = fit(edit history, run.heap_size else panic("a tight run has a heap"))
-  expect history.lifetimes.map(life => Int(life.freed))
-    == run.objects.map(object => object.freed else history.steps + 1)
-  expect history.collected
-    == List.filled_by(run.objects.size, at => Size(at)).filter(at => run.objects[at].is_collected)
+  expect_same_history(model.tight_run(seed, length, spare))
 }
 
 test "memory runs out at the first step that leaves too much live" {

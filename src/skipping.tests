@@ -1,28 +1,16 @@
-import ./blame
 import ./ledger
+import ./testing/histories { expect_same_blame, expect_same_history, freeing_steps, history_of }
 import ./testing/model
-import ./replay { Replay }
 
-fn history_of(lines: [Text], skips_older: Bool = true) -> History {
-  var replay = Replay(skips_older)
-  for line in lines { _ = replay.add_line(line) }
-  replay.finish().0
-}
-
-// The steps that freed the trace's objects are 0 for those that are still held.
 data Outcome { skipped: Int, merged_lines: List<Int>, freed: List<Int> }
 
-// Runs statements that are separated by semicolons.
+// Runs statements that are separated by semicolons, with `--skip-older`.
 fn outcome(statements: Str) -> Outcome {
-  history = history_of(statements.split(';').map(line => "{line}"))
+  history = history_of(statements.split(';').map(line => "{line}"), skips_older: true)
   Outcome {
     skipped: history.skipped_merges else panic("the merges were counted"),
     merged_lines: history.links.map(link => Int(link.line)),
-    freed: history.lifetimes[1..].map(life => if life.freed > history.steps {
-      0
-    } else {
-      life.freed
-    }),
+    freed: freeing_steps(history),
   }
 }
 
@@ -134,29 +122,17 @@ test "of several writes between two groups, the earliest that still threatens me
     == Outcome { skipped: 3, merged_lines: [4, 8, line, 12], freed: [0, 0, 0, 0] }
 }
 
-fn expect_same_history(expected: model.Model) {
-  history = history_of(expected.lines)
-  after_end = history.steps + 1
-  expect history.skipped_merges == expected.skips.size
-  expect history.lifetimes.map(life => (Int(life.orphaned), Int(life.freed)))
-    == expected.objects.map(object => (object.orphaned else after_end, object.freed else after_end))
-  expect history.links.map(link => (link.holder, link.target, link.line))
-    == expected.links.map(link => (link.holder, link.target, link.line))
-  expect blame.assign(history, :line).costs.map(cost => Int(cost.byte_steps))
-    == expected.links.map(link => model.cost_of([link]).byte_steps)
-  expect blame.assign(history, :site).costs.map(cost => Int(cost.byte_steps))
-    == expected.sites().map(links => model.cost_of(links).byte_steps)
-}
-
 test "every object is freed, and every write merges, when the model says" (seed: u64, length: u8) {
-  expect_same_history(model.random_run(seed, length, skips_older: true))
+  run = model.random_run(seed, length, skips_older: true)
+  expect_same_history(run)
+  expect_same_blame(run)
 }
 
 // This doesn't rely on the model's rules for skipping, or for merging late.
 test "skipping changes no live or allocated bytes, and never holds more" (seed: u64, length: u8) {
   lines = model.random_run(seed, length, skips_older: true).lines
-  plain = ledger.balances(history_of(lines, skips_older: false))
-  skipping = ledger.balances(history_of(lines))
+  plain = ledger.balances(history_of(lines))
+  skipping = ledger.balances(history_of(lines, skips_older: true))
   expect skipping.size == plain.size
   for step, balance in skipping {
     expect balance.live == plain[step].live and balance.allocated == plain[step].allocated
@@ -175,7 +151,8 @@ test "repeating every write changes no lifetime and no link" (seed: u64, length:
     idling.append([line, "idle = null"])
   }
 
-  (repeated, idle) = (history_of(repeating), history_of(idling))
+  repeated = history_of(repeating, skips_older: true)
+  idle = history_of(idling, skips_older: true)
   expect History { ..repeated, skipped_merges: idle.skipped_merges } == idle
 }
 
@@ -191,5 +168,8 @@ test "late merges are chosen as the model says, each way in at least a twentieth
   runs = List.filled_by(200, seed => model.random_run(u64(seed), 200, skips_older: true))
   reached = model.Choice.all.map(choice => runs.count(run => run.choices.has(choice)))
   expect reached.filter(count => count < runs.size / 20) == []
-  for run in runs { expect_same_history(run) }
+  for run in runs {
+    expect_same_history(run)
+    expect_same_blame(run)
+  }
 }

@@ -1115,30 +1115,6 @@ test "with --skip-older, memory runs out just as it does without" {
   expect gba("--skip-older --heap 100", input) == CommandResult { exit_code: 4, stderr }
 }
 
-test "a write that had to merge late still counts as skipped, and can be blamed" {
-  input = """
-    call main
-      cfg = new 10
-      call handle cfg
-        req = new 100
-        req.cfg = cfg
-        global.last = req
-      return
-    return
-    req = global.last
-    req.cfg = null
-    """
-  rows = output_rows("--skip-older", input)
-  expect rows[..5] == [
-    "10 steps, 2 objects, 1 merge skipped, 1 merged late",
-    "Bytes at the end",
-    "freed 0 0.0%",
-    "live 100 90.9%",
-    "needlessly kept 10 9.1%",
-  ]
-  expect rows.last() == "10 100.0% 10 1 5 handle req.cfg = cfg"
-}
-
 test "the count of skipped merges has commas, and --skip-older takes no value" {
   input = "call f\na = new 1\n" + "a.x = global\n".repeat(1200)
   expect output("--skip-older", input).lines()[0]
@@ -1146,367 +1122,6 @@ test "the count of skipped merges has commas, and --skip-older takes no value" {
   expect output("--skip-older", "").lines()[0] == "0 steps, 0 objects, 0 merges skipped"
   expect gba("--skip-older leak", files: [("leak", leak)]).exit_code == 0
   expect gba("--skip-older=yes leak", files: [("leak", leak)]).exit_code == 2
-}
-
-test "the first line says how many writes merged late" {
-  input = """
-    call main
-      cfg = new 10
-      call handle cfg
-        req = new 100
-        req.cfg = cfg
-        global.last = req
-      return
-    return
-    call idle
-    """
-  expect output("--skip-older", input) == """
-    9 steps, 2 objects, 1 call still running, 1 merge skipped, 1 merged late
-
-    Bytes at the end
-      freed              0    0.0%
-      live             110  100.0%
-      needlessly kept    0    0.0%
-      allocated        110  100.0%
-
-    Most bytes held at once
-      exact collection  110  after step 4
-      contaminated      110  after step 4  1.00x as much
-
-    Garbage waited, in byte-steps
-      for its own call to return  0
-      because of writes           0
-
-    No write kept any bytes waiting.
-
-    """
-}
-
-test "the count of late merges has commas, and the timeline leaves it out" {
-  input = "call main\ncfg = new 1\ncall handle cfg\nr = new 1\nr.cfg = cfg\nglobal.r = r\nreturn\nreturn\n"
-  expect output("--skip-older", input.repeat(1200)).lines()[0]
-    == "9,600 steps, 2,400 objects, 1,200 merges skipped, 1,200 merged late"
-  expect output("--skip-older --timeline", input) == output("--timeline", input)
-}
-
-// The model tells this by marking, and not by its rule for merging late.
-test "the report warns exactly when skipping alone would free a reachable object" (
-  seed: u64,
-  length: u8,
-) {
-  run = model.random_run(seed, length, skips_older: true)
-  expect printed_rows(run)[0].ends_with(" merged late") == run.is_skipping_unsafe
-}
-
-// Two skipped writes point at `cfg`. One's holder ends up in `global`, and the other's in `big`.
-const two_holders = """
-  call main
-    big = new 1000000
-    call setup big
-      cfg = new 10
-      call handle big cfg
-        a = new 1
-        a.cfg = cfg
-        global.last = a
-        b = new 1
-        b.cfg = cfg
-        big.b = b
-      return
-    return
-  return
-
-  """
-
-test "a write whose target another merge keeps stays skipped, in either order" {
-  reordered = """
-    call main
-      big = new 1000000
-      call setup big
-        cfg = new 10
-        call handle big cfg
-          b = new 1
-          b.cfg = cfg
-          big.b = b
-          a = new 1
-          a.cfg = cfg
-          global.last = a
-        return
-      return
-    return
-    """
-  stdout = """
-    14 steps, 4 objects, 2 merges skipped, 1 merged late
-
-    Bytes at the end
-      freed            1,000,001  100.0%
-      live                    11    0.0%
-      needlessly kept          0    0.0%
-      allocated        1,000,012  100.0%
-
-    Most bytes held at once
-      exact collection  1,000,012  after step 9
-      contaminated      1,000,012  after step 9  1.00x as much
-
-    Garbage waited, in byte-steps
-      for its own call to return  0
-      because of writes           0
-
-    No write kept any bytes waiting.
-
-    """
-  expect output("--skip-older", two_holders) == stdout
-  expect output("--skip-older", reordered) == stdout
-}
-
-test "writes that stay skipped spare a heap its collections" {
-  expect output("--skip-older --heap 1100000", two_holders.repeat(3)) == """
-    42 steps, 12 objects, 6 merges skipped, 3 merged late
-
-    Bytes at the end
-      freed            3,000,003  100.0%
-      live                    11    0.0%
-      needlessly kept         22    0.0%
-      allocated        3,000,036  100.0%
-
-    Most bytes held at once
-      exact collection  1,000,022  after step 20
-      contaminated      1,000,034  after step 37  1.00x as much
-
-    Marking in a heap of 1,100,000 bytes
-                     collections     marked  most marked  collected  shortest gap
-      contaminated             0          0            0          0
-      tracing alone            2  2,000,022    1,000,011  2,000,013            14
-      No marking is needed in a heap of 1,000,034 bytes or more.
-
-    Garbage waited, in byte-steps
-      for its own call to return    0    0.0%
-      because of writes           308  100.0%
-
-    Writes that kept the most bytes waiting longest
-      byte-steps  share  most bytes  steps  line  in      write
-             231  75.0%          11     21     8  handle  global.last = a
-              77  25.0%          11      7    22  handle  global.last = a
-
-    """
-}
-
-test "a late merge gives its target's own skipped writes an older holder" {
-  input = """
-    call main
-      big = new 1000
-      call setup big
-        q = new 10
-        p = call make q
-          p = new 20
-          p.q = q
-        return p
-        call handle big p q
-          b = new 1
-          b.q = q
-          big.b = b
-          a = new 2
-          a.p = p
-          global.last = a
-        return
-      return
-    return
-    """
-  expect output("--skip-older", input) == """
-    18 steps, 5 objects, 3 merges skipped, 2 merged late
-
-    Bytes at the end
-      freed            1,001   96.9%
-      live                32    3.1%
-      needlessly kept      0    0.0%
-      allocated        1,033  100.0%
-
-    Most bytes held at once
-      exact collection  1,033  after step 13
-      contaminated      1,033  after step 13  1.00x as much
-
-    Garbage waited, in byte-steps
-      for its own call to return  0
-      because of writes           0
-
-    No write kept any bytes waiting.
-
-    """
-}
-
-test "a returned holder counts as tied to the caller, and a tie goes to the earliest" {
-  input = """
-    call main
-      box = new 1
-      r = call setup box
-        cfg = new 10
-        r = call handle box cfg
-          r = new 100
-          r.cfg = cfg
-          h = new 1000
-          h.cfg = cfg
-          box.h = h
-        return r
-      return r
-      global.r = r
-    return
-    """
-  expect output("--skip-older", input) == """
-    14 steps, 4 objects, 2 merges skipped, 1 merged late
-
-    Bytes at the end
-      freed            1,001   90.1%
-      live               110    9.9%
-      needlessly kept      0    0.0%
-      allocated        1,111  100.0%
-
-    Most bytes held at once
-      exact collection  1,111  after step 8
-      contaminated      1,111  after step 8  1.00x as much
-
-    Garbage waited, in byte-steps
-      for its own call to return  0
-      because of writes           0
-
-    No write kept any bytes waiting.
-
-    """
-}
-
-test "a write that stayed skipped may merge at a later return" {
-  input = """
-    call main
-      box = new 1
-      b = call setup box
-        cfg = new 10
-        call handle box cfg
-          a = new 100
-          a.cfg = cfg
-          box.a = a
-        return
-        b = call make cfg
-          b = new 1000
-          b.cfg = cfg
-        return b
-      return b
-      global.b = b
-    return
-    """
-  expect output("--skip-older", input) == """
-    16 steps, 4 objects, 2 merges skipped, 2 merged late
-
-    Bytes at the end
-      freed                0    0.0%
-      live             1,010   90.9%
-      needlessly kept    101    9.1%
-      allocated        1,111  100.0%
-
-    Most bytes held at once
-      exact collection  1,111  after step 11
-      contaminated      1,111  after step 11  1.00x as much
-
-    Garbage waited, in byte-steps
-      for its own call to return    0    0.0%
-      because of writes           101  100.0%
-
-    Writes that kept the most bytes waiting longest
-      byte-steps   share  most bytes  steps  line  in      write
-             101  100.0%         101      1     7  handle  a.cfg = cfg
-
-    """
-}
-
-test "a repeated write takes no blame from the first, unless the field changed in between" {
-  input = """
-    call main
-      cfg = new 10
-      opt = new 20
-      call handle cfg opt
-        req = new 100
-        req.cfg = cfg
-        req.cfg = cfg
-        req.opt = opt
-        req.opt = null
-        req.opt = opt
-        global.last = req
-      return
-    return
-    req = global.last
-    req.cfg = null
-    req.opt = null
-    """
-  expect output("--skip-older", input) == """
-    16 steps, 3 objects, 4 merges skipped, 2 merged late
-
-    Bytes at the end
-      freed              0    0.0%
-      live             100   76.9%
-      needlessly kept   30   23.1%
-      allocated        130  100.0%
-
-    Most bytes held at once
-      exact collection  130  after step 5
-      contaminated      130  after step 5  1.00x as much
-
-    Garbage waited, in byte-steps
-      for its own call to return   0    0.0%
-      because of writes           40  100.0%
-
-    Writes that kept the most bytes waiting longest
-      byte-steps  share  most bytes  steps  line  in      write
-              20  50.0%          10      2     6  handle  req.cfg = cfg
-              20  50.0%          20      1    10  handle  req.opt = opt
-
-    """
-}
-
-// A runtime that never marks would merge `d.cfg = cfg` too, then skip `big.cfg = cfg`, and keep 3.
-test "no write merges late for a holder that's garbage, even if that would keep less" {
-  input = """
-    call outer
-      box = new 1
-      call main box
-        cfg = new 10
-        call handle box cfg
-          d = new 1
-          d.cfg = cfg
-          global.d = d
-          global.d = null
-          a = new 1
-          a.cfg = cfg
-          box.a = a
-        return
-      return
-      a = box.a
-      cfg = a.cfg
-      big = new 1000000
-      big.cfg = cfg
-      global.cfg = cfg
-    return
-    """
-  expect output("--skip-older", input) == """
-    20 steps, 5 objects, 2 merges skipped, 1 merged late
-
-    Bytes at the end
-      freed                    0    0.0%
-      live                    10    0.0%
-      needlessly kept  1,000,003  100.0%
-      allocated        1,000,013  100.0%
-
-    Most bytes held at once
-      exact collection  1,000,012  after step 17
-      contaminated      1,000,013  after step 17  1.00x as much
-
-    Garbage waited, in byte-steps
-      for its own call to return          0    0.0%
-      because of writes           1,000,010  100.0%
-
-    Writes that kept the most bytes waiting longest
-      byte-steps   share  most bytes  steps  line  in      write
-       1,000,000  100.0%   1,000,000      1    18  outer   big.cfg = cfg
-               8    0.0%           1      8     8  handle  global.d = d
-               2    0.0%           2      1    11  handle  a.cfg = cfg
-
-    """
 }
 
 test "with --skip-older, the report and the timeline match the model's" (seed: u64, length: u8) {

@@ -1,3 +1,8 @@
+import server/scenarios
+import ./testing/command { gba }
+
+with scenarios
+
 fn bytes_of(text: Str) -> Int? { HeapSize.read(text)?.bytes }
 
 test bytes_of {
@@ -18,4 +23,10 @@ test "anything else is refused" {
   }
 
   for text in ["1.5M", "1,024", "1_024", "1e3", "0x10"] { expect bytes_of(text) is none }
+}
+
+test "a heap's size that isn't allowed exits with 2" {
+  size = each("8796093022208M", "0", "-1", "1k", "")
+  result = gba("--heap {size}", "a = new 1\n")
+  expect result.exit_code == 2 and result.stdout == "" and result.stderr.contains("--heap")
 }

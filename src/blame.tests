@@ -1,5 +1,9 @@
+import server/scenarios
+import ./testing/command { output }
 import ./testing/histories { expect_same_blame, history_of }
 import ./testing/model
+
+with scenarios
 
 // Returns the line and the byte-steps of each link.
 fn charges(text: Str, heap_size: Int? = none) -> List<(Int, i128)> {
@@ -113,6 +117,227 @@ test "an object that was collected is a reason to stay until its own call return
     """
   expect charges(text) == [(5, 20), (6, 60)]
   expect charges(text, heap_size: 100) == [(5, 20), (6, 10)]
+}
+
+test "a getter doesn't hide the write that cached its object" {
+  input = """
+    call put
+      item = new 100
+      global.cached = item
+    return
+    x = call get
+      item = global.cached
+    return item
+    x = null
+    global.cached = null
+    x = null
+    """
+  expect output("", input) == """
+    10 steps, 1 object
+
+    Bytes at the end
+      freed              0    0.0%
+      live               0    0.0%
+      needlessly kept  100  100.0%
+      allocated        100  100.0%
+
+    Most bytes held at once
+      exact collection  100  after step 2
+      contaminated      100  after step 2  1.00x as much
+
+    Garbage waited, in byte-steps
+      for its own call to return    0    0.0%
+      because of writes           200  100.0%
+
+    Writes that kept the most bytes waiting longest
+      byte-steps   share  most bytes  steps  line  in   write
+             200  100.0%         100      2     3  put  global.cached = item
+
+    """
+}
+
+test "the return that moves a group gives its object to the caller, and no other member" {
+  input = """
+    call outer
+      r = call first
+        box = call make
+          box = new 16
+          item = new 100
+          box.item = item
+        return box
+        item = box.item
+      return item   # This return is what moves the group.
+      r = null
+      r = null
+    return
+    """
+  expect output("", input) == """
+    12 steps, 2 objects
+
+    Bytes at the end
+      freed            116  100.0%
+      live               0    0.0%
+      needlessly kept    0    0.0%
+      allocated        116  100.0%
+
+    Most bytes held at once
+      exact collection  116  after step 5
+      contaminated      116  after step 5  1.00x as much
+
+    Garbage waited, in byte-steps
+      for its own call to return  200  80.6%
+      because of writes            48  19.4%
+
+    Writes that kept the most bytes waiting longest
+      byte-steps  share  most bytes  steps  line  in    write
+              48  19.4%          16      3     6  make  box.item = item
+
+    """
+}
+
+test "an object that its own call returns goes to the caller, though its group is older" {
+  input = """
+    call handle
+      page = call render
+        html = new 300
+        html.settings = global
+      return html   # Its own call returns it, though its group is older.
+      page = null
+      page = null
+    return
+    x = null
+    x = null
+    """
+  expect output("", input) == """
+    10 steps, 1 object
+
+    Bytes at the end
+      freed              0    0.0%
+      live               0    0.0%
+      needlessly kept  300  100.0%
+      allocated        300  100.0%
+
+    Most bytes held at once
+      exact collection  300  after step 3
+      contaminated      300  after step 3  1.00x as much
+
+    Garbage waited, in byte-steps
+      for its own call to return  600  40.0%
+      because of writes           900  60.0%
+
+    Writes that kept the most bytes waiting longest
+      byte-steps  share  most bytes  steps  line  in      write
+             900  60.0%         300      3     4  render  html.settings = global
+
+    """
+}
+
+test "a loop that's cut short, and reads its cache through two getters" {
+  input = """
+    call main
+      cache = new 64
+      call refresh cache
+        page = new 4000
+        cache.latest = page
+      return
+      p = call fetch cache
+        r = call get cache
+          page = cache.latest
+        return page
+      return r
+      p = null
+      call refresh cache
+        page = new 4000
+        cache.latest = page
+      return
+      p = call fetch cache
+        r = call get cache
+          page = cache.latest
+        return page
+      return r
+      p = null
+      call refresh cache
+        page = new 4000
+        cache.latest = page
+      return
+      p = call fetch cache
+        r = call get cache
+          page = cache.latest
+        return page
+      return r
+      p = null
+    """
+  expect output("--by site", input) == """
+    32 steps, 4 objects, 1 call still running
+
+    Bytes at the end
+      freed                 0    0.0%
+      live              4,064   33.7%
+      needlessly kept   8,000   66.3%
+      allocated        12,064  100.0%
+
+    Most bytes held at once
+      exact collection   8,064  after step 14
+      contaminated      12,064  after step 24  1.50x as much
+
+    Garbage waited, in byte-steps
+      for its own call to return        0    0.0%
+      because of writes           104,000  100.0%
+
+    Writes that kept the most bytes waiting longest
+      byte-steps   share  most bytes  steps  merges  in       write
+         104,000  100.0%       8,000     18       3  refresh  cache.latest = page
+
+    """
+}
+
+test "an object that was collected still links its neighbors for blame" {
+  input = """
+    call f
+      a = new 20
+      m = new 100
+      b = new 30
+      global.a = a
+      a.m = m
+      m.b = b
+      global.b = b
+      a.m = null
+      m = null
+      t = new 60
+    return
+    global.b = null
+    global.a = null
+    x = null
+    """
+  expect output("--heap 200", input) == """
+    15 steps, 4 objects
+
+    Bytes at the end
+      freed            160   76.2%
+      live               0    0.0%
+      needlessly kept   50   23.8%
+      allocated        210  100.0%
+
+    Most bytes held at once
+      exact collection  150  after step 4
+      contaminated      150  after step 4  1.00x as much
+
+    Marking in a heap of 200 bytes
+                     collections  marked  most marked  collected  shortest gap
+      contaminated             1     110          110        100
+      tracing alone            1     110          110        100
+      No marking is needed in a heap of 210 bytes or more.
+
+    Garbage waited, in byte-steps
+      for its own call to return  100  43.5%
+      because of writes           130  56.5%
+
+    Writes that kept the most bytes waiting longest
+      byte-steps  share  most bytes  steps  line  in  write
+             100  43.5%          50      2     5  f   global.a = a
+              30  13.0%          30      1     6  f   a.m = m
+
+    """
 }
 
 test "each write and site costs what the model says" (seed: u64, length: u8) {

@@ -465,6 +465,89 @@ test "no write merges late for a holder that's garbage, even if that would keep 
     """
 }
 
+test "a site that merged late is ranked by its write's place in the trace" {
+  input = """
+    call main
+      cfg = new 10
+      call handle cfg
+        req = new 100
+        req.up = global
+        req.cfg = cfg
+      return
+      call handle cfg
+        req = new 100
+        req.cfg = cfg
+        tmp = new 2
+        global.tmp = tmp
+        global.last = req
+      return
+    return
+    global.tmp = null
+    req = global.last
+    req = req
+    req = req
+    req.cfg = null
+    """
+  expect output("--skip-older --by site", input) == """
+    20 steps, 4 objects, 3 merges skipped, 1 merged late
+
+    Bytes at the end
+      freed            100   47.2%
+      live             100   47.2%
+      needlessly kept   12    5.7%
+      allocated        212  100.0%
+
+    Most bytes held at once
+      exact collection  112  after step 11
+      contaminated      112  after step 11  1.00x as much
+
+    Garbage waited, in byte-steps
+      for its own call to return   0    0.0%
+      because of writes           20  100.0%
+
+    Writes that kept the most bytes waiting longest
+      byte-steps  share  most bytes  steps  merges  in      write
+              10  50.0%          10      1       1  handle  req.cfg = cfg
+              10  50.0%           2      5       1  handle  global.tmp = tmp
+
+    """
+}
+
+test "a collection frees the target of a late merge once its field is cleared" {
+  input = """
+    call main
+      cfg = new 10
+      call handle cfg
+        req = new 100
+        req.cfg = cfg
+        global.last = req
+        tmp = new 5
+        tmp.cfg = cfg
+      return
+    return
+    req = global.last
+    req.cfg = null
+    a = new 15
+    """
+  expect output("--skip-older --heap 120 --timeline", input) == """
+         step      freed       live       kept  allocated  collected  statement
+            1          0          0          0          0          0  call main
+            2          0         10          0         10          0    cfg = new 10
+            3          0         10          0         10          0    call handle cfg
+            4          0        110          0        110          0      req = new 100
+            5          0        110          0        110          0      req.cfg = cfg
+            6          0        110          0        110          0      global.last = req
+            7          0        115          0        115          0      tmp = new 5
+            8          0        115          0        115          0      tmp.cfg = cfg
+            9          5        110          0        115          0    return
+           10          5        110          0        115          0  return
+           11          5        110          0        115          0  req = global.last
+           12          5        100         10        115          0  req.cfg = null
+           13         15        115          0        130         10  a = new 15
+
+    """
+}
+
 // The model tells this by marking, and not by its rule for merging late.
 test "the report warns exactly when skipping alone would free a reachable object" (
   seed: u64,

@@ -51,6 +51,11 @@ test "a missing file or a wrong option exits with 2" {
   expect output("--help").contains("usage")
 }
 
+test "standard input isn't read in place of a missing file" {
+  stderr = "gba: \"missing.trace\": no such file or folder\n"
+  expect gba("missing.trace", "a = new 5\n") == CommandResult { exit_code: 2, stderr }
+}
+
 // Changes one byte of a valid trace, or cuts it short there.
 test "a damaged trace is replayed or refused" (position: u16, new_byte: u8?, skip_older: Bool) {
   var input = copy leak.bytes, replay = Replay(skip_older)

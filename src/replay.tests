@@ -33,6 +33,12 @@ test "a comment doesn't hide the statements after a carriage return" {
   expect gba("", input) == CommandResult { exit_code: 1, stderr }
 }
 
+test "a carriage return is refused with --skip-older too, and a blank line before it counts" {
+  stderr = "gba: line 3: expected a line feed after the carriage return\n"
+  expect gba("--skip-older", "a = new 5\n\nb = new 6  # why\rc = new 7\n")
+    == CommandResult { exit_code: 1, stderr }
+}
+
 test "a late mistake is refused with its line, whatever the options" (seed: u64, length: u8) {
   valid = model.random_run(seed, length).lines.map(line => "{line}\n\n# a comment\n").join("")
   line = 3 * Int(length) + 1

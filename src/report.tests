@@ -12,6 +12,36 @@ test "an empty trace has nothing to report" {
   expect printed.ends_with("No write kept any bytes waiting.\n")
 }
 
+test "with every section, an empty trace has no percentages, ratio or gap" {
+  input = "# Nothing happened.\n\n"
+  expect output("--heap 1 --skip-older", input) == """
+    0 steps, 0 objects, 0 merges skipped
+
+    Bytes at the end
+      freed            0
+      live             0
+      needlessly kept  0
+      allocated        0
+
+    Most bytes held at once
+      exact collection  0  after step 0
+      contaminated      0  after step 0
+
+    Marking in a heap of 1 byte
+                     collections  marked  most marked  collected  shortest gap
+      contaminated             0       0            0          0
+      tracing alone            0       0            0          0
+      No marking is needed in a heap of 0 bytes or more.
+
+    Garbage waited, in byte-steps
+      for its own call to return  0
+      because of writes           0
+
+    No write kept any bytes waiting.
+
+    """
+}
+
 test "the first line says how many calls were still running" {
   input = """
     call main
@@ -231,6 +261,52 @@ test "the writes are ranked by cost, and --top cuts the list short" {
     "           5   0.2%           5      1    12  other  global.last = b",
   ]
   expect ranking("--top 1", three_leaks)[2..] == ["  and 2 more"]
+}
+
+test "of two writes that cost the same, --top keeps the earlier" {
+  input = """
+    # The two cheaper writes cost the same, so the earlier one is listed.
+    keep = new 1
+    pair = call make
+      a = new 8
+      b = new 100
+      a.next = b
+    return b
+    box = new 2
+    box.item = pair
+    call f keep
+      c = new 24
+      c.up = keep
+    return
+    call g
+      d = new 88
+      d.up = global
+    return
+    """
+  expect output("--top 2 run.trace", files: [("run.trace", input)]) == """
+    16 steps, 6 objects
+
+    Bytes at the end
+      freed              0    0.0%
+      live             103   46.2%
+      needlessly kept  120   53.8%
+      allocated        223  100.0%
+
+    Most bytes held at once
+      exact collection  191  after step 14
+      contaminated      223  after step 14  1.17x as much
+
+    Garbage waited, in byte-steps
+      for its own call to return    0    0.0%
+      because of writes           296  100.0%
+
+    Writes that kept the most bytes waiting longest
+      byte-steps  share  most bytes  steps  line  in    write
+             120  40.5%          24      5    12  f     c.up = keep
+              88  29.7%           8     11     6  make  a.next = b
+      and 1 more
+
+    """
 }
 
 test "--by site adds up a function's repeats of a write" {

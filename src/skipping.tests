@@ -323,6 +323,55 @@ test "with --skip-older, memory runs out just as it does without" {
   expect gba("--skip-older --heap 100", input) == CommandResult { exit_code: 4, stderr }
 }
 
+test "with --skip-older, a return passes on an own call by the usual rule" {
+  input = """
+    call outer
+      cfg = new 5
+      r = call first cfg
+        box = call make cfg
+          box = new 16
+          item = new 100
+          box.item = item
+          item.cfg = cfg
+        return box
+        item = box.item
+      return item
+      r = call put
+        page = new 2000
+        global.page = page
+      return
+      p = call get
+        page = global.page
+      return page
+      global.page = null
+      p = null
+    return
+    """
+  expect output("--skip-older", input) == """
+    21 steps, 4 objects, 1 merge skipped
+
+    Bytes at the end
+      freed              121    5.7%
+      live                 0    0.0%
+      needlessly kept  2,000   94.3%
+      allocated        2,121  100.0%
+
+    Most bytes held at once
+      exact collection  2,105  after step 13
+      contaminated      2,121  after step 13  1.01x as much
+
+    Garbage waited, in byte-steps
+      for its own call to return    600  12.6%
+      because of writes           4,160  87.4%
+
+    Writes that kept the most bytes waiting longest
+      byte-steps  share  most bytes  steps  line  in    write
+           4,000  84.0%       2,000      2    14  put   global.page = page
+             160   3.4%          16     10     7  make  box.item = item
+
+    """
+}
+
 test "the count of skipped merges has commas, and --skip-older takes no value" {
   input = "call f\na = new 1\n" + "a.x = global\n".repeat(1200)
   expect output("--skip-older", input).lines()[0]

@@ -2,6 +2,7 @@ import server/scenarios
 import ./testing/command { output }
 import ./testing/histories { expect_same_blame, history_of }
 import ./testing/model
+import ./testing/random_traces { random_run, tight_run }
 
 with scenarios
 
@@ -341,17 +342,17 @@ test "an object that was collected still links its neighbors for blame" {
 }
 
 test "each write and site costs what the model says" (seed: u64, length: u8) {
-  expect_same_blame(model.random_run(seed, length))
+  expect_same_blame(random_run(seed, length))
 }
 
 test "in a heap, each write and site costs what the model says" (seed: u64, length: u8, spare: u8) {
-  expect_same_blame(model.tight_run(seed, length, spare))
+  expect_same_blame(tight_run(seed, length, spare))
 }
 
 // This doesn't rely on the model's rule for blame. Giving an object no bytes takes its wait off
 // whichever write it was charged to, and cutting a trace short ends every wait there.
 test "until it's freed, a byte is charged as it would be with no heap" (seed: u64, length: u8) {
-  run = model.tight_run(seed, length, spare: 0)
+  run = tight_run(seed, length, spare: 0)
   (whole, fitted) = (history_of(run.lines), history_of(run.lines, run.heap_size))
   var expected = List.filled(whole.links.size, i128(0))
   for end in Set.of(fitted.lifetimes.map(life => life.freed)) {
@@ -389,7 +390,7 @@ fn with_slow_reads(lines: [Text], depth: Int, uses_getters: Bool) -> List<Text> 
 
 // This doesn't rely on the model's rule for own calls, or on the program's.
 test "reading a field through getters moves no blame" (seed: u64, length: u8) {
-  (lines, depth) = (model.random_run(seed, length).lines, each(1, 3))
+  (lines, depth) = (random_run(seed, length).lines, each(1, 3))
   direct = history_of(with_slow_reads(lines, depth, uses_getters: false))
   indirect = history_of(with_slow_reads(lines, depth, uses_getters: true))
   expect assign(indirect, :line) == assign(direct, :line)
@@ -398,7 +399,7 @@ test "reading a field through getters moves no blame" (seed: u64, length: u8) {
 
 // The tests against the model can only judge the returns that its traces reach.
 test "every kind of return is followed by a drop in at least a fifth of the model's traces" {
-  runs = List.filled_by(200, seed => model.random_run(u64(seed), 100))
+  runs = List.filled_by(200, seed => random_run(u64(seed), 100))
   kinds: List<(model.OwnCall, Bool)> = [
     (:returning, true),
     (:returning, false),

@@ -5,6 +5,7 @@ import ./skipping { Outcome, outcome }
 import ./testing/command { output, output_rows, printed_rows }
 import ./testing/histories { expect_same_blame, expect_same_history, history_of }
 import ./testing/model
+import ./testing/random_traces { random_run }
 
 with scenarios
 
@@ -553,7 +554,7 @@ test "the report warns exactly when skipping alone would free a reachable object
   seed: u64,
   length: u8,
 ) {
-  run = model.random_run(seed, length, skips_older: true)
+  run = random_run(seed, length, skips_older: true)
   expect printed_rows(run)[0].ends_with(" merged late") == run.is_skipping_unsafe
 }
 
@@ -562,7 +563,7 @@ test "the report warns exactly when skipping alone would free a reachable object
 test "repeating every write changes no lifetime and no link" (seed: u64, length: u8) {
   // Names are numbered as they first appear, so both traces begin with this one.
   var repeating: List<Text> = ["idle = null"], idling: List<Text> = ["idle = null"]
-  for line in model.random_run(seed, length, skips_older: true).lines {
+  for line in random_run(seed, length, skips_older: true).lines {
     is_write = line.cut(' ').0.has('.')
     repeating.append([line, if is_write { line } else { "idle = null" }])
     idling.append([line, "idle = null"])
@@ -575,14 +576,14 @@ test "repeating every write changes no lifetime and no link" (seed: u64, length:
 
 // The tests against the model can only judge the skips that its traces reach.
 test "every fate of a skipped write is in at least a fifth of the model's traces" {
-  runs = List.filled_by(200, seed => model.random_run(u64(seed), 100, skips_older: true))
+  runs = List.filled_by(200, seed => random_run(u64(seed), 100, skips_older: true))
   reached =
     model.Fate.all.map(fate => runs.count(run => run.skips.any(skip => skip.fates.has(fate))))
   expect reached.filter(count => count < runs.size / 5) == []
 }
 
 test "late merges are chosen as the model says, each way in at least a twentieth of its traces" {
-  runs = List.filled_by(200, seed => model.random_run(u64(seed), 200, skips_older: true))
+  runs = List.filled_by(200, seed => random_run(u64(seed), 200, skips_older: true))
   reached = model.Choice.all.map(choice => runs.count(run => run.choices.has(choice)))
   expect reached.filter(count => count < runs.size / 20) == []
   for run in runs {

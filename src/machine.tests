@@ -1,5 +1,5 @@
 import ./testing/histories { expect_same_history, freeing_steps }
-import ./testing/model
+import ./testing/random_traces { random_run }
 import ./trace
 
 // Runs statements that are separated by semicolons.
@@ -77,7 +77,7 @@ test "only a write that merges is a link, and the same write in the same functio
 }
 
 test "every object dies and is freed when the model says" (seed: u64, length: u8) {
-  expect_same_history(model.random_run(seed, length))
+  expect_same_history(random_run(seed, length))
 }
 
 test "a journal has every write, whether or not it merged, and is only kept if it's asked for" {

@@ -4,6 +4,7 @@ import ./testing/command { gba, output, output_rows, printed_rows }
 import ./testing/histories { expect_same_history, history_of }
 import ./testing/model
 import ./testing/model_report
+import ./testing/random_traces { random_run, tight_run }
 
 with scenarios
 
@@ -248,7 +249,7 @@ test "running out of memory names the first such line, and the heap that's neede
 }
 
 test "any heap below the model's exact peak runs out" (seed: u64, length: u8, size: u16) {
-  run = model.random_run(seed, length)
+  run = random_run(seed, length)
   input = run.lines.map(line => "# a comment\n{line}\n\n").join("")
   peak = run.exact_peak()
   if peak < 2 { return }  // No heap is smaller.
@@ -268,7 +269,7 @@ test "a mistake comes before running out of memory, even on a later line" {
 }
 
 test "both runtimes collect when the model does" (seed: u64, length: u8, spare: u8) {
-  run = model.tight_run(seed, length, spare)
+  run = tight_run(seed, length, spare)
   heap_size = run.heap_size else panic("a tight run has a heap")
   expect collections_of(run.lines, :contaminated, heap_size)
     == run.collections.map(each => (each.step, each.marked, each.collected))
@@ -277,7 +278,7 @@ test "both runtimes collect when the model does" (seed: u64, length: u8, spare: 
 }
 
 test "each object is freed when the model frees it" (seed: u64, length: u8, spare: u8) {
-  expect_same_history(model.tight_run(seed, length, spare))
+  expect_same_history(tight_run(seed, length, spare))
 }
 
 test "in a heap, every number in the report matches the model's" (
@@ -285,18 +286,18 @@ test "in a heap, every number in the report matches the model's" (
   length: u8,
   spare: u8,
 ) {
-  run = model.tight_run(seed, length, spare)
+  run = tight_run(seed, length, spare)
   expect printed_rows(run) == model_report.report(run, by_site: false, top: 10)
   expect printed_rows(run, "--by site --top 2") == model_report.report(run, by_site: true, top: 2)
 }
 
 test "in a heap, the timeline matches the model's" (seed: u64, length: u8, spare: u8) {
-  run = model.tight_run(seed, length, spare)
+  run = tight_run(seed, length, spare)
   expect printed_rows(run, "--timeline") == model_report.timeline(run)
 }
 
 test "the last line's heap needs no marking, and one byte less does" (seed: u64, length: u8) {
-  whole = history_of(model.random_run(seed, length).lines)
+  whole = history_of(random_run(seed, length).lines)
   var history = copy whole
   enough = fit(edit history, Int.max_value()).peak_without_marking
   expect fit(edit history, enough).contaminated == [] and history == whole
@@ -325,7 +326,7 @@ fn was_collected(object: model.Object, neighbor: model.Object, circumstance: Cir
 
 // The tests against the model can only judge the collections that its traces reach.
 test "every kind of collected object is in at least a fifth of the model's tight runs" {
-  runs = List.filled_by(100, seed => model.tight_run(u64(seed), 100, spare: 20))
+  runs = List.filled_by(100, seed => tight_run(u64(seed), 100, spare: 20))
   for circumstance in Circumstance.all {
     reached = runs.count(run => run.links.any(link => {
       (holder, target) = (run.objects[link.holder], run.objects[link.target])

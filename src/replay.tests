@@ -2,8 +2,8 @@
 import server/scenarios { CommandResult }
 import ./readme { example }
 import ./testing/command { gba, output_rows }
-import ./testing/model
 import ./testing/model_report
+import ./testing/random_traces { random_run }
 
 with scenarios
 
@@ -40,7 +40,7 @@ test "a carriage return is refused with --skip-older too, and a blank line befor
 }
 
 test "a late mistake is refused with its line, whatever the options" (seed: u64, length: u8) {
-  valid = model.random_run(seed, length).lines.map(line => "{line}\n\n# a comment\n").join("")
+  valid = random_run(seed, length).lines.map(line => "{line}\n\n# a comment\n").join("")
   line = 3 * Int(length) + 1
   for options in [
     "",
@@ -87,7 +87,7 @@ fn typed(statements: [Text], layouts: [Layout], allowed: [Ending]) -> Text {
 }
 
 test "however a trace is typed, no statement is lost" (seed: u64, layouts: List<Layout>) {
-  run = model.random_run(seed, layouts.count(layout => layout.has_statement))
+  run = random_run(seed, layouts.count(layout => layout.has_statement))
   usual = typed(run.lines, layouts, [:lf, :crlf])
   expect output_rows("--timeline", usual) == model_report.timeline(run)
 

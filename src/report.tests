@@ -1,8 +1,8 @@
 // The report's first line, its peaks and its ranking, as the command prints them.
 import server/scenarios
 import ./testing/command { output, printed_rows }
-import ./testing/model
 import ./testing/model_report
+import ./testing/random_traces { random_run }
 
 with scenarios
 
@@ -331,7 +331,7 @@ test "a count of merges has commas, and a line number has none" {
 }
 
 test "every number in the report matches the model's" (seed: u64, length: u8) {
-  run = model.random_run(seed, length)
+  run = random_run(seed, length)
   expect printed_rows(run) == model_report.report(run, by_site: false, top: 10)
   expect printed_rows(run, "--top 2") == model_report.report(run, by_site: false, top: 2)
   expect printed_rows(run, "--by site") == model_report.report(run, by_site: true, top: 10)

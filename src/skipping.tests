@@ -4,8 +4,8 @@ import server/scenarios { CommandResult }
 import ./ledger
 import ./testing/command { gba, output, printed_rows }
 import ./testing/histories { expect_same_blame, expect_same_history, freeing_steps, history_of }
-import ./testing/model
 import ./testing/model_report
+import ./testing/random_traces { random_run, tight_run }
 
 with scenarios
 
@@ -382,27 +382,27 @@ test "the count of skipped merges has commas, and --skip-older takes no value" {
 }
 
 test "every object is freed, and every write merges, when the model says" (seed: u64, length: u8) {
-  run = model.random_run(seed, length, skips_older: true)
+  run = random_run(seed, length, skips_older: true)
   expect_same_history(run)
   expect_same_blame(run)
 }
 
 test "with --skip-older, the report and the timeline match the model's" (seed: u64, length: u8) {
-  run = model.random_run(seed, length, skips_older: true)
+  run = random_run(seed, length, skips_older: true)
   expect printed_rows(run, "--timeline") == model_report.timeline(run)
   expect printed_rows(run) == model_report.report(run, by_site: false, top: 10)
   expect printed_rows(run, "--by site --top 2") == model_report.report(run, by_site: true, top: 2)
 }
 
 test "with --skip-older in a heap, they match the model's too" (seed: u64, length: u8, spare: u8) {
-  run = model.tight_run(seed, length, spare, skips_older: true)
+  run = tight_run(seed, length, spare, skips_older: true)
   expect printed_rows(run, "--timeline") == model_report.timeline(run)
   expect printed_rows(run) == model_report.report(run, by_site: false, top: 10)
 }
 
 // This doesn't rely on the model's rules for skipping, or for merging late.
 test "skipping changes no live or allocated bytes, and never holds more" (seed: u64, length: u8) {
-  lines = model.random_run(seed, length, skips_older: true).lines
+  lines = random_run(seed, length, skips_older: true).lines
   plain = ledger.balances(history_of(lines))
   skipping = ledger.balances(history_of(lines, skips_older: true))
   expect skipping.size == plain.size

@@ -1,7 +1,7 @@
 import server/scenarios
 import ./testing/command { output, printed_rows }
-import ./testing/model
 import ./testing/model_report
+import ./testing/random_traces { random_run }
 
 with scenarios
 
@@ -34,6 +34,6 @@ test "the timeline keeps a line's indent, drops its comment and CR, and ignores 
 }
 
 test "the timeline matches the model's count at every step" (seed: u64, length: u8) {
-  run = model.random_run(seed, length)
+  run = random_run(seed, length)
   expect printed_rows(run, "--timeline") == model_report.timeline(run)
 }

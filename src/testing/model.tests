@@ -1,6 +1,5 @@
-// A slow, plain version of the whole replay, which calls nothing of the program's. It makes up a
-// random trace as it goes. Groups are labels, frames are depths, and it marks after every step.
-import random
+// A slow, plain version of the whole replay, which calls nothing of the program's. Groups are
+// labels, frames are depths, and it marks after every step.
 
 pub data Object {
   bytes: Int,
@@ -48,16 +47,6 @@ data Frame {
   received: List<Return> = [],
 }
 
-data Value { object: Int? }
-
-type Statement =
-  | allocate(variable: Text)
-  | assign(variable: Text, value: Text)
-  | load(variable: Text, holder: Text, field: Text)
-  | store(holder: Text, field: Text, value: Text)
-  | call(destination: Text?, a: Text, b: Text)
-  | leave(value: Text)
-
 pub type Model {
   pub lines: List<Text> = [],
   pub objects: List<Object>,
@@ -66,8 +55,6 @@ pub type Model {
   pub own_call_waits: Int = 0,
   // The returns whose objects then died while the caller was still running.
   pub dropped_returns: List<Return> = [],
-  seed: u64,
-  has_buffers: Bool,
   pub heap_size: Int?,
   pub skips_older: Bool,
   pub skips: List<Skip> = [],
@@ -77,64 +64,37 @@ pub type Model {
   pub collections: List<Collection> = [],
   pub tracing_alone: List<Collection> = [],
   frames: List<Frame>,
-  planned: List<Statement> = [],
-  is_plan_long: Bool = false,
-  rng: random.Rng,
 }
 
-// The trace is the same for any heap. If memory runs out, the run
-// goes on regardless.
-pub fn random_run(
-  seed: u64,
-  length: Int,
-  has_buffers: Bool = false,
-  heap_size: Int? = none,
-  skips_older: Bool = false,
-) -> Model {
-  var model = Model {
-    seed,
-    has_buffers,
+pub fn Model.new(heap_size: Int? = none, skips_older: Bool = false) -> Model {
+  Model {
     heap_size,
     skips_older,
-    objects: [Object { bytes: 0, group: 0, depth: 0, own_depth: 0 }],
+    objects: [Object { bytes: 0, group: 0, depth: 0, own_depth: 0 }],  // the one behind `global`
     frames: [Frame { function: "(top level)", variables: Map() }],
-    rng: random.new(seed),
   }
+}
 
-  idiom_percent = 15 * model.rng.below(3)
-  while model.lines.size < length {
-    if skips_older and model.planned.is_empty() and model.rng.below(8) == 0 {
-      if model.rng.below(3) == 0 { model.plan_rivals() } else { model.plan_escape() }
-    }
-
-    buffer = if has_buffers { model.buffer_statement() } else { none }
-    statement = buffer else model.next_statement(idiom_percent)
-    if model.act(statement) is some(line) {
-      model.lines.push(line)
-      model.mark()
-      if heap_size is some(size) {
-        model.collect_if_over(size)
-        model.trace_alone_if_over(size)
-      }
-
-      model.note_drops()
-      model.charge()
-      model.count_bytes()
-    }
-  }
-
+pub fn replay(lines: [Text], heap_size: Int? = none, skips_older: Bool = false) -> Model {
+  var model = Model(heap_size, skips_older)
+  for line in lines { model.run(line) }
   model
 }
 
-// Runs a trace in a heap that has this many bytes more than the smallest that it fits in.
-pub fn tight_run(seed: u64, length: Int, spare: Int, skips_older: Bool = false) -> Model {
-  has_buffers = seed % 4 != 0
-  smallest = max(random_run(seed, length, has_buffers, none, skips_older).exact_peak(), 1)
-  random_run(seed, length, has_buffers, smallest + spare, skips_older)
-}
+// Runs one step. The line has to be a statement with no mistake, spaced as README.md's are. If
+// memory runs out, the run goes on regardless.
+pub fn Model.run(edit self, line: Str) {
+  @lines.push(line)
+  @act(line.words().list())
+  @mark()
+  if @heap_size is some(size) {
+    @collect_if_over(size)
+    @trace_alone_if_over(size)
+  }
 
-pub fn Model.without_heap(self) -> Model {
-  random_run(@seed, @lines.size, @has_buffers, skips_older: @skips_older)
+  @note_drops()
+  @charge()
+  @count_bytes()
 }
 
 pub fn Model.exact_peak(self) -> Int {
@@ -166,218 +126,61 @@ pub fn Model.late_merges(self) -> Int {
 
 pub fn Model.depth(self) -> Int { @frames.size - 1 }
 
-fn Model.step(self) -> Int { @lines.size + 1 }
+fn Model.step(self) -> Int { @lines.size }
 
-fn Model.pick(edit self, names: [Str]) -> Text { names[@rng.below(names.size)] }
+// The names of the current call's variables.
+pub fn Model.variables(self) -> List<Text> { @frames[@depth()].variables.keys() }
+
+pub fn Model.value_of(self, operand: Str) -> Int? {
+  if operand == "null" { return none }
+  if operand == "global" { return 0 }
+  @frames[@depth()].variables.get(operand) else panic("the variable has been set")
+}
+
+fn Model.object_in(self, holder: Str) -> Int { @value_of(holder) else panic("it isn't null") }
 
 fn Model.set(edit self, name: Str, object: Int?) { @frames[@depth()].variables[name] = object }
 
-// Returns the spelling of an operand. Most are variables.
-fn Model.operand(edit self) -> Text {
-  variables = @frames[@depth()].variables.keys()
-  if @rng.below(20) == 0 { return "global" }
-  if variables.is_empty() or @rng.below(10) == 0 { return "null" }
-  variables[@rng.below(variables.size)]
-}
-
-fn Model.random_statement(edit self) -> Statement {
-  variable = @pick(["a", "b", "c", "d"])
-  field = @pick(["x", "y"])
-  (first, second) = (@operand(), @operand())
-  match @rng.below(16) {
-    0..=4 => :allocate(variable)
-    5 => :assign(variable, first)
-    6 => :load(variable, first, field)
-    7..=11 => :store(first, field, second)
-    12..=13 => :call(if @rng.below(2) == 0 { some(variable) } else { none }, first, second)
-    else => :leave(first)
+fn Model.act(edit self, words: [Str]) {
+  match words {
+    ["call", function, ..] => @call(function, words[2..], none)
+    [destination, "=", "call", function, ..] => @call(function, words[4..], "{destination}")
+    ["return", value] => @leave(@value_of(value))
+    [variable, "=", "new", size] => @allocate(variable, size.to_int() else panic("it's a size"))
+    [left, "=", right] => if left.cut('.') is (holder, some(field)) {
+      @store(@object_in(holder), field, @value_of(right))
+    } else if right.cut('.') is (holder, some(field)) {
+      @set(left, @objects[@object_in(holder)].fields.get(field) else none)
+    } else {
+      @set(left, @value_of(right))
+    }
+    else => panic("it's a statement")
   }
 }
 
-// Returns statements that real programs run together, and that chance seldom puts in a row.
-fn Model.random_idiom(edit self) -> List<Statement> {
-  (cache, field) = (@operand(), @pick(["x", "y"]))
-  put: List<Statement> = [
-    :call(none, cache, "null"),
-    :allocate("b"),
-    :store("a", field, "b"),
-    :leave("null"),
-  ]
-  put_and_return = put[..3] + [Statement.leave("b")]
-  get: List<Statement> = [:call("c", cache, "null"), :load("b", "a", field), :leave("b")]
-  nested_get: List<Statement> = [
-    :call("c", cache, "null"),
-    :call("c", "a", "null"),
-    :load("b", "a", field),
-    :leave("b"),
-    :leave("c"),
-  ]
-  unbox: List<Statement> = [
-    :call("c", "null", "null"),
-    :call("c", "null", "null"),
-    :allocate("c"),
-    :allocate("b"),
-    :store("c", field, "b"),
-    :leave("c"),
-    :load("b", "c", field),
-    :leave("b"),
-  ]
-  evict: List<Statement> = [:assign("c", "null"), :store(cache, field, "null")]
-  match @rng.below(6) {
-    0 => put
-    1 => get + evict
-    2 => put + get + evict
-    3 => put + nested_get + evict
-    4 => put_and_return + evict
-    else => unbox + evict
-  }
+fn Model.allocate(edit self, variable: Str, bytes: Int) {
+  @objects.push(Object { bytes, group: @objects.size, depth: @depth(), own_depth: @depth() })
+  @set(variable, @objects.size - 1)
 }
 
-// Each of some nested calls points a new object at its caller's, and the last one is stored in `a`.
-// So the chain outlasts those calls, unless it's cut as they return. Chance all but never does
-// this.
-fn Model.plan_escape(edit self) {
-  (cache, calls) = (if @rng.below(2) == 0 { "global" } else { @operand() }, 1 + @rng.below(3))
-  @planned = [:call(none, cache, "null"), :allocate("b")]
-  for _ in 0..calls {
-    destination = @pick(["b", "d"])
-    @planned.append([:call(destination, "a", "b"), :allocate("c"), :store("c", "x", "b")])
-    if @rng.below(4) == 0 {
-      @planned.append([
-        :store("c", "x", @pick(["b", "null", "global", "c"])),
-        :store("c", "x", "b"),
-      ])
-    }
-
-    @planned.push(:assign("b", "c"))
+fn Model.call(edit self, function: Str, arguments: [Str], destination: Text?) {
+  var variables = Map<Text, Int?>()
+  for argument in arguments {
+    (parameter, value) = argument.cut('=')
+    variables[parameter] = @value_of(value else parameter)
   }
 
-  @planned.push(:store("a", "y", "c"))
-  for _ in 0..=calls {
-    match @rng.below(8) {
-      0 => @planned.push(:store("a", "y", "null"))
-      1 => @planned.append([:load("d", "a", "y"), :store("d", "x", @pick(["null", "b", "d"]))])
-      2 => @planned.append([:allocate("d"), :store("d", "y", "b")])
-      else => {}
-    }
-
-    @planned.push(:leave(@pick(["null", "null", "b"])))
-  }
+  @frames.push(Frame { function, variables, destination })
 }
 
-// Each of some nested calls has a box `a` that points at its caller's. In the last, several holders
-// point at one object or at each other, and some are stored in older boxes. As the calls return,
-// some holders and boxes move on to older calls.
-fn Model.plan_rivals(edit self) {
-  calls = 2 + @rng.below(2)
-  (@planned, @is_plan_long) = ([:assign("a", "global")], true)
-  for _ in 0..calls {
-    @planned.append([:call("c", "null", "a"), :allocate("a"), :store("a", "x", "b")])
+fn Model.store(edit self, holder: Int, field: Str, value: Int?) {
+  @objects[holder].fields[field] = value
+  for edit skip in @skips {
+    is_same_field = skip.link.holder == holder and skip.field == field
+    if is_same_field and value != Int(skip.link.target) { skip.is_overwritten = true }
   }
 
-  @planned.append([:allocate("c"), :assign("d", "c")])
-  for field in ["p", "q", "r", "s"] {
-    is_stored = @rng.below(3) > 0
-    destination = if is_stored { "b" } else { "c" }
-    @planned.append([:call(destination, "a", @pick(["c", "d"])), :allocate("c")])
-    @planned.push(:store("c", "x", "b"))
-    if is_stored {
-      for _ in 0..1 + @rng.below(2) { @planned.push(:load("a", "a", "x")) }
-      @planned.push(:store("a", field, "c"))
-    }
-
-    @planned.push(:leave("c"))
-  }
-
-  for _ in 0..calls {
-    @planned.push(:leave(@pick(["null", "c", "c"])))
-    if @rng.below(2) == 0 { @planned.push(:store("global", "z", "a")) }
-  }
-}
-
-// Chance may interrupt an idiom, or less often a long plan. A run whose `idiom_percent` is 0 has no
-// idioms.
-fn Model.next_statement(edit self, idiom_percent: Int) -> Statement {
-  if @planned.is_empty() and @rng.below(100) < idiom_percent { @planned = @random_idiom() }
-  odds = if @is_plan_long { 50 } else { 10 }
-  if @planned.is_empty() or @rng.below(odds) == 0 { return @random_statement() }
-  if @planned.size == 1 { @is_plan_long = false }
-  @planned.remove(0)
-}
-
-// Now and then, allocates a large buffer and drops it at once. Without those, a trace's live bytes
-// peak late, and even the smallest heap seldom collects before then.
-fn Model.buffer_statement(edit self) -> Statement? {
-  if @read("buffer")?.object is not none { return :assign("buffer", "null") }
-  if @planned.is_empty() and @rng.below(30) == 0 {
-    // The second buffer forces a collection, which takes half of a group before its call returns.
-    @planned = [
-      :call(none, "null", "null"),
-      :allocate("a"),
-      :allocate("b"),
-      :store("b", "x", "a"),
-      :assign("b", "null"),
-      :allocate("buffer"),
-      :allocate("buffer"),
-      :leave("null"),
-    ]
-  }
-
-  if @rng.below(15) == 0 { :allocate("buffer") } else { none }
-}
-
-// Returns what an operand holds, or none if it hasn't been set.
-fn Model.read(self, operand: Str) -> Value? {
-  if operand == "null" { return Value { object: none } }
-  if operand == "global" { return Value { object: 0 } }
-  Value { object: try @frames[@depth()].variables.get(operand) }
-}
-
-// Carries out a statement and returns its line, or returns none if it would be a mistake.
-fn Model.act(edit self, statement: Statement) -> Text? {
-  match statement {
-    :allocate(variable) => {
-      bytes = @rng.below(100) + if variable == "buffer" { 2000 } else { 0 }
-      @objects.push(Object { bytes, group: @objects.size, depth: @depth(), own_depth: @depth() })
-      @set(variable, @objects.size - 1)
-      "{variable} = new {bytes}"
-    }
-    :assign(variable, value) => {
-      @set(variable, (try @read(value)).object)
-      "{variable} = {value}"
-    }
-    :load(variable, holder, field) => {
-      @set(variable, @objects[try @read(holder)?.object].fields.get(field) else none)
-      "{variable} = {holder}.{field}"
-    }
-    :store(holder, field, value) => {
-      (from, to) = (try @read(holder)?.object, (try @read(value)).object)
-      @objects[from].fields[field] = to
-      for edit skip in @skips {
-        is_same_field = skip.link.holder == from and skip.field == field
-        if is_same_field and to != Int(skip.link.target) { skip.is_overwritten = true }
-      }
-
-      if to is some(target) { @point(from, field, target) }
-      "{holder}.{field} = {value}"
-    }
-    :call(destination, first, second) => {
-      (a, b) = (try @read(first), try @read(second))
-      function = @pick(["f", "g"])
-      variables: Map<Text, Int?> = Map.of_pairs([("a", a.object), ("b", b.object)])
-      @frames.push(Frame { function, variables, destination })
-      prefix = if destination is some(name) { "{name} = " } else { "" }
-      "{prefix}call {function} a={first} b={second}"
-    }
-    :leave(value) => {
-      if @depth() == 0 { return none }
-      @leave((try @read(value)).object)
-      "return {value}"
-    }
-  }
-}
-
-fn Model.point(edit self, holder: Int, field: Text, target: Int) {
+  target = value else return
   link = Link { holder, target, line: @step(), function: @frames[@depth()].function }
   if @skips_older and @objects[target].depth < @objects[holder].depth {
     @skips.push(Skip { link, field })
@@ -512,7 +315,7 @@ fn Model.reachable(self, frames: [Frame]) -> Set<Int> {
 }
 
 fn Model.mark(edit self) {
-  (marked, step) = (@reachable(@frames), @lines.size)
+  (marked, step) = (@reachable(@frames), @step())
   for index, edit object in @objects {
     if marked.has(index) and object.freed is not none { panic("a reachable object was freed") }
     if object.died is none and not marked.has(index) { object.died = step }
@@ -525,7 +328,7 @@ fn Model.bytes_where(self, counts: fn(Object) -> Bool) -> Int {
 
 fn Model.collect_if_over(edit self, size: Int) {
   if @bytes_where(object => object.freed is none) <= size { return }
-  var step = @lines.size, collected = 0
+  var step = @step(), collected = 0
   for edit object in @objects {
     if object.died is not none and object.freed is none {
       (object.freed, object.is_collected) = (step, true)
@@ -549,7 +352,7 @@ fn Model.trace_alone_if_over(edit self, size: Int) {
   }
 
   marked = @bytes_where(object => object.died is none)
-  @tracing_alone.push(Collection { step: @lines.size, marked, collected })
+  @tracing_alone.push(Collection { step: @step(), marked, collected })
 }
 
 fn Model.note_return(edit self, index: Int) {
@@ -569,7 +372,7 @@ fn Model.note_return(edit self, index: Int) {
 fn Model.note_drops(edit self) {
   for frame in @frames {
     for received in frame.received {
-      if @objects[received.object].died == @lines.size { @dropped_returns.push(received) }
+      if @objects[received.object].died == @step() { @dropped_returns.push(received) }
     }
   }
 }
@@ -605,7 +408,7 @@ fn Model.charge(edit self) {
     bytes = waiting.sum(member => @objects[member].bytes)
     earliest = @links.find_where(link => clump.has(link.holder) != clump.has(link.target))
       else panic("something holds an object that isn't freed")
-    @links[earliest].kept.get_or_insert(@lines.size, 0) += bytes
+    @links[earliest].kept.get_or_insert(@step(), 0) += bytes
   }
 }
 

@@ -45,7 +45,8 @@ pub fn report(run: Model, by_site: Bool, top: Int) -> List<Text> {
 
 fn marking(run: Model) -> List<Text> {
   size = run.heap_size else return []
-  (enough, _) = peak(run.without_heap().balances.map(balance => balance.allocated - balance.freed))
+  unlimited = model.replay(run.lines, skips_older: run.skips_older)
+  (enough, _) = peak(unlimited.balances.map(balance => balance.allocated - balance.freed))
   [
     "Marking in a heap of {size.with_noun("byte")}",
     "collections marked most marked collected shortest gap",

@@ -1,8 +1,8 @@
 import server/scenarios
 import ./testing/command { output }
 import ./testing/histories { expect_same_blame, history_of }
-import ./testing/model
 import ./testing/random_traces { random_run, tight_run }
+import ./testing/situations { OwnCall, reached_by }
 
 with scenarios
 
@@ -399,8 +399,8 @@ test "reading a field through getters moves no blame" (seed: u64, length: u8) {
 
 // The tests against the model can only judge the returns that its traces reach.
 test "every kind of return is followed by a drop in at least a fifth of the model's traces" {
-  runs = List.filled_by(200, seed => random_run(u64(seed), 100))
-  kinds: List<(model.OwnCall, Bool)> = [
+  runs = List.filled_by(200, seed => reached_by(random_run(u64(seed), 100)))
+  kinds: List<(OwnCall, Bool)> = [
     (:returning, true),
     (:returning, false),
     (:ended, true),

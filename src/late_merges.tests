@@ -4,8 +4,8 @@ import ./history { History }
 import ./skipping { Outcome, outcome }
 import ./testing/command { output, output_rows, printed_rows }
 import ./testing/histories { expect_same_blame, expect_same_history, history_of }
-import ./testing/model
 import ./testing/random_traces { random_run }
+import ./testing/situations { Choice, Fate, reached_by }
 
 with scenarios
 
@@ -555,7 +555,7 @@ test "the report warns exactly when skipping alone would free a reachable object
   length: u8,
 ) {
   run = random_run(seed, length, skips_older: true)
-  expect printed_rows(run)[0].ends_with(" merged late") == run.is_skipping_unsafe
+  expect printed_rows(run)[0].ends_with(" merged late") == reached_by(run).is_skipping_unsafe
 }
 
 // This doesn't rely on the model's rule for merging late. A write that stores what's there already
@@ -576,15 +576,15 @@ test "repeating every write changes no lifetime and no link" (seed: u64, length:
 
 // The tests against the model can only judge the skips that its traces reach.
 test "every fate of a skipped write is in at least a fifth of the model's traces" {
-  runs = List.filled_by(200, seed => random_run(u64(seed), 100, skips_older: true))
-  reached =
-    model.Fate.all.map(fate => runs.count(run => run.skips.any(skip => skip.fates.has(fate))))
+  runs = List.filled_by(200, seed => reached_by(random_run(u64(seed), 100, skips_older: true)))
+  reached = Fate.all.map(fate => runs.count(run => run.fates.has(fate)))
   expect reached.filter(count => count < runs.size / 5) == []
 }
 
 test "late merges are chosen as the model says, each way in at least a twentieth of its traces" {
   runs = List.filled_by(200, seed => random_run(u64(seed), 200, skips_older: true))
-  reached = model.Choice.all.map(choice => runs.count(run => run.choices.has(choice)))
+  choices = runs.map(run => reached_by(run).choices)
+  reached = Choice.all.map(choice => choices.count(made => made.has(choice)))
   expect reached.filter(count => count < runs.size / 20) == []
   for run in runs {
     expect_same_history(run)

@@ -22,13 +22,7 @@ pub data Link {
   kept: Map<Int, Int> = Map(),  // by step, the bytes that were charged to it
 }
 
-// What became of a skipped write whose holder then outlasted its target's call.
-pub type Fate = merged_late | overwritten | holder_died | target_returned | target_kept_by_another
-
-// What set a late merge apart from another threat to the same group, or let it come about.
-pub type Choice = older_holder | earlier_write | returned_holder | rescued_holder | second_threat
-
-pub data Skip { link: Link, field: Text, is_overwritten: Bool = false, fates: List<Fate> = [] }
+pub data Skip { link: Link, field: Text, is_overwritten: Bool = false }
 
 pub data Balance { freed: Int, live: Int, kept: Int, allocated: Int }
 
@@ -36,34 +30,20 @@ pub data Collection { step: Int, marked: Int, collected: Int }
 
 pub data Cost { byte_steps: Int, most_bytes: Int, steps: Int }
 
-// Which call an object's own call was when it was returned, and whether that moved its group.
-pub type OwnCall = returning | older | ended
-pub data Return { object: Int, own_call: OwnCall, moves_group: Bool }
-
-data Frame {
-  function: Text,
-  variables: Map<Text, Int?>,
-  destination: Text? = none,
-  received: List<Return> = [],
-}
+data Frame { function: Text, variables: Map<Text, Int?>, destination: Text? = none }
 
 pub type Model {
-  pub lines: List<Text> = [],
-  pub objects: List<Object>,
-  pub links: List<Link> = [],
-  pub balances: List<Balance> = [Balance { freed: 0, live: 0, kept: 0, allocated: 0 }],  // by step
-  pub own_call_waits: Int = 0,
-  // The returns whose objects then died while the caller was still running.
-  pub dropped_returns: List<Return> = [],
   pub heap_size: Int?,
   pub skips_older: Bool,
+  pub lines: List<Text> = [],
+  pub objects: List<Object>,
+  frames: List<Frame>,
+  pub links: List<Link> = [],  // in the trace's order
   pub skips: List<Skip> = [],
-  pub choices: List<Choice> = [],
-  // Whether a runtime that never merges late would have freed a reachable object.
-  pub is_skipping_unsafe: Bool = false,
+  pub balances: List<Balance> = [Balance { freed: 0, live: 0, kept: 0, allocated: 0 }],  // by step
+  pub own_call_waits: Int = 0,
   pub collections: List<Collection> = [],
   pub tracing_alone: List<Collection> = [],
-  frames: List<Frame>,
 }
 
 pub fn Model.new(heap_size: Int? = none, skips_older: Bool = false) -> Model {
@@ -92,36 +72,8 @@ pub fn Model.run(edit self, line: Str) {
     @trace_alone_if_over(size)
   }
 
-  @note_drops()
   @charge()
   @count_bytes()
-}
-
-pub fn Model.exact_peak(self) -> Int {
-  @balances.map(balance => balance.live).max() else panic("there's a balance before step 1")
-}
-
-// Returns the links of each write that one function repeats, in the order of their first.
-pub fn Model.sites(self) -> List<List<Link>> {
-  @links.group_by(link => "{link.function} {@lines[link.line - 1]}").values()
-}
-
-pub fn cost_of(links: [Link]) -> Cost {
-  var kept = Map<Int, Int>()
-  for link in links {
-    for step, bytes in link.kept { kept.get_or_insert(step, 0) += bytes }
-  }
-
-  Cost {
-    byte_steps: kept.values().sum(),
-    most_bytes: kept.values().max() else 0,
-    steps: kept.count((_, bytes) => bytes > 0),
-  }
-}
-
-// Counts the skipped writes that joined two groups after all.
-pub fn Model.late_merges(self) -> Int {
-  @skips.count(skip => @links.any(link => link.line == skip.link.line))
 }
 
 pub fn Model.depth(self) -> Int { @frames.size - 1 }
@@ -189,7 +141,7 @@ fn Model.store(edit self, holder: Int, field: Str, value: Int?) {
   }
 }
 
-fn Model.merge(edit self, link: Link) {
+pub fn Model.merge(edit self, link: Link) {
   (holder, target) = (link.holder, link.target)
   groups = [@objects[holder].group, @objects[target].group]
   if groups[0] != groups[1] {
@@ -202,85 +154,10 @@ fn Model.merge(edit self, link: Link) {
   }
 }
 
-// The depth of the call that the object's group is tied to, once the value's has gone to the
-// caller.
-fn Model.depth_after_return(self, object: Int, value: Int?) -> Int {
-  is_returned = value is some(index) and @objects[index].group == @objects[object].group
-  if is_returned { min(@objects[object].depth, @depth() - 1) } else { @objects[object].depth }
-}
-
-fn Model.would_free(self, object: Int, value: Int?) -> Bool {
-  @objects[object].freed is none and @depth_after_return(object, value) == @depth()
-}
-
-// Merges one write that threatens the coming return, and looks again, until none does.
-fn Model.keep_reachable(edit self, value: Int?) {
-  depth = @depth()
-  var frames = copy @frames[..depth]
-  if @frames[depth].destination is some(name) { frames[depth - 1].variables[name] = value }
-  marked = @reachable(frames)
-  if marked.any(object => @would_free(object, value)) { @is_skipping_unsafe = true }
-  @note_fates(value, marked)
-
-  doomed = @objects.map(object => object.depth == depth)
-  loop {
-    threats = @skips.filter(
-      skip => not skip.is_overwritten
-        and marked.has(skip.link.holder)
-        and @would_free(skip.link.target, value)
-    )
-    chosen = threats.min_by(skip => (@depth_after_return(skip.link.holder, value), skip.link.line))
-      else return
-    @note_choice(chosen, threats, value, doomed[chosen.link.holder])
-    @merge(chosen.link)
-  }
-}
-
-fn Model.note_fates(edit self, value: Int?, marked: Set<Int>) {
-  for index in 0..@skips.size {
-    link = @skips[index].link
-    (holder, target) = (@objects[link.holder], @objects[link.target])
-    if target.freed is not none or target.depth < @depth() or holder.depth == @depth() { continue }
-    if holder.freed is not none { continue }
-    if not @would_free(link.target, value) {
-      @skips[index].fates.push(:target_returned)
-    } else if @skips[index].is_overwritten {
-      @skips[index].fates.push(:overwritten)
-    } else if not marked.has(link.holder) {
-      @skips[index].fates.push(:holder_died)
-    }
-  }
-}
-
-fn Model.note_choice(edit self, chosen: Skip, threats: [Skip], value: Int?, was_doomed: Bool) {
-  (holder, target) = (@objects[chosen.link.holder], @objects[chosen.link.target])
-  depth = @depth_after_return(chosen.link.holder, value)
-  rivals = threats
-    .map(skip => skip.link)
-    .filter(
-      link => @objects[link.target].group == target.group
-        and @objects[link.holder].group != holder.group
-    )
-  for rival in rivals {
-    if rival.line < chosen.link.line { @choices.push(:older_holder) }
-    if @depth_after_return(rival.holder, value) == depth { @choices.push(:earlier_write) }
-    if depth < holder.depth { @choices.push(:returned_holder) }
-    if was_doomed and holder.depth < @depth() { @choices.push(:rescued_holder) }
-  }
-
-  if chosen.fates.has(:target_kept_by_another) { @choices.push(:second_threat) }
-  for edit skip in @skips {
-    if skip.link.line == chosen.link.line { skip.fates.push(:merged_late) }
-    if rivals.any(rival => rival.line == skip.link.line) {
-      skip.fates.push(:target_kept_by_another)
-    }
-  }
-}
-
 fn Model.leave(edit self, value: Int?) {
   (depth, step) = (@depth(), @step())
-  if @skips_older { @keep_reachable(value) }
-  if value is some(index) { @note_return(index) }
+  while @first_threat(value) is some(threat) { @merge(threat) }
+
   returned_group = value.map(object => @objects[object].group)
   moves_group = value.map(object => @objects[object].depth) == depth
   for edit object in @objects {
@@ -299,6 +176,38 @@ fn Model.leave(edit self, value: Int?) {
 
   frame = @frames.pop() else panic("there's a call to leave")
   if frame.destination is some(name) { @set(name, value) }
+}
+
+// The oldest holder comes first, and then the earliest write.
+pub fn Model.first_threat(self, value: Int?) -> Link? {
+  @threats(value).min_by(link => (@depth_after_return(link.holder, value), link.line))
+}
+
+// Returns the skipped writes that threaten a return of this value.
+pub fn Model.threats(self, value: Int?) -> List<Link> {
+  marked = @reachable_after_return(value)
+  @skips
+    .filter(skip => not skip.is_overwritten)
+    .map(skip => skip.link)
+    .filter(link => marked.has(link.holder) and @would_free(link.target, value))
+}
+
+// The depth of the call that the object's group is tied to, once the value's has gone to the
+// caller.
+pub fn Model.depth_after_return(self, object: Int, value: Int?) -> Int {
+  is_returned = value is some(index) and @objects[index].group == @objects[object].group
+  if is_returned { min(@objects[object].depth, @depth() - 1) } else { @objects[object].depth }
+}
+
+pub fn Model.would_free(self, object: Int, value: Int?) -> Bool {
+  @objects[object].freed is none and @depth_after_return(object, value) == @depth()
+}
+
+pub fn Model.reachable_after_return(self, value: Int?) -> Set<Int> {
+  depth = @depth()
+  var frames = copy @frames[..depth]
+  if @frames[depth].destination is some(name) { frames[depth - 1].variables[name] = value }
+  @reachable(frames)
 }
 
 fn Model.reachable(self, frames: [Frame]) -> Set<Int> {
@@ -355,34 +264,10 @@ fn Model.trace_alone_if_over(edit self, size: Int) {
   @tracing_alone.push(Collection { step: @step(), marked, collected })
 }
 
-fn Model.note_return(edit self, index: Int) {
-  (object, depth) = (@objects[index], @depth())
-  own_call: OwnCall = if object.orphaned is not none {
-    :ended
-  } else if object.own_depth == depth {
-    :returning
-  } else {
-    :older
-  }
-
-  received = Return { object: index, own_call, moves_group: object.depth == depth }
-  @frames[depth - 1].received.push(received)
-}
-
-fn Model.note_drops(edit self) {
-  for frame in @frames {
-    for received in frame.received {
-      if @objects[received.object].died == @step() { @dropped_returns.push(received) }
-    }
-  }
-}
-
 fn Model.count_bytes(edit self) {
-  freed = @objects.filter(object => object.freed is not none).sum(object => object.bytes)
-  live = @objects.filter(object => object.died is none).sum(object => object.bytes)
-  kept = @objects
-    .filter(object => object.died is not none and object.freed is none)
-    .sum(object => object.bytes)
+  freed = @bytes_where(object => object.freed is not none)
+  live = @bytes_where(object => object.died is none)
+  kept = @bytes_where(object => object.died is not none and object.freed is none)
   allocated = @objects.sum(object => object.bytes)
   @balances.push(Balance { freed, live, kept, allocated })
 }
@@ -424,4 +309,31 @@ fn Model.clump_of(self, start: Int) -> Set<Int> {
   }
 
   clump
+}
+
+pub fn Model.exact_peak(self) -> Int {
+  @balances.map(balance => balance.live).max() else panic("there's a balance before step 1")
+}
+
+// Returns the links of each write that one function repeats, in the order of their first.
+pub fn Model.sites(self) -> List<List<Link>> {
+  @links.group_by(link => "{link.function} {@lines[link.line - 1]}").values()
+}
+
+pub fn cost_of(links: [Link]) -> Cost {
+  var kept = Map<Int, Int>()
+  for link in links {
+    for step, bytes in link.kept { kept.get_or_insert(step, 0) += bytes }
+  }
+
+  Cost {
+    byte_steps: kept.values().sum(),
+    most_bytes: kept.values().max() else 0,
+    steps: kept.count((_, bytes) => bytes > 0),
+  }
+}
+
+// Counts the skipped writes that joined two groups after all.
+pub fn Model.late_merges(self) -> Int {
+  @skips.count(skip => @links.any(link => link.line == skip.link.line))
 }

@@ -7,6 +7,7 @@ import ./collector {
 import ./heap { Heap, global_object, is_root }
 import ./history { History, Lifetime, Link, Site }
 import ./journal { Journal }
+import ./own_calls { Ending, find_ending }
 import ./reachability { connects, connects_within }
 import ./scopes { Binding }
 import ./trace { Amount, Argument, Name, Operand, Statement, Write, global }
@@ -23,7 +24,7 @@ pub type RunError =
 data Allocation {
   bytes: Amount,
   born: Step,
-  own_call: Call,  // the call that it waits for through no write's fault, which may have ended
+  own_call: Call,  // which may have ended
 }
 
 // A call that's running. What it returns goes into its caller's variable `destination`.
@@ -250,21 +251,14 @@ pub fn Machine.finish(take self) -> History {
   spec ended = self
   Machine { collector: final_collector, heap, stack, allocations, links, sites, .. } = take self
   var collector = final_collector, lifetimes = List<Lifetime>()
-  (steps, after_end) = (heap.now, heap.now + 1)
+  steps = heap.now
   deaths = heap.death_steps()
   for object, allocation in allocations {
     invariant is_unchanged(collector, ended.collector) and lifetimes.size == object
 
-    life = Lifetime {
-      bytes: allocation.bytes,
-      born: allocation.born,
-      died: deaths[object],
-      orphaned: collector.returned_at(allocation.own_call) else after_end,
-      freed: collector.freed_at(object) else after_end,
-    }
-
-    if life.freed < life.orphaned { panic("an object was freed before its own call returned") }
-    lifetimes.push(life)
+    Allocation { bytes, born, own_call } = allocation
+    Ending { orphaned, freed } = find_ending(edit collector, object, own_call, steps)
+    lifetimes.push(Lifetime { bytes, born, died: deaths[object], orphaned, freed })
   }
 
   History { steps, lifetimes, links, sites: sites.keys(), running_calls: stack.size }
@@ -375,7 +369,7 @@ fn Machine.leave(edit self, value: Operand) {
   moved_group = @collector.leave_call(returned, @heap.now)
   if returned is some(object) {
     edit own_call = @allocations[object].own_call
-    if own_call == returning or moved_group { own_call = @collector.current }
+    own_call = own_calls.after_return(own_call, returning, @collector.current, moved_group)
   }
 
   if frame.destination is some(variable) { @set(variable, returned) }

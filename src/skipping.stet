@@ -11,6 +11,7 @@ import ./collector { Call, Collector, Object, Step, is_after_merge, is_unchanged
 import ./history { History, Lifetime, Link, Site }
 import ./journal { Journal }
 import ./ledger { allocated_after, held_after, live_after }
+import ./own_calls { Ending, find_ending }
 import ./skipped_writes { SkippedWrites, Threat, is_reachable }
 import ./trace { Name }
 
@@ -80,12 +81,9 @@ fn Rerun.finish_lifetimes(edit self, edit lifetimes: [Lifetime], steps: Step) {
     }
   }
 
-  after_end = steps + 1
   for object, edit life in lifetimes {
-    orphaned = @collector.returned_at(@own_calls[object]) else after_end
-    freed = @collector.freed_at(object) else after_end
+    Ending { orphaned, freed } = find_ending(edit @collector, object, @own_calls[object], steps)
     if freed < life.died { panic("a reachable object was freed") }
-    if freed < orphaned { panic("an object was freed before its own call returned") }
     if freed > life.freed { panic("skipping a merge kept an object for longer") }
     life = Lifetime { ..life, orphaned, freed }
   }
@@ -179,7 +177,8 @@ fn Rerun.leave(edit self, returned: Object?, now: Step, lifetimes: [Lifetime]) {
   @merge_threats(now, lifetimes)
   _ = @collector.leave_call(none, now)
   object = returned else return
-  if @own_calls[object] == returning or moved_group { @own_calls[object] = @collector.current }
+  edit own_call = @own_calls[object]
+  own_call = own_calls.after_return(own_call, returning, @collector.current, moved_group)
   if moved_group { @anchors.push((@collector.current, object)) }
 }
 

@@ -299,15 +299,13 @@ fn Machine.allocate(edit self, variable: Name, bytes: Amount) {
 fn Machine.store(edit self, write: Write, line: Size) {
   holder = @dereference(write.holder)
   value = @evaluate(write.value)
+  site = Site { function: @stack.last()?.function, write }
   if value is some(target) and @collector.merge(holder, target) {
-    site = @sites.position_or_insert(Site { function: @stack.last()?.function, write }, ())
-    @links.push(Link { holder, target, line, site })
+    @links.push(Link { holder, target, line, site: @sites.position_or_insert(site, ()) })
   }
 
   @heap.set_field(holder, write.field, value)
-  if edit @journal is some(journal) {
-    journal.add_write(holder, value, line, Site { function: @stack.last()?.function, write })
-  }
+  if edit @journal is some(journal) { journal.add_write(holder, value, line, site) }
 }
 
 fn Machine.call(edit self, frame: Frame, arguments: [Argument]) {

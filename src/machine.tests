@@ -1,3 +1,4 @@
+import ./journal { Store }
 import ./testing/histories { expect_same_history, freeing_steps }
 import ./testing/random_traces { random_run }
 import ./trace
@@ -90,8 +91,8 @@ test "a journal has every write, whether or not it merged, and is only kept if i
   expect journal.events == [
     :call,
     :allocate,
-    :store(Link { holder: 1, target: 0, line: 4, site: 0 }),
-    :store(Link { holder: 1, target: 0, line: 5, site: 0 }),
+    :store(Store { holder: 1, target: 0, line: 4, journal_site: 0 }),
+    :store(Store { holder: 1, target: 0, line: 5, journal_site: 0 }),
     :clear(1, site.write.field + 1),
     :leave(1, 7),
   ]

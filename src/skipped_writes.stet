@@ -7,18 +7,19 @@
 // Writes between the same two groups sleep and wake together, as one bundle, so it costs no more to
 // leave a million of them skipped than one.
 import ./collector { Call, Collector, Object, Step, is_unchanged }
-import ./history { Lifetime, Link }
+import ./history { Lifetime }
+import ./journal { Store }
 import ./skew_heaps { SkewHeaps }
 import ./trace { Name }
 
-data Write { link: Link, is_overwritten: Bool = false }
+data Write { store: Store, is_overwritten: Bool = false }
 
 // A skipped write that a return may have to merge.
-pub data Threat { holder_tie: Call, link: Link }
+pub data Threat { holder_tie: Call, store: Store }
 
 // The oldest holder comes first, and then the earliest write.
 pub fn Threat.comes_before(self, other: Threat) -> Bool {
-  (@holder_tie, @link.line) < (other.holder_tie, other.link.line)
+  (@holder_tie, @store.line) < (other.holder_tie, other.store.line)
 }
 
 // A write is named by its position in `writes`, and a bundle by its earliest write.
@@ -40,15 +41,15 @@ pub fn SkippedWrites.add_object(edit self) {
 }
 
 // If the field has that target already, the earlier write stands for both.
-pub fn SkippedWrites.add(edit self, link: Link, field: Name, holder_group: Object) {
-  if @by_field.get((link.holder, field)) is some(earlier) {
-    if @writes[earlier].link.target == link.target { return }
+pub fn SkippedWrites.add(edit self, store: Store, field: Name, holder_group: Object) {
+  if @by_field.get((store.holder, field)) is some(earlier) {
+    if @writes[earlier].store.target == store.target { return }
     @writes[earlier].is_overwritten = true
   }
 
   write = @bundles.add()
-  @writes.push(Write { link })
-  @by_field[(link.holder, field)] = write
+  @writes.push(Write { store })
+  @by_field[(store.holder, field)] = write
   @asleep[holder_group].push(write)
 }
 
@@ -74,7 +75,7 @@ pub fn SkippedWrites.wake(edit self, group: Object, edit collector: Collector) -
 
   var by_target = Map<Object, Bundle?>()
   for bundle in replace(edit @asleep[group], []) {
-    target = collector.find_group(@writes[bundle].link.target)
+    target = collector.find_group(@writes[bundle].store.target)
     if target == group { continue }
     edit joined = by_target.get_or_insert(target, none)
     joined = @bundles.merge(joined, bundle)
@@ -99,14 +100,14 @@ pub fn SkippedWrites.first_threat(
   lifetimes: [Lifetime],
 ) -> Threat? {
   claim is_unchanged(collector, old collector)
-  claim if result is some(threat) { is_reachable(threat.link.holder, now, lifetimes) }
+  claim if result is some(threat) { is_reachable(threat.store.holder, now, lifetimes) }
 
   var first: Threat? = none
   for woken in replace(edit @awake[group], []) {
     bundle = @drop_lapsed(woken, now, lifetimes) else continue
-    link = @writes[bundle].link
-    @asleep[collector.find_group(link.holder)].push(bundle)
-    threat = Threat { holder_tie: collector.find_tie(link.holder), link }
+    store = @writes[bundle].store
+    @asleep[collector.find_group(store.holder)].push(bundle)
+    threat = Threat { holder_tie: collector.find_tie(store.holder), store }
     if first is some(other) and other.comes_before(threat) { continue }
     first = threat
   }
@@ -123,7 +124,7 @@ fn SkippedWrites.drop_lapsed(
   lifetimes: [Lifetime],
 ) -> Bundle? {
   var earliest = bundle
-  while @writes[earliest].is_overwritten or lifetimes[@writes[earliest].link.holder].died <= now {
+  while @writes[earliest].is_overwritten or lifetimes[@writes[earliest].store.holder].died <= now {
     earliest = try @bundles.pop(earliest)
   }
 

@@ -8,8 +8,8 @@
 // holder stays reachable and still points there. Such writes merge late, one at a time, until none
 // is left. A trace with no such return is left alone.
 import ./collector { Call, Collector, Object, Step, is_after_merge, is_unchanged }
-import ./history { History, Lifetime, Link, Site }
-import ./journal { Journal }
+import ./history { History, Lifetime, Link }
+import ./journal { Journal, Store }
 import ./ledger { allocated_after, held_after, live_after }
 import ./own_calls { Ending, find_ending }
 import ./skipped_writes { SkippedWrites, Threat, is_reachable }
@@ -17,8 +17,8 @@ import ./trace { Name }
 
 type Rerun {
   collector: Collector,
-  own_calls: List<Call>,   // by object
-  links: List<Link> = [],  // Their sites are the journal's.
+  own_calls: List<Call>,     // by object
+  merges: List<Store> = [],  // the writes that joined two groups
   skipped_merges: Size = 0,
   late_merges: Size = 0,
   skipped: SkippedWrites,
@@ -52,7 +52,7 @@ pub fn skip_older(edit history: History, journal: Journal) {
   for event in journal.events {
     match event {
       :allocate => rerun.allocate()
-      :store(link) => rerun.store(link, journal.sites.key_at(link.site).write.field)
+      :store(store) => rerun.store(store, journal.sites.key_at(store.journal_site).write.field)
       :clear(holder, field) => rerun.skipped.overwrite(holder, field)
       :call => rerun.collector.enter_call()
       :leave(returned, step) => rerun.leave(returned, step, history.lifetimes)
@@ -62,9 +62,7 @@ pub fn skip_older(edit history: History, journal: Journal) {
   rerun.finish_lifetimes(edit history.lifetimes, history.steps)
   history.skipped_merges = rerun.skipped_merges
   history.late_merges = rerun.late_merges
-  history.links = take rerun.links
-  history.links.sort_by_int(link => link.line)  // A late merge takes its write's place.
-  history.sites = renumber_sites(edit history.links, journal)
+  replace_links(edit history, take rerun.merges, journal)
 }
 
 // Gives each object the steps at which it was orphaned and freed in this run.
@@ -89,11 +87,18 @@ fn Rerun.finish_lifetimes(edit self, edit lifetimes: [Lifetime], steps: Step) {
   }
 }
 
-// Returns just the sites that merged, in the order of their first link.
-fn renumber_sites(edit links: [Link], journal: Journal) -> List<Site> {
-  var merged = Map<Size, ()>()
-  for edit link in links { link.site = merged.position_or_insert(link.site, ()) }
-  merged.map((site, _) => journal.sites.key_at(site))
+// Gives the history a link for each merge, and just their sites, in the order of their first link.
+fn replace_links(edit history: History, take merges: List<Store>, journal: Journal) {
+  merges.sort_by_int(store => store.line)  // A late merge takes its write's place.
+  var merged_sites = Map<Size, ()>()
+  history.links.clear()
+  for store in merges {
+    Store { holder, target, line, journal_site } = store
+    site = merged_sites.position_or_insert(journal_site, ())
+    history.links.push(Link { holder, target, line, site })
+  }
+
+  history.sites = merged_sites.map((journal_site, _) => journal.sites.key_at(journal_site))
 }
 
 fn Rerun.new() -> Rerun {
@@ -109,42 +114,42 @@ fn Rerun.allocate(edit self) {
   @skipped.add_object()
 }
 
-fn Rerun.store(edit self, link: Link, field: Name) {
+fn Rerun.store(edit self, store: Store, field: Name) {
   // A write is skipped and counted exactly when its target's group has the older call. Otherwise it
   // merges as ever, and only one that joins two groups can be blamed.
   spec before = old @collector
-  claim if before.tie(link.target) < before.tie(link.holder) {
+  claim if before.tie(store.target) < before.tie(store.holder) {
     is_unchanged(@collector, before)
       and @skipped_merges == old @skipped_merges + 1
-      and @links == old @links
+      and @merges == old @merges
   } else {
-    is_after_merge(@collector, before, link.holder, link.target)
+    is_after_merge(@collector, before, store.holder, store.target)
       and @skipped_merges == old @skipped_merges
-      and @links
-        == if before.group(link.holder) == before.group(link.target) {
-          old @links
+      and @merges
+        == if before.group(store.holder) == before.group(store.target) {
+          old @merges
         } else {
-          old @links + [link]
+          old @merges + [store]
         }
   }
 
-  if @collector.find_tie(link.target) < @collector.find_tie(link.holder) {
+  if @collector.find_tie(store.target) < @collector.find_tie(store.holder) {
     @skipped_merges += 1
-    @skipped.add(link, field, @collector.find_group(link.holder))
+    @skipped.add(store, field, @collector.find_group(store.holder))
   } else {
-    @skipped.overwrite(link.holder, field)
-    @merge(link)
+    @skipped.overwrite(store.holder, field)
+    @merge(store)
   }
 }
 
 // The holder's call is never the newer one, so only the target's group can move.
-fn Rerun.merge(edit self, link: Link) {
-  check_held(edit @collector, link.holder)
-  check_held(edit @collector, link.target)
-  (first, second) = (@collector.find_group(link.holder), @collector.find_group(link.target))
+fn Rerun.merge(edit self, store: Store) {
+  check_held(edit @collector, store.holder)
+  check_held(edit @collector, store.target)
+  (first, second) = (@collector.find_group(store.holder), @collector.find_group(store.target))
   if @collector.find_tie(first) < @collector.find_tie(second) { @wake(second) }
-  if @collector.merge(link.holder, link.target) {
-    @links.push(link)
+  if @collector.merge(store.holder, store.target) {
+    @merges.push(store)
     @skipped.merge_groups(min(first, second), max(first, second))
   }
 }
@@ -204,20 +209,22 @@ fn Rerun.merge_threats(edit self, now: Step, lifetimes: [Lifetime]) {
   var threats = Heap<Threat>()
   loop {
     invariant has_no_newer_ties(@collector, old @collector)
-    invariant every threat in threats.items() { is_reachable(threat.link.holder, now, lifetimes) }
+    invariant every threat in threats.items() { is_reachable(threat.store.holder, now, lifetimes) }
 
     // After a merge, these are the groups that the merged one points into.
     while @pop_doomed_group() is some(group) {
       invariant has_no_newer_ties(@collector, old @collector)
-      invariant every threat in threats.items() { is_reachable(threat.link.holder, now, lifetimes) }
+      invariant every threat in threats.items() {
+        is_reachable(threat.store.holder, now, lifetimes)
+      }
 
       threat = @skipped.first_threat(group, edit @collector, now, lifetimes) else continue
       threats.push(threat, (one, other) => one.comes_before(other))
     }
 
     threat = threats.pop((one, other) => one.comes_before(other)) else return
-    if @collector.find_tie(threat.link.target) == @collector.current {
-      @merge(threat.link)
+    if @collector.find_tie(threat.store.target) == @collector.current {
+      @merge(threat.store)
       @late_merges += 1
     }
   }

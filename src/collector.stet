@@ -224,11 +224,20 @@ pub fn Collector.leave_call(edit self, returned: Object?, now: Step) -> Bool {
   claim is_after_return(self, old self, returned, now) and @depth() == old @depth() - 1
   claim result == (returned is some(object) and (old self).tie(object) == old @current)
 
-  caller = @caller()
   moves_group = returned is some(object) and @pass_to_caller(object)
+  @end_call(now)
+  moves_group
+}
+
+// The second half of a return, after any `pass_to_caller`. It frees the groups that are still tied
+// to the current call.
+pub fn Collector.end_call(edit self, now: Step) {
+  require @current != top_level
+  claim is_after_return(self, old self, none, now)
+
+  caller = @caller()
   @frames[@current].returned_at = now
   @current = caller
-  moves_group
 }
 
 // Returns the leader of the object's group, which is its oldest member.

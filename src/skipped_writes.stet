@@ -12,7 +12,7 @@ import ./journal { Store }
 import ./skew_heaps { SkewHeaps }
 import ./trace { Name }
 
-data Write { store: Store, is_overwritten: Bool = false }
+data SkippedWrite { store: Store, is_overwritten: Bool = false }
 
 // A skipped write that a return may have to merge.
 pub data Threat { holder_tie: Call, store: Store }
@@ -26,7 +26,7 @@ pub fn Threat.comes_before(self, other: Threat) -> Bool {
 type Bundle = Size
 
 pub type SkippedWrites {
-  writes: List<Write> = [],                     // in the trace's order
+  writes: List<SkippedWrite> = [],              // in the trace's order
   by_field: Map<(Object, Name), Size> = Map(),  // the write that each field still has
   bundles: SkewHeaps,
   asleep: List<List<Bundle>> = [],  // by their holders' leader
@@ -48,7 +48,7 @@ pub fn SkippedWrites.add(edit self, store: Store, field: Name, holder_group: Obj
   }
 
   write = @bundles.add()
-  @writes.push(Write { store })
+  @writes.push(SkippedWrite { store })
   @by_field[(store.holder, field)] = write
   @asleep[holder_group].push(write)
 }
@@ -57,9 +57,11 @@ pub fn SkippedWrites.overwrite(edit self, holder: Object, field: Name) {
   if @by_field.swap_remove((holder, field)) is some(write) { @writes[write].is_overwritten = true }
 }
 
-pub fn SkippedWrites.merge_groups(edit self, winner: Object, loser: Object) {
-  join_lists(edit @asleep, winner, loser)
-  join_lists(edit @awake, winner, loser)
+// Two groups have merged, and one of their two leaders now leads both.
+pub fn SkippedWrites.merge_groups(edit self, first: Object, second: Object, leader: Object) {
+  loser = if leader == first { second } else { first }
+  join_lists(edit @asleep, leader, loser)
+  join_lists(edit @awake, leader, loser)
 }
 
 // The shorter list is the one that's copied, so that joining them takes n log n time in all.
@@ -88,11 +90,12 @@ pub fn SkippedWrites.wake(edit self, group: Object, edit collector: Collector) -
   by_target.keys()
 }
 
-// Returns the first threat to a group that's about to be freed, of the writes that are awake.
+// Empties the list of writes that are awake with a group that's about to be freed, and returns the
+// first threat among them.
 //
-// Those all go back to sleep, since the group will be tied to a call as old as any of their
-// holders'.
-pub fn SkippedWrites.first_threat(
+// Lapsed writes are dropped. The rest go back to sleep, since the group will be tied to a call as
+// old as any of their holders'.
+pub fn SkippedWrites.drain_awake(
   edit self,
   group: Object,
   edit collector: Collector,

@@ -150,7 +150,7 @@ fn Rerun.merge(edit self, store: Store) {
   if @collector.find_tie(first) < @collector.find_tie(second) { @wake(second) }
   if @collector.merge(store.holder, store.target) {
     @merges.push(store)
-    @skipped.merge_groups(min(first, second), max(first, second))
+    @skipped.merge_groups(first, second, leader: @collector.find_group(first))
   }
 }
 
@@ -177,10 +177,12 @@ fn Rerun.leave(edit self, returned: Object?, now: Step, lifetimes: [Lifetime]) {
     is_reachable(holder, now, lifetimes) and would_free(collector, returned, target)
   }
 
+  // Late merges come between the two halves of a return. They have to see the returned object's
+  // group as the caller's, and to move their targets before those are freed.
   returning = @collector.current
   moved_group = returned is some(object) and @pass_to_caller(object)
   @merge_threats(now, lifetimes)
-  _ = @collector.leave_call(none, now)
+  @collector.end_call(now)
   object = returned else return
   edit own_call = @own_calls[object]
   own_call = own_calls.after_return(own_call, returning, @collector.current, moved_group)
@@ -218,7 +220,7 @@ fn Rerun.merge_threats(edit self, now: Step, lifetimes: [Lifetime]) {
         is_reachable(threat.store.holder, now, lifetimes)
       }
 
-      threat = @skipped.first_threat(group, edit @collector, now, lifetimes) else continue
+      threat = @skipped.drain_awake(group, edit @collector, now, lifetimes) else continue
       threats.push(threat, (one, other) => one.comes_before(other))
     }
 
@@ -242,6 +244,9 @@ fn Rerun.pop_doomed_group(edit self) -> Object? {
   none
 }
 
+// The collector may only merge or move a group that's held. `Machine` proves that of every object
+// that a statement can name, but here it takes the late merges to have been enough, which isn't
+// proved. Moving a freed group would also bring it back, and hide it from `finish_lifetimes`.
 fn check_held(edit collector: Collector, object: Object) {
   claim collector.holds(object) and is_unchanged(collector, old collector)
 

@@ -22,7 +22,8 @@ type Rerun {
   skipped_merges: Size = 0,
   late_merges: Size = 0,
   skipped: SkippedWrites,
-  // A stack with a member of every group that's held, under the call that the group is tied to.
+  // A stack with a member of every group that's held, under the call that the group is tied to. An
+  // entry stays when its group moves to an older call, and is passed over when it's popped.
   anchors: List<(Call, Object)> = [],
 }
 
@@ -138,31 +139,24 @@ fn Rerun.store(edit self, store: Store, field: Name) {
     @skipped.add(store, field, @collector.find_group(store.holder))
   } else {
     @skipped.overwrite(store.holder, field)
-    @merge(store)
+    _ = @merge(store)
   }
 }
 
-// The holder's call is never the newer one, so only the target's group can move.
-fn Rerun.merge(edit self, store: Store) {
+// The holder's call is never the newer one, so only the target's group can move. If it does, this
+// returns the groups that its skipped writes point into.
+fn Rerun.merge(edit self, store: Store) -> List<Object> {
   check_held(edit @collector, store.holder)
   check_held(edit @collector, store.target)
   (first, second) = (@collector.find_group(store.holder), @collector.find_group(store.target))
-  if @collector.find_tie(first) < @collector.find_tie(second) { @wake(second) }
+  moves_target = @collector.find_tie(first) < @collector.find_tie(second)
+  woken: List<Object> = if moves_target { @skipped.wake(second, edit @collector) } else { [] }
   if @collector.merge(store.holder, store.target) {
     @merges.push(store)
     @skipped.merge_groups(first, second, leader: @collector.find_group(first))
   }
-}
 
-// Has the current call's return look at those of its groups that a moving group points into.
-fn Rerun.wake(edit self, moving_group: Object) {
-  claim is_unchanged(@collector, old @collector)
-
-  for target in @skipped.wake(moving_group, edit @collector) {
-    if @collector.find_tie(target) == @collector.current {
-      @anchors.push((@collector.current, target))
-    }
-  }
+  woken
 }
 
 // Says whether the current call's return would free the object, as the groups are now.
@@ -195,7 +189,10 @@ fn Rerun.pass_to_caller(edit self, returned: Object) -> Bool {
 
   check_held(edit @collector, returned)
   moved_group = @collector.pass_to_caller(returned)
-  if moved_group { @wake(@collector.find_group(returned)) }
+  if moved_group {
+    _ = @skipped.wake(@collector.find_group(returned), edit @collector)
+  }
+
   moved_group
 }
 
@@ -205,43 +202,54 @@ spec fn has_no_newer_ties(now: Collector, before: Collector) -> Bool {
     and every object in 0..before.object_count() { now.tie(object) <= before.tie(object) }
 }
 
+spec fn have_reachable_holders(threats: Heap<Threat>, now: Step, lifetimes: [Lifetime]) -> Bool {
+  every threat in threats.items() { is_reachable(threat.store.holder, now, lifetimes) }
+}
+
 // Merges the first write that threatens the current call's return, and looks again, until none
 // does.
 fn Rerun.merge_threats(edit self, now: Step, lifetimes: [Lifetime]) {
   var threats = Heap<Threat>()
-  loop {
+  while @anchors.last() is some((call, member)) and call == @collector.current {
     invariant has_no_newer_ties(@collector, old @collector)
-    invariant every threat in threats.items() { is_reachable(threat.store.holder, now, lifetimes) }
+    invariant have_reachable_holders(threats, now, lifetimes)
 
-    // After a merge, these are the groups that the merged one points into.
-    while @pop_doomed_group() is some(group) {
+    _ = @anchors.pop()
+    @queue_threat(member, edit threats, now, lifetimes)
+  }
+
+  while threats.pop((one, other) => one.comes_before(other)) is some(threat) {
+    invariant has_no_newer_ties(@collector, old @collector)
+    invariant have_reachable_holders(threats, now, lifetimes)
+
+    // Another late merge may have kept its target since it was queued.
+    if @collector.find_tie(threat.store.target) != @collector.current { continue }
+    @late_merges += 1
+
+    // The target's group now outlasts this return, so its own skipped writes may be threats.
+    for group in @merge(threat.store) {
       invariant has_no_newer_ties(@collector, old @collector)
-      invariant every threat in threats.items() {
-        is_reachable(threat.store.holder, now, lifetimes)
-      }
+      invariant have_reachable_holders(threats, now, lifetimes)
 
-      threat = @skipped.drain_awake(group, edit @collector, now, lifetimes) else continue
-      threats.push(threat, (one, other) => one.comes_before(other))
-    }
-
-    threat = threats.pop((one, other) => one.comes_before(other)) else return
-    if @collector.find_tie(threat.store.target) == @collector.current {
-      @merge(threat.store)
-      @late_merges += 1
+      @queue_threat(group, edit threats, now, lifetimes)
     }
   }
 }
 
-// Returns the next group that the current call's return has to look at before it frees it.
-fn Rerun.pop_doomed_group(edit self) -> Object? {
+// Queues the first threat to the member's group, if the current call's return would free that.
+fn Rerun.queue_threat(
+  edit self,
+  member: Object,
+  edit threats: Heap<Threat>,
+  now: Step,
+  lifetimes: [Lifetime],
+) {
   claim is_unchanged(@collector, old @collector)
 
-  while @anchors.last() is some((call, member)) and call == @collector.current {
-    _ = @anchors.pop()
-    if @collector.find_tie(member) == call { return @collector.find_group(member) }
-  }
-
-  none
+  if @collector.find_tie(member) != @collector.current { return }
+  group = @collector.find_group(member)
+  threat = @skipped.drain_awake(group, edit @collector, now, lifetimes) else return
+  threats.push(threat, (one, other) => one.comes_before(other))
 }
 
 // The collector may only merge or move a group that's held. `Machine` proves that of every object

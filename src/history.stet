@@ -22,6 +22,11 @@ pub data Link {
   site: Size,  // a position in the history's sites
 }
 
+pub data SkipCounts {
+  skipped: Size = 0,
+  merged_late: Size = 0,  // the skipped writes that had to merge after all
+}
+
 pub data History {
   steps: Step,
   lifetimes: List<Lifetime>,  // by object. The first is the one behind `global`.
@@ -29,6 +34,5 @@ pub data History {
   sites: List<Site> = [],
   running_calls: Size = 0,       // after the last step, apart from the top level
   collected: List<Object> = [],  // the objects that collections freed
-  skipped_merges: Size? = none,  // This is only counted with `--skip-older`.
-  late_merges: Size = 0,         // the skipped writes that had to merge after all
+  skips: SkipCounts? = none,     // with `--skip-older`
 }

@@ -571,7 +571,8 @@ test "repeating every write changes no lifetime and no link" (seed: u64, length:
 
   repeated = history_of(repeating, skips_older: true)
   idle = history_of(idling, skips_older: true)
-  expect History { ..repeated, skipped_merges: idle.skipped_merges } == idle
+  expect History { ..repeated, skips: idle.skips } == idle
+  expect repeated.skips?.merged_late == idle.skips?.merged_late
 }
 
 // The tests against the model can only judge the skips that its traces reach.

@@ -22,9 +22,9 @@ fn first_line(history: History) -> Text {
     line.add(", {history.running_calls.with_noun("call")} still running")
   }
 
-  if history.skipped_merges is some(count) { line.add(", {count.with_noun("merge")} skipped") }
-  if history.late_merges > 0 {
-    line.add(", {history.late_merges.with_commas()} merged late")
+  if history.skips is some(counts) {
+    line.add(", {counts.skipped.with_noun("merge")} skipped")
+    if counts.merged_late > 0 { line.add(", {counts.merged_late.with_commas()} merged late") }
   }
 
   line + "\n"

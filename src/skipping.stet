@@ -8,7 +8,7 @@
 // holder stays reachable and still points there. Such writes merge late, one at a time, until none
 // is left. A trace with no such return is left alone.
 import ./collector { Call, Collector, Object, Step, is_after_merge, is_unchanged }
-import ./history { History, Lifetime, Link }
+import ./history { History, Lifetime, Link, SkipCounts }
 import ./journal { Journal, Store }
 import ./ledger { allocated_after, held_after, live_after }
 import ./own_calls { Ending, find_ending }
@@ -19,8 +19,7 @@ type Rerun {
   collector: Collector,
   own_calls: List<Call>,     // by object
   merges: List<Store> = [],  // the writes that joined two groups
-  skipped_merges: Size = 0,
-  late_merges: Size = 0,
+  counts: SkipCounts = SkipCounts {},
   skipped: SkippedWrites,
   // A stack with a member of every group that's held, under the call that the group is tied to. An
   // entry stays when its group moves to an older call, and is passed over when it's popped.
@@ -61,8 +60,7 @@ pub fn skip_older(edit history: History, journal: Journal) {
   }
 
   rerun.finish_lifetimes(edit history.lifetimes, history.steps)
-  history.skipped_merges = rerun.skipped_merges
-  history.late_merges = rerun.late_merges
+  history.skips = rerun.counts
   replace_links(edit history, take rerun.merges, journal)
 }
 
@@ -121,11 +119,11 @@ fn Rerun.store(edit self, store: Store, field: Name) {
   spec before = old @collector
   claim if before.tie(store.target) < before.tie(store.holder) {
     is_unchanged(@collector, before)
-      and @skipped_merges == old @skipped_merges + 1
+      and @counts.skipped == old @counts.skipped + 1
       and @merges == old @merges
   } else {
     is_after_merge(@collector, before, store.holder, store.target)
-      and @skipped_merges == old @skipped_merges
+      and @counts.skipped == old @counts.skipped
       and @merges
         == if before.group(store.holder) == before.group(store.target) {
           old @merges
@@ -135,7 +133,7 @@ fn Rerun.store(edit self, store: Store, field: Name) {
   }
 
   if @collector.find_tie(store.target) < @collector.find_tie(store.holder) {
-    @skipped_merges += 1
+    @counts.skipped += 1
     @skipped.add(store, field, @collector.find_group(store.holder))
   } else {
     @skipped.overwrite(store.holder, field)
@@ -224,7 +222,7 @@ fn Rerun.merge_threats(edit self, now: Step, lifetimes: [Lifetime]) {
 
     // Another late merge may have kept its target since it was queued.
     if @collector.find_tie(threat.store.target) != @collector.current { continue }
-    @late_merges += 1
+    @counts.merged_late += 1
 
     // The target's group now outlasts this return, so its own skipped writes may be threats.
     for group in @merge(threat.store) {

@@ -15,7 +15,7 @@ pub data Outcome { skipped: Int, merged_lines: List<Int>, freed: List<Int> }
 pub fn outcome(statements: Str) -> Outcome {
   history = history_of(statements.split(';').map(line => "{line}"), skips_older: true)
   Outcome {
-    skipped: history.skipped_merges else panic("the merges were counted"),
+    skipped: history.skips?.skipped else panic("the merges were counted"),
     merged_lines: history.links.map(link => Int(link.line)),
     freed: freeing_steps(history),
   }

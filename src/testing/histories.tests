@@ -1,6 +1,6 @@
 // Replays traces without the command around them, and compares their histories with the model's.
 import ../blame { Cost }
-import ../history { History }
+import ../history { History, SkipCounts }
 import ../marking
 import ../replay { Replay }
 import ./model { Model }
@@ -34,7 +34,8 @@ pub fn expect_same_history(run: Model) {
     == List.filled_by(run.objects.size, at => Size(at)).filter(at => run.objects[at].is_collected)
   expect history.links.map(link => (link.holder, link.target, link.line))
     == run.links.map(link => (link.holder, link.target, link.line))
-  if run.skips_older { expect history.skipped_merges == run.skips.size }
+  counts = SkipCounts { skipped: run.skips.size, merged_late: run.late_merges() }
+  expect history.skips == if run.skips_older { some(counts) } else { none }
 }
 
 // Expects the program to charge every write and every site what the model did.

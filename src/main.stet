@@ -29,21 +29,28 @@ type Top = Int where it >= 1
 
 Options is cli.Cli { trace as "TRACE", grouping as "--by", heap as "--heap SIZE" }
 
-// Also returns each step's line, starting with step 1. Those lines and the timeline are left empty
-// unless the options need them.
-fn read_trace(options: Options) -> (History, Names, Timeline, List<Size>) {
+// A trace that has been replayed, with what the options need from its text.
+data Replayed { history: History, names: Names, timeline: Timeline?, heap: HeapLimit? }
+
+// The size that `--heap` gave, and each step's line, to say where memory ran out.
+data HeapLimit { bytes: Int, step_lines: List<Size> = [] }
+
+fn read_trace(options: Options) -> Replayed {
   claim if succeeds { Replay.add_line never failed }
   claim if fails Mistake(mistake) { mistake.line == Replay.add_line.calls.size }
 
-  var replay = Replay(options.skip_older), timeline = Timeline(), step_lines = List<Size>()
+  var replay = Replay(options.skip_older)
+  var timeline = if options.timeline { some(Timeline()) } else { none }
+  var heap = options.heap.map(size => HeapLimit { bytes: size.bytes })
   io.reader_or_stdin(options.trace?.path()).each_line(line => {
     is_step = replay.add_line(line)
-    if is_step and options.timeline { timeline.add_step(line) }
-    if is_step and options.heap is not none { step_lines.push(replay.line) }
+    if not is_step { return }
+    if edit timeline is some(steps) { steps.add_step(line) }
+    if edit heap is some(limit) { limit.step_lines.push(replay.line) }
   })
 
   (history, names) = replay.finish()
-  (history, names, timeline, step_lines)
+  Replayed { history, names, timeline, heap }
 }
 
 fn print_report(
@@ -83,25 +90,25 @@ fn main() -> u8 {
   claim if cli.read returned _ { (result == 0) == io.with_stdout returned _ }
 
   options = cli.read<Options>("gba") catch error { return cli.report(error) }
-  (replayed, names, timeline, step_lines) = read_trace(options) catch error {
+  var replayed = read_trace(options) catch error {
     return match error {
       Mistake(mistake) => report_error(1, "line {mistake.line}: {mistake.message}")
       io.Error(reason) => report_error(2, "{reason}")
     }
   }
 
-  var history = replayed, marked: Marking? = none
-  if options.heap is some(heap) {
-    marked = marking.fit(edit history, heap.bytes) catch error {
-      return report_error(4, out_of_memory(error, step_lines))
+  var marked: Marking? = none
+  if replayed.heap is some(heap) {
+    marked = marking.fit(edit replayed.history, heap.bytes) catch error {
+      return report_error(4, out_of_memory(error, heap.step_lines))
     }
   }
 
   io.with_stdout(add => {
-    if options.timeline {
-      timeline.write(ledger.balances(history), marked, add)
+    if replayed.timeline is some(timeline) {
+      timeline.write(ledger.balances(replayed.history), marked, add)
     } else {
-      print_report(history, names, marked, options, add)
+      print_report(replayed.history, replayed.names, marked, options, add)
     }
   }) catch error {
     return report_error(3, "the output is incomplete: {error}")

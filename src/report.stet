@@ -1,7 +1,7 @@
 // Lays out the results as text.
 import unicode
 import ./blame { Blame, rank }
-import ./history { History }
+import ./history { History, Site }
 import ./ledger { Balance, Peak, Peaks }
 import ./marking { Marking, Totals }
 import ./shares
@@ -36,12 +36,13 @@ fn final_bytes(balance: Balance) -> Text {
     ("live", balance.live),
     ("needlessly kept", balance.kept),
     ("allocated", balance.allocated),
-  ].map(((label, bytes)) => {
-    share = shares.in_tenths(bytes, balance.allocated)
-    cells([label, bytes.with_commas(), percent(share)])
-  })
+  ].map(((label, bytes)) => share_row(label, bytes, shares.in_tenths(bytes, balance.allocated)))
 
   section("Bytes at the end", rows, [:left, :right, :right])
+}
+
+fn share_row(label: Str, amount: i128, share: i128?) -> List<Text> {
+  [label, with_commas(amount), percent(share)]
 }
 
 fn peak_bytes(peaks: Peaks) -> Text {
@@ -57,8 +58,8 @@ fn peak_row(label: Str, peak: Peak) -> List<Text> {
 
 // Compares the marking that a heap needs with groups and without them.
 pub fn marking_needed(marked: Marking) -> Text {
-  rows = [
-    cells(["", "collections", "marked", "most marked", "collected", "shortest gap"]),
+  rows: List<List<Text>> = [
+    ["", "collections", "marked", "most marked", "collected", "shortest gap"],
     marking_row("contaminated", marking.totals(marked.contaminated)),
     marking_row("tracing alone", marking.totals(marked.tracing_alone)),
   ]
@@ -82,12 +83,8 @@ fn marking_row(label: Str, totals: Totals) -> List<Text> {
 // Says what the garbage waited for, and lists up to `top` of the writes that cost the most.
 pub fn culprits(history: History, names: Names, blame: Blame, top: Int) -> Text {
   waits = [
-    cells([
-      "for its own call to return",
-      with_commas(blame.own_calls),
-      percent(blame.share(blame.own_calls)),
-    ]),
-    cells(["because of writes", with_commas(blame.writes), percent(blame.share(blame.writes))]),
+    share_row("for its own call to return", blame.own_calls, blame.share(blame.own_calls)),
+    share_row("because of writes", blame.writes, blame.share(blame.writes)),
   ]
 
   text = section("Garbage waited, in byte-steps", waits, [:left, :right, :right])
@@ -98,29 +95,23 @@ fn ranked_writes(history: History, names: Names, blame: Blame, top: Int) -> Text
   ranking = rank(blame.costs)
   if ranking.is_empty() { return "No write kept any bytes waiting.\n" }
 
-  (heading, numbers) = match blame.grouping {
-    :line => ("line", history.links.map(link => link.line))
-    :site => ("merges", merges_by_site(history))
+  // Each write that's listed has a site, and a number in the one column that the grouping decides.
+  listed = ranking.first_items(top)
+  (heading, writes) = match blame.grouping {
+    :line => ("line", sites_with_lines(history, listed))
+    :site => ("merges", sites_with_merges(history, listed))
   }
 
   var rows = List<List<Text>>()
   rows.push(["byte-steps", "share", "most bytes", "steps", heading, "in", "write"])
-  for position in ranking.first_items(top) {
-    cost = blame.costs[position]
-    site = match blame.grouping {
-      :line => history.sites[history.links[position].site]
-      :site => history.sites[position]
-    }
-
+  for place, (site, number) in take writes {
+    cost = blame.costs[listed[place]]
     rows.push([
       with_commas(cost.byte_steps),
       percent(blame.share(cost.byte_steps)),
       cost.most_bytes.with_commas(),
       cost.steps.with_commas(),
-      match blame.grouping {
-        :line => "{numbers[position]}"
-        :site => numbers[position].with_commas()
-      },
+      number,
       if site.function is some(name) { names.text(name) } else { "(top level)" },
       names.write_text(site.write),
     ])
@@ -131,10 +122,17 @@ fn ranked_writes(history: History, names: Names, blame: Blame, top: Int) -> Text
   if ranking.size <= top { text } else { "{text}  and {(ranking.size - top).with_commas()} more\n" }
 }
 
-fn merges_by_site(history: History) -> List<Size> {
-  var counts = List.filled(history.sites.size, Size(0))
-  for link in history.links { counts[link.site] += 1 }
-  counts
+fn sites_with_lines(history: History, link_positions: [Size]) -> List<(Site, Text)> {
+  link_positions.map(position => {
+    link = history.links[position]
+    (history.sites[link.site], "{link.line}")
+  })
+}
+
+fn sites_with_merges(history: History, site_positions: [Size]) -> List<(Site, Text)> {
+  var merges = List.filled(history.sites.size, Size(0))
+  for link in history.links { merges[link.site] += 1 }
+  site_positions.map(position => (history.sites[position], merges[position].with_commas()))
 }
 
 fn with_commas(number: i128) -> Text {
@@ -158,8 +156,6 @@ fn times_as_much(ratio: i128?) -> Text {
 }
 
 expect times_as_much(150_005) == "1500.05x as much"
-
-fn cells(take texts: List<Text>) -> List<Text> { texts }
 
 fn section(title: Str, rows: [List<Text>], alignments: [unicode.Align]) -> Text {
   var text = "{title}\n"

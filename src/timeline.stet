@@ -17,25 +17,28 @@ pub fn Timeline.add_step(edit self, line: [u8]) {
 pub fn Timeline.write<E>(self, balances: [Balance], marked: Marking?, add: fn([u8]) fails E) {
   last_step = balances.size - 1
   width = max("allocated".size, "{max(last_step, balances[last_step].allocated)}".size)
-  headings = ["step", "freed", "live", "kept", "allocated", "collected"]
-  (columns, collections) = if marked is some(heap) { (6, heap.contaminated[..]) } else { (5, []) }
-  for heading in headings[..columns] { add("{heading.pad_start(width)}  ") }
-
+  for heading in ["step", "freed", "live", "kept", "allocated"] { add(cell(heading, width)) }
+  if marked is not none { add(cell("collected", width)) }
   add("statement\n")
+
   var rest = @statements[..], next_collection = 0
   for step in 1..balances.size {
-    var collected = 0
-    if collections.get(next_collection) is some(collection) and collection.step == step {
-      collected = collection.collected
-      next_collection += 1
-    }
-
     Balance { freed, live, kept, allocated } = balances[step]
-    numbers = [step, freed, live, kept, allocated, collected]
-    for number in numbers[..columns] { add("{"{number}".pad_start(width)}  ") }
+    for number in [step, freed, live, kept, allocated] { add(cell("{number}", width)) }
+    if marked is some(heap) {
+      var collected = 0
+      if heap.contaminated.get(next_collection) is some(collection) and collection.step == step {
+        collected = collection.collected
+        next_collection += 1
+      }
+
+      add(cell("{collected}", width))
+    }
 
     end = rest.find_or_end('\n') + 1
     add(rest[..end])
     rest = rest[end..]
   }
 }
+
+fn cell(text: Str, width: Int) -> Text { "{text.pad_start(width)}  " }

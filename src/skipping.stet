@@ -88,14 +88,13 @@ fn Rerun.finish_lifetimes(edit self, edit lifetimes: [Lifetime], steps: Step) {
 
 // Gives the history a link for each merge, and just their sites, in the order of their first link.
 fn replace_links(edit history: History, take merges: List<Store>, journal: Journal) {
+  history.links = []  // There may be millions, so they're freed before the sort needs room.
   merges.sort_by_int(store => store.line)  // A late merge takes its write's place.
   var merged_sites = Map<Size, ()>()
-  history.links.clear()
-  for store in merges {
+  history.links = merges.map(store => {
     Store { holder, target, line, journal_site } = store
-    site = merged_sites.position_or_insert(journal_site, ())
-    history.links.push(Link { holder, target, line, site })
-  }
+    Link { holder, target, line, site: merged_sites.position_or_insert(journal_site, ()) }
+  })
 
   history.sites = merged_sites.map((journal_site, _) => journal.sites.key_at(journal_site))
 }

@@ -26,7 +26,6 @@ pub fn Adjacency.new(
   spec var keys: List<Size> = []
   var starts = List.filled(key_count + 1, Size(0))
   for at in 0..pair_count {
-    invariant starts.size == key_count + 1
     invariant keys.size == at and every done, key in keys { key == pair_at(done).0 }
     invariant every key, start in starts { start == keys.count_of(key) }
 

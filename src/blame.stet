@@ -100,13 +100,10 @@ pub fn assign(history: History, grouping: Grouping) -> Blame {
 pub fn rank(costs: [Cost]) -> List<Size> {
   claim every position in result { position < costs.size }
   claim every position, cost in costs { result.has(position) == (cost.byte_steps > 0) }
+
+  // Nothing outranks itself, so this also says that no write is listed twice.
   claim every later in 0..result.size {
     every earlier in 0..later { outranks(costs, result[earlier], result[later]) }
-  }
-
-  // No write is listed twice.
-  claim every later in 0..result.size {
-    every earlier in 0..later { result[earlier] != result[later] }
   }
 
   var ranking = List<Size>()

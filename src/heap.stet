@@ -125,18 +125,9 @@ pub fn Heap.drop_variables(edit self, innermost: Call) {
 fn Heap.drop_variable(edit self, innermost: Call) -> Bool {
   proved require every variable in @scopes.variables { variable.call <= innermost }
 
-  spec before = @scopes.variables
   variable = @scopes.pop(innermost) else return false
 
   // Dropping a variable loses a root, just as overwriting it does.
-  prove every step, snapshot in @past {
-    recalls(@scopes.variables, @fields, stamped(@stamps, variable.object, @now), step, snapshot)
-  } by {
-    recalls_after_new_roots(
-      before, @scopes.variables, @fields, @stamps, step, snapshot, variable.object, @now,
-    )
-  }
-
   if variable.object is some(lost) { @stamps[lost] = @now }
   true
 }

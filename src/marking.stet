@@ -80,7 +80,7 @@ spec fn is_schedule(
 
 // Says whether the object is now freed by the first collection that found it needlessly kept, if
 // any did, and is otherwise as it was.
-spec fn is_after(now: Lifetime, before: Lifetime, found: [Collection]) -> Bool {
+spec fn is_after_collections(now: Lifetime, before: Lifetime, found: [Collection]) -> Bool {
   (now.bytes, now.born, now.died, now.orphaned)
       == (before.bytes, before.born, before.died, before.orphaned)
     and now.freed <= before.freed
@@ -88,8 +88,9 @@ spec fn is_after(now: Lifetime, before: Lifetime, found: [Collection]) -> Bool {
     and every collection in found { not (now.died <= collection.step < now.freed) }
 }
 
-spec fn are_after(now: [Lifetime], before: [Lifetime], found: [Collection]) -> Bool {
-  now.size == before.size and every object, life in now { is_after(life, before[object], found) }
+spec fn are_after_collections(now: [Lifetime], before: [Lifetime], found: [Collection]) -> Bool {
+  now.size == before.size
+    and every object, life in now { is_after_collections(life, before[object], found) }
 }
 
 // Says whether this is the most bytes after any step.
@@ -120,7 +121,10 @@ pub fn fit(edit history: History, heap_size: Int) -> Marking {
   }
 
   // Collections change when garbage is freed, and nothing else.
-  claim if succeeds { are_after(history.lifetimes, before, result.contaminated) }
+  claim if succeeds {
+    are_after_collections(history.lifetimes, before, result.contaminated)
+  }
+
   claim identical(history, History {
     ..old history,
     lifetimes: history.lifetimes,

@@ -68,7 +68,9 @@ proof fn holds_what_was_left(
   count: Int,
   step: Int,
 ) {
-  require are_after(now, before, found), 0 <= count <= found.size, step_before(found, count) <= step
+  require are_after_collections(now, before, found),
+    0 <= count <= found.size,
+    step_before(found, count) <= step
   require is_in_order(found), count == found.size or found[count].step > step
   claim held_after(now, step) == held_since(before, :contaminated, step_before(found, count), step)
   decreases now.size
@@ -86,7 +88,8 @@ proof fn fits_after(
   end: Int,
   step: Int,
 ) {
-  require are_after(now, before, found), is_schedule(found, before, :contaminated, heap_size, end)
+  require are_after_collections(now, before, found),
+    is_schedule(found, before, :contaminated, heap_size, end)
   require 0 <= step < end, live_after(before, step) <= heap_size
   claim held_after(now, step) <= heap_size
 

@@ -55,7 +55,6 @@ pub proof fn connects_after_write(
 
   // What the two objects lead to now includes both, and no old field leads out of it.
   lost = before.get((holder, field)) else from
-  connects_itself(after, from)
   connects_itself(after, lost)
   prove every (object, name), target in before {
     if connects(after, from, object) or connects(after, lost, object) {

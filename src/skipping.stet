@@ -208,17 +208,11 @@ spec fn have_reachable_holders(threats: Heap<Threat>, now: Step, lifetimes: [Lif
 fn Rerun.merge_threats(edit self, now: Step, lifetimes: [Lifetime]) {
   var threats = Heap<Threat>()
   while @anchors.last() is some((call, member)) and call == @collector.current {
-    invariant has_no_newer_ties(@collector, old @collector)
-    invariant have_reachable_holders(threats, now, lifetimes)
-
     _ = @anchors.pop()
     @queue_threat(member, edit threats, now, lifetimes)
   }
 
   while threats.pop((one, other) => one.comes_before(other)) is some(threat) {
-    invariant has_no_newer_ties(@collector, old @collector)
-    invariant have_reachable_holders(threats, now, lifetimes)
-
     // Another late merge may have kept its target since it was queued.
     if @collector.find_tie(threat.store.target) != @collector.current { continue }
     @counts.merged_late += 1

@@ -136,7 +136,7 @@ fn Rerun.store(edit self, store: Store, field: Name) {
     @skipped.add(store, field, @collector.find_group(store.holder))
   } else {
     @skipped.overwrite(store.holder, field)
-    _ = @merge(store)
+    _ = @merge(store)  // Whatever this wakes waits for the return that would free it.
   }
 }
 
@@ -187,6 +187,7 @@ fn Rerun.pass_to_caller(edit self, returned: Object) -> Bool {
   check_held(edit @collector, returned)
   moved_group = @collector.pass_to_caller(returned)
   if moved_group {
+    // The return has yet to look at its groups, so it needs no list of those that this wakes.
     _ = @skipped.wake(@collector.find_group(returned), edit @collector)
   }
 

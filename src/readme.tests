@@ -7,7 +7,9 @@ with scenarios
 const readme: [u8] = embed "../README.md"
 pub const example: [u8] = embed "../examples/server.trace"
 
-test "README.md shows what the example prints" {
+test "README.md shows the example, and what it prints" {
+  expect readme.contains("```\n{example.utf8_lossy()}```")
+  expect readme.contains("out/gba examples/server.trace\n")
   printed = output("", example.utf8_lossy())
   expect readme.contains("```\n{printed}```")
 }

@@ -66,7 +66,7 @@ Each statement is one *step*. After the last, 564 bytes are still in use, and 10
 The first line counts any calls that are still running after the last step, apart from the top level. Here that's `serve`. It's no mistake, but bytes that their returns would free are still counted as live or needlessly kept at the end.
 
 ## Traces
-Each line has one statement, which is one step, or is blank. Lines end with LF or CR LF, and a CR anywhere else is a mistake. Indentation is ignored, and `#` starts a comment. Names are made of ASCII letters, digits and `_`.
+A line is blank or has one statement, which is one step. Lines end with LF or CR LF, and a CR anywhere else is a mistake. Indentation is ignored, and `#` starts a comment. Names are made of ASCII letters, digits and `_`.
 
 | Statement | What it does |
 |-|-|
@@ -77,7 +77,7 @@ Each line has one statement, which is one step, or is blank. Lines end with LF o
 | `a.field = null` | Clears a field. A group never splits again. |
 | `call f a p=b` | Calls `f`, whose variable `a` gets the caller's `a`, and whose `p` gets `b`. |
 | `r = call f` | The same, and `r` gets what's returned. |
-| `return a`, `return` | Ties `a`'s group to the caller, unless it has an older call already, and whether or not the caller uses the result. Then frees the groups that are still tied to this call. |
+| `return a`, `return` | Ties `a`'s group to the caller, even one that ignores the result, unless it has an older call already. Then frees the groups that are still tied to this call. |
 
 A call sees only its own variables, and `global`, whose fields are your global variables, as in `global.cache = a`. An object is *live* if fields lead to it from `global` or from a variable of any running call. It's *needlessly kept* if it's neither live nor freed.
 
@@ -197,16 +197,16 @@ These are measurements, each of one trace of about ten million steps on one mach
 Time is about in proportion to a trace's length, but **with `--skip-older`, one kind of trace takes more than proportional time.** It has skipped writes between many different pairs of groups. Again and again, all the holders' groups move to older calls, and every target is kept by a late merge with yet another group. The last row does that 250 times over, and four times as many steps of it take about eight times as long. Many writes between a few groups, or between one group and many, aren't affected.
 
 ## What's proved, and what's tested
-In short, it's proved that no run which finishes frees a reachable object, and that the counts of bytes, the peaks and the total waits are right. Which write gets the blame is only tested. So are reading the trace and printing the report, since the proofs start from parsed statements and end at numbers.
+In short, it's proved that no run which finishes frees a reachable object, and that without `--skip-older` the counts of bytes, the peaks and the total waits are right. Which write gets the blame is only tested. So are reading the trace and printing the report, since the proofs start from parsed statements and end at numbers.
 
-`--skip-older` has two limits to what's proved:
+With `--skip-older`, the proofs have two limits:
 - **Its safety leans on a check made during the run.** Before anything is printed, the step that freed each object is compared with the step at which it became unreachable, and the program stops if it was freed too soon. So every run that finishes is safe. That the late merges are always enough to pass the check is only tested.
 - **The step that frees each object is only tested, and so is its own call.** The freed and needlessly kept bytes, the contaminated peak and collections, and the waits are all worked out from those two. So with the option, they're proved right only if those two are.
 
 ### Proved
-These hold for every trace, and with any options unless they say otherwise. They're about runs that finish, and don't rule out a panic or a hang.
+Within those limits, these hold for every trace, and with any options unless they say otherwise. They're about runs that finish, and don't rule out a panic or a hang.
 - **Safety.** A group is never freed while any of its members can be reached from a variable or from `global`, and no collection frees a live object.
-- **Statements.** Each statement changes just the variables or the field that the table says, and is refused exactly when it makes one of the mistakes under "Traces". The count of running calls is of just those that haven't returned, apart from the top level.
+- **Statements.** Each statement changes just the variables or the field that the table says, and is refused exactly when it reads a variable that isn't set, uses a field of null, repeats a parameter, returns from the top level or allocates more than 2^63 - 1 bytes in all. The count of running calls is of just those that haven't returned, apart from the top level.
 - **Groups.** Without `--skip-older`, a write merges its two objects' groups, which take the older of their frames. `return a` ties `a`'s group to the caller or leaves it with an older call, and no statement changes any other group's call. An object is counted as freed from the very step at which its group's call returned, unless a collection freed it first. Only a write that merged two groups is recorded for blame.
 - **Own calls.** Without `--skip-older`, an object's own call starts as the one that allocated it, and changes in just the two cases under "Who gets the blame". Once it has ended, nothing changes it unless the object's group moves.
 - **Bytes.** An object is counted as live after just those steps at which fields led to it from a variable or from `global`. The freed, live, needlessly kept and allocated bytes are exact after every step, and the first three add up to the last.
